@@ -1,0 +1,32 @@
+fn junction(text: Str) -> Junction { Junction.read(text) else panic("that's a junction") }
+
+test "a road's name ignores case and spacing" {
+  expect Road.read(" north  Circular") == Road { name: "NORTH CIRCULAR" }
+  expect Road.read(each("", " ", "M6\u{1b}")) is none
+}
+
+test Direction.parse {
+  "north"      => :north
+  "Southbound" => :south
+  "ACW"        => :anticlockwise
+  "up"         => none
+}
+
+test "a lettered junction lies between its neighbours" {
+  places = ["J9", "J10", "j10a", "J10Z", "J11"].map(text => junction(text).place())
+  for i in 1..places.size { expect places[i - 1] + 1 < places[i] }
+}
+
+test "a junction reads back from its text" (original: Junction) {
+  expect Junction.read("{original}") == original
+}
+
+test "other words aren't junctions" {
+  expect Junction.read(each("", "J", "JA", "10", "J-1", "J1AB", "J1é", "J99999999999")) is none
+}
+
+test "a stretch is the same from either end" {
+  expect "{Stretch.between(junction("J12"), junction("J9a"))}" == "J9A-J12"
+  expect "{Stretch.between(junction("J9a"), junction("J12"))}" == "J9A-J12"
+  expect "{Stretch.between(junction("J3"), junction("J3"))}" == "J3"
+}
