@@ -1,0 +1,95 @@
+// What reporters have said about one carriageway, and which of it still stands. That depends only
+// on when each report was made, and never on the order in which they arrived.
+import json { Json }
+import ./roads { Stretch }
+
+pub type Minutes = Int where it >= 1
+
+pub type Cause = Text where is_one_line(it), "must be one line of printable text"
+
+fn is_one_line(text: Str) -> Bool {
+  not text.is_empty() and not text.chars.any(char => char.is_unsafe_to_print())
+}
+
+pub data Blockage { delay_minutes: Minutes, cause: Cause? = none }
+pub type Condition = clear | blocked(Blockage)
+
+// `at` is when the road was seen.
+pub data Report { at: Moment, stretch: Stretch, condition: Condition }
+
+pub Blockage is Json
+pub Report is Json
+
+// Someone saw this place clear at that time or later.
+pub spec fn is_cleared_since(reports: [Report], place: Int, since: Moment) -> Bool {
+  any report in reports {
+    report.condition is :clear and report.stretch.covers(place) and report.at >= since
+  }
+}
+
+// Someone saw this place blocked, and nobody has seen it clear since.
+pub spec fn is_blocked(reports: [Report], place: Int) -> Bool {
+  any report in reports {
+    report.condition is :blocked(_)
+      and report.stretch.covers(place)
+      and not is_cleared_since(reports, place, report.at)
+  }
+}
+
+// Returns what blocks this place. The newest report gives the delay, and the newest that has a
+// cause gives that, since a caller who updates a queue seldom repeats it.
+pub fn blockage_at(reports: [Report], place: Int) -> Blockage? {
+  claim (result is not none) == is_blocked(reports, place)
+
+  last_clear = reports
+    .filter(report => report.condition is :clear and report.stretch.covers(place))
+    .map(report => report.at)
+    .max()
+
+  var standing = List<(Moment, Blockage)>()
+  for report in reports {
+    if not report.stretch.covers(place) { continue }
+    if last_clear is some(cleared_at) and cleared_at >= report.at { continue }
+    if report.condition is :blocked(blockage) { standing.push((report.at, blockage)) }
+  }
+
+  (_, newest) = try standing.max_by(((at, blockage)) => (at, blockage.delay_minutes))
+  causes = standing.filter_map(((at, blockage)) => blockage.cause.map(cause => (at, cause)))
+  Blockage { delay_minutes: newest.delay_minutes, cause: causes.max().map(((_, cause)) => cause) }
+}
+
+// Whether this report leaves the other nothing to add, whatever is reported later.
+fn Report.supersedes(self, other: Report) -> Bool {
+  if not @stretch.contains(other.stretch) { return false }
+  match (@condition, other.condition) {
+    (:clear, _) => @at >= other.at
+    (:blocked(_), :clear) => false
+    (:blocked(newer), :blocked(older)) =>
+      @at > other.at and (newer.cause is not none or older.cause is none)
+  }
+}
+
+// Adds a report, and drops those that no longer matter, so that the list doesn't grow with the
+// years.
+pub fn record(edit reports: List<Report>, report: Report) {
+  // What's dropped makes no difference to what's blocked, and no all-clear is forgotten.
+  claim every place: Int {
+    is_blocked(reports, place) == is_blocked(old reports + [report], place)
+  }
+
+  claim every place: Int, since: Moment {
+    is_cleared_since(reports, place, since)
+      == is_cleared_since(old reports + [report], place, since)
+  }
+
+  // **A late-arriving older note never reopens a cleared stretch.**
+  claim every place: Int {
+    if is_cleared_since(old reports, place, report.at) and not is_blocked(old reports, place) {
+      not is_blocked(reports, place)
+    }
+  }
+
+  if reports.any(known => known == report or known.supersedes(report)) { return }
+  reports.retain(known => not report.supersedes(known))
+  reports.push(report)
+}

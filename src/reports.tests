@@ -1,0 +1,56 @@
+import ./samples { Call, blocked, cleared, junction, places }
+
+fn recorded(arrivals: [Report]) -> List<Report> {
+  var reports = List<Report>()
+  for report in arrivals { record(edit reports, report) }
+  reports
+}
+
+fn at_junction(number: Int, arrivals: [Report]) -> Blockage? {
+  blockage_at(recorded(arrivals), junction(number).place())
+}
+
+test "an older report blocks only what hasn't been cleared since" {
+  arrivals = [cleared(30, 2, 3), blocked(each(10, 30), 1, 4, 20)]
+  expect at_junction(each(2, 3), arrivals) is none
+  expect at_junction(each(1, 4), arrivals) == Blockage { delay_minutes: 20 }
+}
+
+test "an older all-clear doesn't lift a newer blockage" {
+  expect at_junction(1, [blocked(31, 1, 2, 5), cleared(30, 1, 2)]) == Blockage { delay_minutes: 5 }
+}
+
+test "the newest delay counts, and the longer of two at the same time" {
+  expect at_junction(1, [blocked(2, 1, 2, 5), blocked(1, 1, 2, 40)])?.delay_minutes == 5
+  expect at_junction(1, [blocked(1, 1, 2, 40), blocked(1, 1, 2, 5)])?.delay_minutes == 40
+}
+
+test "a cause lasts until another is given or the road clears" {
+  crash = blocked(1, 1, 2, 10, "crash")
+  expect at_junction(1, [crash, blocked(3, 1, 2, 20)])
+    == Blockage { delay_minutes: 20, cause: "crash" }
+  expect at_junction(1, [crash, blocked(3, 1, 1, 20, "cattle")])
+    == Blockage { delay_minutes: 20, cause: "cattle" }
+  expect at_junction(1, [crash, cleared(2, 1, 1), blocked(3, 1, 2, 20)])
+    == Blockage { delay_minutes: 20 }
+}
+
+test "a queue that comes every day doesn't fill the list" {
+  var arrivals = List<Report>()
+  for day in 0..365 {
+    arrivals.extend([blocked(day * 1440, 1, 3, 20), cleared(day * 1440 + 60, 1, 3)])
+  }
+
+  expect recorded(arrivals).size == 1
+}
+
+test "order, repeats and what's dropped make no difference" (calls: List<Call>) {
+  all = calls.map(call => call.report())
+  forward = recorded(all)
+  backward = recorded(all.reversed())
+  expect recorded(all + all) == forward
+  for place in places() {
+    expect blockage_at(forward, place) == blockage_at(all, place)
+    expect blockage_at(backward, place) == blockage_at(all, place)
+  }
+}
