@@ -54,8 +54,13 @@ pub fn blockage_at(reports: [Report], place: Int) -> Blockage? {
   }
 
   (_, newest) = try standing.max_by(((at, blockage)) => (at, blockage.delay_minutes))
-  causes = standing.filter_map(((at, blockage)) => blockage.cause.map(cause => (at, cause)))
-  Blockage { delay_minutes: newest.delay_minutes, cause: causes.max().map(((_, cause)) => cause) }
+  causes = standing.filter_map(
+    ((at, blockage)) => blockage.cause.map(cause => (at, blockage.delay_minutes, cause))
+  )
+  Blockage {
+    delay_minutes: newest.delay_minutes,
+    cause: causes.max().map(((_, _, cause)) => cause),
+  }
 }
 
 // Whether this report leaves the other nothing to add, whatever is reported later.

@@ -47,3 +47,33 @@ pub fn places() -> List<Int> {
 
   found
 }
+
+// A model that shares nothing with the program. It paints the calls in time order onto a strip with
+// a cell for each junction and each gap. A cell holds its delay, or 0 if it's clear.
+pub fn model_strip(calls: [Call]) -> List<Int> {
+  var strip = List.filled(22, 0)
+  for call in calls.sorted_by(call => (call.minute, call.sight is :clear, call.severity)) {
+    for cell in 2 * call.from..=2 * (call.from + call.length) {
+      strip[cell] = if call.sight is :clear { 0 } else { 10 * (call.severity + 1) }
+    }
+  }
+
+  strip
+}
+
+// Each run of blocked cells, as in "J1-J3 20".
+pub fn model_queues(calls: [Call]) -> List<Text> {
+  var found = List<Text>(), start = 0, worst = 0
+  for cell, delay in model_strip(calls) {
+    if delay > 0 {
+      if worst == 0 { start = cell }
+      worst = max(worst, delay)
+    } else if worst > 0 {
+      (from, to) = (start / 2, cell / 2)
+      found.push(if from == to { "J{from} {worst}" } else { "J{from}-J{to} {worst}" })
+      worst = 0
+    }
+  }
+
+  found
+}

@@ -1,0 +1,35 @@
+import ./samples { Call, blocked, cleared, model_queues }
+
+fn described(reports: [Report]) -> List<Text> {
+  find(reports).map(queue => "{queue.stretch()} {queue.blockage.delay_minutes}")
+}
+
+test "queues that overlap or meet are one, with the worst delay" {
+  expect described([blocked(0, 1, 3, 10), blocked(1, each(2, 3), 5, 20)]) == ["J1-J5 20"]
+}
+
+test "queues with open road between them stay apart" {
+  expect described([blocked(0, 4, 4, 10), blocked(0, 1, 3, 20)]) == ["J1-J3 20", "J4 10"]
+}
+
+test "a queue that clears in the middle splits" {
+  expect described([blocked(0, 1, 6, 10), cleared(1, 3, 4)]) == ["J1-J3 10", "J4-J6 10"]
+  expect described([blocked(0, 1, 6, 10), cleared(1, 3, 3)]) == ["J1-J3 10", "J3-J6 10"]
+}
+
+test "a queue that clears piece by piece leaves nothing behind" {
+  expect described([blocked(0, 1, 6, 10), cleared(1, 1, 3), cleared(2, 3, 6)]).is_empty()
+}
+
+test "a queue takes its cause from the worse part, until that clears" {
+  reports: List<Report> = [blocked(0, 1, 2, 10, "roadworks"), blocked(0, 2, 3, 30, "crash")]
+  expect find(reports)[0].blockage == Blockage { delay_minutes: 30, cause: "crash" }
+  expect find(reports + [blocked(1, 3, 4, 45)])[0].blockage
+    == Blockage { delay_minutes: 45, cause: "crash" }
+  expect find(reports + [cleared(1, 2, 3)])[0].blockage
+    == Blockage { delay_minutes: 10, cause: "roadworks" }
+}
+
+test "matches a simple model" (calls: List<Call>) {
+  expect described(calls.map(call => call.report())) == model_queues(calls)
+}
