@@ -21,13 +21,13 @@ pub Road is FromText {
   }
 }
 
-pub table Direction | short: Str | spoken: Str     | is_circular: Bool {
-  north             | "nb"       | "northbound"    | false
-  south             | "sb"       | "southbound"    | false
-  east              | "eb"       | "eastbound"     | false
-  west              | "wb"       | "westbound"     | false
-  clockwise         | "cw"       | "clockwise"     | true
-  anticlockwise     | "acw"      | "anticlockwise" | true
+pub table Direction | short: Str | spoken: Str {
+  north             | "nb"       | "northbound"
+  south             | "sb"       | "southbound"
+  east              | "eb"       | "eastbound"
+  west              | "wb"       | "westbound"
+  clockwise         | "cw"       | "clockwise"
+  anticlockwise     | "acw"      | "anticlockwise"
 }
 
 pub Direction is Json

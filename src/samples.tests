@@ -1,6 +1,10 @@
 // Short ways to write test data, and types whose generated values often overlap and tie.
 import ./reports { Blockage, Cause, Minutes, Report }
-import ./roads { Junction, Stretch }
+import ./roads { Carriageway, Direction, Junction, Road, Stretch }
+
+pub fn carriageway(road: Str, direction: Direction) -> Carriageway {
+  Carriageway { road: Road.read(road) else panic("that's a road"), direction }
+}
 
 pub fn junction(number: Int) -> Junction {
   Junction.read("J{number}") else panic("that's a junction")

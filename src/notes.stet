@@ -1,0 +1,88 @@
+// Reads what reporters jot down:
+//     08:15 M6 north J14-J16 25min overturned lorry
+//     08:40 M6 north J15-J16 clear
+import ./note_time { StationClock }
+import ./reports { Blockage, Cause, Condition, Minutes, Report }
+import ./roads { Carriageway, Direction, Junction, Road, Stretch }
+
+pub data Note { carriageway: Carriageway, report: Report }
+pub data InvalidNote { message: Text }
+
+pub fn parse(line: Str, clock: StationClock) -> Note {
+  words = line.words().list()
+  time_word = words.first() else fail InvalidNote { message: "the note is empty" }
+  at = clock.read(time_word) catch problem { fail InvalidNote { message: problem.message } }
+  parse_sighting(words[1..], at)
+}
+
+// A note that is typed as the call comes in may leave out its time. One in a file may not, since it
+// would pass for new however late it arrived.
+pub fn parse_live(line: Str, clock: StationClock) -> Note {
+  has_time = line.trim().get(0) is some('0'..='9')
+  if has_time { parse(line, clock) } else { parse_sighting(line.words().list(), clock.now) }
+}
+
+fn parse_sighting(words: [Str], at: Moment) -> Note {
+  // A road's name may have a direction in it, as in "Great North Road", so look for one that comes
+  // just before junctions.
+  for i in 1..words.size - 1 {
+    direction = Direction.parse(words[i]) else continue
+    stretch = parse_stretch(words[i + 1], direction) else continue
+    road = Road.read(words[..i].join(" "))
+      else fail InvalidNote { message: "the road's name has a control character in it" }
+    return Note {
+      carriageway: Carriageway { road, direction },
+      report: Report { at, stretch, condition: parse_condition(words[i + 2..]) },
+    }
+  }
+
+  fail InvalidNote { message: "expected a road, a direction and junctions, as in M6 north J14-J16" }
+}
+
+// Returns none if the word isn't junctions.
+fn parse_stretch(word: Str, direction: Direction) -> Stretch? {
+  (first, second) = word.cut('-')
+  start = try Junction.read(first)
+  end = try Junction.read(second else first)
+
+  // On a ring road, J30-J2 would otherwise be taken for nearly the whole ring.
+  wraps = match direction {
+    :clockwise => start.rank > end.rank
+    :anticlockwise => start.rank < end.rank
+    :north | :south | :east | :west => false
+  }
+
+  if wraps {
+    fail InvalidNote {
+      message: "junctions must rise clockwise and fall anticlockwise; "
+        + "use two notes where the numbers start again",
+    }
+  }
+
+  Stretch.between(start, end)
+}
+
+fn parse_condition(words: [Str]) -> Condition {
+  first = words.first()?.lower_ascii()
+  if first == "clear" {
+    // "clear except lane 1" mustn't go out as an all-clear.
+    if words.size > 1 {
+      fail InvalidNote { message: "expected nothing after the word clear" }
+    }
+
+    return :clear
+  }
+
+  delay_minutes = parse_delay(first else "")
+    else fail InvalidNote { message: "expected a delay such as 25min, or the word clear" }
+  if words.size == 1 { return :blocked(Blockage { delay_minutes }) }
+
+  cause = Cause.of(words[1..].join(" "))
+    else fail InvalidNote { message: "the cause has a control character in it" }
+  :blocked(Blockage { delay_minutes, cause })
+}
+
+fn parse_delay(word: Str) -> Minutes? {
+  digits = try word.strip_suffix("min")
+  Minutes.of(try digits.parse_digits(10))
+}

@@ -1,0 +1,59 @@
+import zone
+import ./samples { blocked, carriageway, cleared }
+
+fn one_o_clock() -> StationClock {
+  StationClock { now: Moment.epoch() + 1h, zone: zone.Zone.new_utc() }
+}
+
+fn parsed(line: Str) -> Note { parse(line, one_o_clock()) }
+
+fn complaint(line: Str) -> Text {
+  _ = parsed(line) catch e { return e.message }
+  "accepted"
+}
+
+test "a blockage and an all-clear" {
+  north = carriageway("M6", :north)
+  expect parsed("00:15 M6 north J14-J16 25min Overturned  lorry")
+    == Note { carriageway: north, report: blocked(15, 14, 16, 25, "Overturned lorry") }
+  expect parsed(" 0:40\tm6 NB j16-j15 Clear")
+    == Note { carriageway: north, report: cleared(40, 15, 16) }
+}
+
+test "a road's name may have a direction in it" {
+  expect parsed("00:15 Great North Road south J2 5min")
+    == Note { carriageway: carriageway("Great North Road", :south), report: blocked(15, 2, 2, 5) }
+}
+
+test "only a live note may leave out its time" {
+  expect parse_live("M6 north J1 5min", one_o_clock()).report == blocked(60, 1, 1, 5)
+  expect parse_live("00:10 M6 north J1 5min", one_o_clock()).report == blocked(10, 1, 1, 5)
+  expect parse_live("0010 M6 north J1 5min", one_o_clock()) fails InvalidNote { .. }
+  expect complaint("M6 north J1 5min").starts_with("expected a time")
+}
+
+test "a stretch can't cross the start of a ring road's numbers" {
+  expect complaint("00:15 M25 {each("cw J30-J2", "acw J2-J30")} 5min").contains("two notes")
+  expect parsed("00:15 M25 {each("cw J2-J4", "acw J4-J2")} 5min").report == blocked(15, 2, 4, 5)
+}
+
+test "a note that is in doubt is refused" {
+  for place in ["", "north J1", "M6 J1", "M6 north", "M6 north J1-", "M6 north J1-J2-J3"] {
+    expect complaint("00:15 {place} 5min").starts_with("expected a road")
+  }
+
+  for delay in ["", "claer", "0min", "-5min", "25", "99999999999999999999min"] {
+    expect complaint("00:15 M6 north J1 {delay}").starts_with("expected a delay")
+  }
+
+  expect complaint("00:15 M6 north J1 clear except lane 1").starts_with("expected nothing")
+  expect complaint("00:15 M6 north J1 5min \u{1b}[2J").contains("control character")
+  expect complaint("00:15 M6\u{1b} north J1 5min").contains("control character")
+}
+
+test "a damaged note is read or refused, with no panic" (position: u8, typo: Char?) {
+  var chars = "00:15 M6 north J14-J16A 25min crash".char_list()
+  index = Int(position) % chars.size
+  if typo is some(char) { chars[index] = char } else { chars.truncate(index) }
+  expect not complaint(chars.map(char => "{char}").join("")).is_empty()
+}
