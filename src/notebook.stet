@@ -1,0 +1,79 @@
+// The station's saved reports, kept apart by carriageway.
+import io
+import json { Json }
+import settings
+import ./notes { Note }
+import ./reports { Report, is_blocked, is_cleared_since }
+import ./roads { Carriageway }
+
+pub type Notebook { pages: Map<Carriageway, List<Report>> }
+
+Notebook is Json { is_saved = true }
+
+pub fn Notebook.new() -> Notebook { Notebook { pages: Map() } }
+
+pub fn Notebook.carriageways(self) -> List<Carriageway> { @pages.keys() }
+
+pub fn Notebook.page(self, carriageway: Carriageway) -> [Report] {
+  if @pages.get(carriageway) is some(page) { page } else { [] }
+}
+
+pub fn Notebook.add(edit self, note: Note) {
+  // A note never touches another road, or the other direction of its own.
+  claim every other: Carriageway {
+    other == note.carriageway or @page(other) == (old self).page(other)
+  }
+
+  // It counts on its own carriageway, but doesn't reopen what has been cleared since.
+  claim every place: Int {
+    is_blocked(@page(note.carriageway), place)
+      == is_blocked((old self).page(note.carriageway) + [note.report], place)
+  }
+
+  claim every place: Int, since: Moment {
+    is_cleared_since(@page(note.carriageway), place, since)
+      == is_cleared_since((old self).page(note.carriageway) + [note.report], place, since)
+  }
+
+  edit page = @pages.get_or_insert(note.carriageway, [])
+  reports.record(edit page, note.report)
+}
+
+pub data NotebookError { message: Text }
+
+pub type NotebookFile { folder: Path }
+
+pub fn NotebookFile.configured() -> NotebookFile {
+  NotebookFile { folder: settings.path("BULLETIN_DATA") else "data" }
+}
+
+fn NotebookFile.path(self) -> Path { "{@folder}/notebook.json" }
+
+pub fn NotebookFile.load(self) -> Notebook {
+  saved = io.read(@path()) catch e {
+    if e.reason is :missing { return Notebook.new() }
+    fail NotebookError { message: "can't read the notebook: {e}" }
+  }
+
+  decode(saved)
+}
+
+// Saves all of the notes or none of them. Runs that add at the same time take turns.
+pub fn NotebookFile.add(self, notes: [Note]) {
+  {
+    io.make_folders(@folder)
+    io.update(@path(), contents => {
+      var notebook = if contents is some(saved) { decode(saved) } else { Notebook.new() }
+      for note in notes { notebook.add(note) }
+      json.encode(notebook).into_bytes()
+    })
+  } catch io.Error(e) {
+    fail NotebookError { message: "can't save the notebook: {e}" }
+  }
+}
+
+fn decode(saved: [u8]) -> Notebook {
+  json.decode_saved<Notebook>(saved) catch e {
+    fail NotebookError { message: "the notebook is damaged: {e}" }
+  }
+}
