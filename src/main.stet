@@ -6,13 +6,19 @@ import zone
 import ./note_time { StationClock }
 import ./notebook { NotebookError, NotebookFile }
 import ./notes { Note }
+import ./script
 
 // Turns reporters' road notes into public incidents and a broadcast script.
 type Command =
   | note(words: Words)  // record one note: [TIME] ROAD DIRECTION JUNCTIONS (DELAY [CAUSE] | clear)
   | add(file: cli.FileOrDash)  // record a file of notes, one on each line, each with its time
+  | script(ScriptOptions)  // print the script for the next broadcast
 
 Command is cli.Cli
+
+data ScriptOptions is cli.Cli {
+  top: script.ItemLimit = 5,  // how many delays to read out
+}
 
 type Words = List<Text> where it.size > 0
 
@@ -76,6 +82,7 @@ fn run(command: Command) {
     match command {
       :note(words) => add_note(file, words.join(" "))
       :add(source) => add_notes(file, source.path())
+      :script(options) => for line in script.write(file.load(), options.top) { Console.print(line) }
     }
   } catch NotebookError(e) {
     fail Failure { trouble: :notebook, message: e.message }

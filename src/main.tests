@@ -74,3 +74,36 @@ test "whatever fails, a file's notes are all saved or none are" {
     check_all_or_nothing("add -", input: "08:00 M6 north J1 clear\n08:00 A1 south J2 5min\n")
   })
 }
+
+// ## The script
+
+test "the script gives the worst delays first, and keeps directions apart" {
+  at_station(() => {
+    note("08:00 M6 south J14-J16 10min")
+    note("08:05 M6 north J15-J16 20min overturned lorry")
+    note("08:20 M6 north J13-J15 35min")
+    note("08:30 A38 south J2a 10min roadworks.")
+    note("M42 east J1 1min")
+    expect run_command("script --top 3").stdout == """
+      Here's the latest on the roads.
+      M6 northbound, delays of 35 minutes between junctions 13 and 16: overturned lorry.
+      A38 southbound, delays of 10 minutes at junction 2A: roadworks.
+      M6 southbound, delays of 10 minutes between junctions 14 and 16.
+      Elsewhere, we're following 1 other delay.
+
+      """
+    expect run_command("script --top {each(4, Int.max_value())}").stdout
+      .ends_with("M42 eastbound, delays of 1 minute at junction 1.\n")
+  })
+}
+
+test "a late note doesn't bring a cleared stretch back into the script" {
+  at_station(() => {
+    quiet = CommandResult { stdout: "On the roads, no delays are being reported.\n" }
+    expect run_command("script") == quiet
+
+    note("08:30 M6 north J1-J4 clear")
+    note("08:10 m6 nb J3-J2 20min")
+    expect run_command("script") == quiet
+  })
+}

@@ -19,7 +19,8 @@ expect_text() {
 }
 
 expect_exit 0 "$PROGRAM" note M6 north J14-J16 25min overturned lorry
-expect_text data/notebook.json 'overturned lorry'
+expect_exit 0 "$PROGRAM" script
+expect_text out 'between junctions 14 and 16: overturned lorry'
 
 expect_exit 1 "$PROGRAM" note M6 north J14-J16
 expect_text err 'expected a delay'
