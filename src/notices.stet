@@ -1,0 +1,169 @@
+// Matches queues to the feed's incidents, and decides which notices bring the feed up to date.
+//
+// There's no backlog of notices. They come only from comparing the feed with what's true now, so
+// whatever came and went during a gap in the connection is never mentioned.
+import json { Json }
+import ./queues { Queue }
+import ./reports { Cause, Minutes }
+import ./roads { Carriageway, Direction, Junction, Road }
+
+// The feed gives these out, in rising order.
+pub type IncidentId = Int
+
+// All that the public is told of a queue.
+pub data Details {
+  road: Road,
+  direction: Direction,
+  from: Junction,
+  to: Junction,
+  delay_minutes: Minutes,
+  cause: Cause?,
+} where from.rank <= to.rank, "must begin at its lower junction"
+
+pub data Incident { id: IncidentId, details: Details }
+
+pub type Notice = new(New) | update(Update) | merge(Merge) | split(Split) | all_clear(AllClear)
+
+pub data New { details: Details }
+pub data Update { id: IncidentId, details: Details }
+pub data Merge { id: IncidentId, absorbs: List<IncidentId>, details: Details }
+pub data Split { parent: IncidentId, details: Details }
+pub data AllClear { id: IncidentId }
+
+pub Incident is Json
+pub Notice is Json { tag = :member("type") }
+
+fn describe(carriageway: Carriageway, queue: Queue) -> Details {
+  claim result.road == carriageway.road and result.direction == carriageway.direction
+
+  // Once it's published, the queue matches its incident, and so can't be new again.
+  claim result.from.place() <= queue.first and queue.last <= result.to.place()
+
+  stretch = queue.stretch()
+  Details {
+    road: carriageway.road,
+    direction: carriageway.direction,
+    from: stretch.from,
+    to: stretch.to,
+    delay_minutes: queue.blockage.delay_minutes,
+    cause: queue.blockage.cause,
+  }
+}
+
+fn Incident.is_on(self, carriageway: Carriageway) -> Bool {
+  @details.road == carriageway.road and @details.direction == carriageway.direction
+}
+
+fn Incident.overlaps(self, queue: Queue) -> Bool {
+  claim every place: Int {
+    if @details.from.place() <= place <= @details.to.place() and queue.covers(place) { result }
+  }
+
+  @details.from.place() <= queue.last and queue.first <= @details.to.place()
+}
+
+spec fn is_listed(feed: [Incident], id: IncidentId, carriageway: Carriageway) -> Bool {
+  any incident in feed {
+    incident.id == id
+      and incident.details.road == carriageway.road
+      and incident.details.direction == carriageway.direction
+  }
+}
+
+spec fn Notice.keeps_to(self, carriageway: Carriageway, feed: [Incident]) -> Bool {
+  match self {
+    :new(_) => true
+    :update(update) => is_listed(feed, update.id, carriageway)
+    :merge(merge) => is_listed(feed, merge.id, carriageway)
+      and every id in merge.absorbs { is_listed(feed, id, carriageway) }
+    :split(split) => is_listed(feed, split.parent, carriageway)
+    :all_clear(all_clear) => is_listed(feed, all_clear.id, carriageway)
+  }
+}
+
+spec fn Notice.details(self) -> Details? {
+  match self {
+    :new(new) => new.details
+    :update(update) => update.details
+    :merge(merge) => merge.details
+    :split(split) => split.details
+    :all_clear(_) => none
+  }
+}
+
+// Returns one carriageway's notices, in the order to send them. `current` is in order along the
+// road.
+fn notices_for(carriageway: Carriageway, current: [Queue], feed: [Incident]) -> List<Notice> {
+  // **Opposite directions are never merged,** since a notice names only this carriageway's
+  // incidents.
+  claim every notice in result { notice.keeps_to(carriageway, feed) }
+
+  // **Only what's still true is sent.** An all-clear is for an incident with no queue left on it.
+  // Any other notice describes a current queue, and calls it new only if none of it is on the feed.
+  claim every notice in result {
+    if notice is :all_clear(all_clear) {
+      any incident in feed {
+        incident.id == all_clear.id
+          and incident.is_on(carriageway)
+          and every queue in current { not incident.overlaps(queue) }
+      }
+    } else {
+      any queue in current {
+        notice.details() == describe(carriageway, queue)
+          and if notice is :new(_) {
+            every incident in feed {
+              not (incident.is_on(carriageway) and incident.overlaps(queue))
+            }
+          }
+      }
+    }
+  }
+
+  matches = feed.filter(incident => incident.is_on(carriageway)).map(incident => Match {
+    incident,
+    heir: current.find_where(queue => incident.overlaps(queue)),
+  })
+
+  // Going backward publishes an incident's other parts before it shrinks to its heir, so a stretch
+  // that's still blocked never drops off the feed, even if the connection fails partway.
+  var notices = List<Notice>()
+  prove every each in matches { is_listed(feed, each.incident.id, carriageway) }
+  for index, queue in reverse current {
+    invariant every notice in notices { notice.keeps_to(carriageway, feed) }
+
+    if notice_for(describe(carriageway, queue), queue, index, matches) is some(notice) {
+      notices.push(notice)
+    }
+  }
+
+  for each in matches {
+    invariant every notice in notices { notice.keeps_to(carriageway, feed) }
+
+    if each.heir is none { notices.push(:all_clear(AllClear { id: each.incident.id })) }
+  }
+
+  notices
+}
+
+// An incident lives on as the first queue that it overlaps. `heir` is that queue's index.
+data Match { incident: Incident, heir: Size? }
+
+// Returns none if the feed already has this queue right.
+fn notice_for(details: Details, queue: Queue, index: Int, matches: [Match]) -> Notice? {
+  claim if result is some(:merge(merge)) {
+    every id in merge.absorbs {
+      any each in matches { each.incident.id == id }
+    }
+  }
+
+  overlapping = matches.filter(each => each.incident.overlaps(queue))
+  parent = overlapping.first() else return :new(New { details })
+
+  inherited = overlapping.filter(each => each.heir == index).map(each => each.incident)
+  oldest = inherited.min_by(incident => incident.id)
+    else return :split(Split { parent: parent.incident.id, details })
+
+  absorbs = inherited.map(incident => incident.id).filter(id => id != oldest.id)
+  if not absorbs.is_empty() { return :merge(Merge { id: oldest.id, absorbs, details }) }
+  if oldest.details == details { none } else { :update(Update { id: oldest.id, details }) }
+}

@@ -1,0 +1,89 @@
+import ./fake_feed { Board }
+import ./reports { Report }
+import ./samples { Call, blocked, carriageway, cleared, model_queues, model_strip }
+
+fn due(board: Board, direction: Direction, known: [Report]) -> List<Notice> {
+  feed = json.decode<List<Incident>>(board.incidents_json())
+  notices_for(carriageway("M6", direction), queues.find(known), feed)
+}
+
+fn post(edit board: Board, notice: Notice) { board.apply(json.parse(json.encode(notice)).root()) }
+
+// Publishes the earlier reports, and returns the notices that the later ones then lead to.
+fn changes(earlier: [Report], later: [Report]) -> List<Text> {
+  var board = Board {}
+  for notice in due(board, :north, earlier) { post(edit board, notice) }
+  published = board.log.size
+  for notice in due(board, :north, earlier + later) { post(edit board, notice) }
+  board.log[published..].map(line => line.replace("M6 north ", ""))
+}
+
+test "a queue that grows, shrinks or eases is updated, and one that's the same isn't" {
+  queue = [blocked(0, 2, 4, 20)]
+  expect changes(queue, [blocked(1, 1, 2, 20)]) == ["update 1: J1-J4 20"]
+  expect changes(queue, [cleared(1, 2, 3)]) == ["update 1: J3-J4 20"]
+  expect changes(queue, [blocked(1, 2, 4, 5)]) == ["update 1: J2-J4 5"]
+  expect changes(queue, [blocked(1, 2, 3, 20)]).is_empty()
+}
+
+test "incidents that meet merge into the oldest" {
+  apart = [blocked(0, 1, 2, 10), blocked(0, 4, 4, 30), blocked(0, 6, 7, 10)]
+  expect changes(apart, [blocked(1, 2, 3, 15), blocked(0, 3, 6, 15)]) == ["merge 1+2+3: J1-J7 30"]
+}
+
+test "parts are split off before their parent shrinks, and aren't new" {
+  expect changes([blocked(0, 1, 9, 20)], [cleared(1, 3, 4), cleared(1, 7, 7)])
+    == ["split 2 from 1: J7-J9 20", "split 3 from 1: J4-J7 20", "update 1: J1-J3 20"]
+}
+
+test "a part that passes to a neighbour is taken over before it's given up" {
+  expect changes(
+    [blocked(0, 1, 5, 20), blocked(0, 7, 9, 20)],
+    [cleared(1, 2, 4), blocked(1, 5, 7, 20)],
+  ) == ["update 1: J4-J9 20", "update 2: J1-J2 20"]
+}
+
+test "all-clears come last" {
+  expect changes([blocked(0, 5, 6, 20)], [cleared(1, 5, 6), blocked(2, 1, 2, 10)])
+    == ["new 2: J1-J2 10", "all_clear 1"]
+}
+
+// Whether the feed shows this cell of the model's strip as blocked.
+fn shows(board: Board, name: Str, cell: Int) -> Bool {
+  board.postings.any((_, each) => each.carriageway == name and 2 * each.from <= cell <= 2 * each.to)
+}
+
+// Some calls come in, and then the connection lasts for a number of notices, or for all of them.
+data Round { is_north: Bool, calls: List<Call>, cut_after: samples.Few? }
+
+test "however the connection is cut, the feed follows a simple model" (rounds: List<Round>) {
+  var board = Board {}, calls = Map<Direction, List<Call>>()
+  for round in rounds {
+    direction: Direction = if round.is_north { :north } else { :south }
+    name = "M6 {direction.name}"
+    calls.get_or_insert(direction, []).extend(round.calls)
+    known = calls[direction].map(call => call.report())
+    strip = model_strip(calls[direction])
+
+    notices = due(board, direction, known)
+    for notice in notices.first_items(round.cut_after else notices.size) {
+      before = board
+      post(edit board, notice)
+      for cell, delay in strip {
+        if delay == 0 or not shows(before, name, cell) { continue }
+
+        // A blockage that the public knows of stays on the feed, and isn't announced again.
+        expect shows(board, name, cell)
+        if notice is :new(_) {
+          announced = board.postings[board.log.size]
+          expect not (2 * announced.from <= cell <= 2 * announced.to)
+        }
+      }
+    }
+
+    if round.cut_after is none {
+      expect board.summaries(name) == model_queues(calls[direction])
+      expect due(board, direction, known).is_empty()
+    }
+  }
+}
