@@ -3,9 +3,10 @@
 // There's no backlog of notices. They come only from comparing the feed with what's true now, so
 // whatever came and went during a gap in the connection is never mentioned.
 import json { Json }
-import ./queues { Queue }
-import ./reports { Cause, Minutes }
-import ./roads { Carriageway, Direction, Junction, Road }
+import ./notebook { Notebook }
+import ./queues { Published, Queue }
+import ./reports { Blockage, Cause, Minutes }
+import ./roads { Carriageway, Direction, Junction, Road, Stretch }
 
 // The feed gives these out, in rising order.
 pub type IncidentId = Int
@@ -32,6 +33,38 @@ pub data AllClear { id: IncidentId }
 
 pub Incident is Json
 pub Notice is Json { tag = :member("type") }
+
+// One carriageway's notices, which have to be sent in this order.
+pub data Batch { carriageway: Carriageway, notices: List<Notice> }
+
+// Returns all the notices that are due. The connection may not last, so the worst news goes first.
+pub fn plan(notebook: Notebook, feed: [Incident]) -> List<Batch> {
+  claim every batch in result {
+    every notice in batch.notices { notice.keeps_to(batch.carriageway, feed) }
+  }
+
+  var batches = List<Batch>()
+  for carriageway in notebook.carriageways() {
+    published =
+      feed.filter(incident => incident.is_on(carriageway)).map(incident => incident.published())
+    notices = notices_for(carriageway, queues.find(notebook.page(carriageway), published), feed)
+    if not notices.is_empty() { batches.push(Batch { carriageway, notices }) }
+  }
+
+  batches.sorted_by(batch => -batch.worst_delay())
+}
+
+// This is 0 if the batch has only all-clears.
+fn Batch.worst_delay(self) -> Int {
+  @notices.filter_map(notice => notice.details()?.delay_minutes).max() else 0
+}
+
+fn Incident.published(self) -> Published {
+  Published {
+    stretch: Stretch { from: @details.from, to: @details.to },
+    blockage: Blockage { delay_minutes: @details.delay_minutes, cause: @details.cause },
+  }
+}
 
 fn describe(carriageway: Carriageway, queue: Queue) -> Details {
   claim result.road == carriageway.road and result.direction == carriageway.direction
@@ -81,7 +114,7 @@ spec fn Notice.keeps_to(self, carriageway: Carriageway, feed: [Incident]) -> Boo
   }
 }
 
-spec fn Notice.details(self) -> Details? {
+fn Notice.details(self) -> Details? {
   match self {
     :new(new) => new.details
     :update(update) => update.details

@@ -1,10 +1,20 @@
 import ./fake_feed { Board }
+import ./notes { Note }
 import ./reports { Report }
 import ./samples { Call, blocked, carriageway, cleared, model_queues, model_strip }
 
+fn planned(board: Board, notes: [Note]) -> List<Batch> {
+  var notebook = Notebook.new()
+  for note in notes { notebook.add(note) }
+  plan(notebook, json.decode<List<Incident>>(board.incidents_json()))
+}
+
+fn on_m6(direction: Direction, report: Report) -> Note {
+  Note { carriageway: carriageway("M6", direction), report }
+}
+
 fn due(board: Board, direction: Direction, known: [Report]) -> List<Notice> {
-  feed = json.decode<List<Incident>>(board.incidents_json())
-  notices_for(carriageway("M6", direction), queues.find(known), feed)
+  planned(board, known.map(report => on_m6(direction, report))).flat_map(batch => batch.notices)
 }
 
 fn post(edit board: Board, notice: Notice) { board.apply(json.parse(json.encode(notice)).root()) }
@@ -46,6 +56,29 @@ test "a part that passes to a neighbour is taken over before it's given up" {
 test "all-clears come last" {
   expect changes([blocked(0, 5, 6, 20)], [cleared(1, 5, 6), blocked(2, 1, 2, 10)])
     == ["new 2: J1-J2 10", "all_clear 1"]
+}
+
+test "an incident that the notebook doesn't know changes only where a note speaks" {
+  var board = Board {}
+  for notice in due(board, :north, [blocked(0, 2, 6, 20)]) { post(edit board, notice) }
+  expect due(board, :north, [cleared(1, 8, 9)]).is_empty()
+  expect due(board, :south, [cleared(1, 2, 6)]).is_empty()
+
+  later = [cleared(1, 3, 4), blocked(1, 6, 7, 30)]
+  for notice in due(board, :north, later) { post(edit board, notice) }
+  expect board.log[1..] == ["split 2 from 1: M6 north J4-J7 30", "update 1: M6 north J2-J3 20"]
+  expect due(board, :north, later).is_empty()
+}
+
+test "the carriageway with the worst news goes first" {
+  var board = Board {}
+  for notice in due(board, :east, [blocked(0, 1, 2, 90)]) { post(edit board, notice) }
+  notes = [
+    on_m6(:east, cleared(1, 1, 2)),
+    on_m6(:north, blocked(1, 1, 2, 10)),
+    on_m6(:south, blocked(1, 1, 2, 40)),
+  ]
+  expect planned(board, notes).map(batch => batch.carriageway.direction) == [:south, :north, :east]
 }
 
 // Whether the feed shows this cell of the model's strip as blocked.

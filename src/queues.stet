@@ -9,25 +9,30 @@ pub fn Queue.covers(self, place: Int) -> Bool { @first <= place <= @last }
 
 pub fn Queue.stretch(self) -> Stretch { Stretch.around(@first, @last) }
 
-// Returns the queues in order along the road.
-pub fn find(reports: [Report]) -> List<Queue> {
+pub data Published { stretch: Stretch, blockage: Blockage }
+
+// Returns the queues in order along the road. Where no report says anything, what's already
+// `published` stands, so that a lost notebook can't turn into all-clears.
+pub fn find(reports: [Report], published: [Published] = []) -> List<Queue> {
   // The queues cover all that's blocked, and nothing else.
-  claim every place: Int { is_queued(result, place) == is_blocked(reports, place) }
+  claim every place: Int {
+    is_queued(result, place) == is_held_up(reports, published, place)
+  }
 
   // Queues that meet are one queue.
   claim every i in 1..result.size { result[i - 1].last + 1 < result[i].first }
 
-  stretches = reports.map(report => report.stretch)
+  stretches = reports.map(report => report.stretch) + published.map(known => known.stretch)
   var found = List<Queue>(), start = 0
   while next_edge(stretches, start) is some(edge) {
     invariant start >= 0
     invariant every queue in found { queue.last < start }
     invariant every i in 1..found.size { found[i - 1].last + 1 < found[i].first }
     invariant every place: Int {
-      is_queued(found, place) == (place < start and is_blocked(reports, place))
+      is_queued(found, place) == (place < start and is_held_up(reports, published, place))
     }
 
-    if blockage_at(reports, start) is some(blockage) {
+    if hold_up_at(reports, published, start) is some(blockage) {
       append(edit found, Queue { first: start, last: edge - 1, blockage })
     }
 
@@ -39,6 +44,17 @@ pub fn find(reports: [Report]) -> List<Queue> {
 
 pub spec fn is_queued(queues: [Queue], place: Int) -> Bool {
   any queue in queues { queue.covers(place) }
+}
+
+spec fn is_held_up(reports: [Report], published: [Published], place: Int) -> Bool {
+  is_blocked(reports, place)
+    or (any known in published { known.stretch.covers(place) }
+      and every report in reports { not report.stretch.covers(place) })
+}
+
+fn hold_up_at(reports: [Report], published: [Published], place: Int) -> Blockage? {
+  if reports.any(report => report.stretch.covers(place)) { return blockage_at(reports, place) }
+  published.first_where(known => known.stretch.covers(place))?.blockage
 }
 
 // Returns the first place after `start` where a stretch begins or has just ended. All the places up
