@@ -1,17 +1,22 @@
 // The command line. README.md describes each command.
 import cli
+import client
 import io
 import system
+import web { Http }
 import zone
+import ./feed { Feed, FeedError }
 import ./note_time { StationClock }
 import ./notebook { NotebookError, NotebookFile }
 import ./notes { Note }
 import ./script
+import ./sending
 
 // Turns reporters' road notes into public incidents and a broadcast script.
 type Command =
   | note(words: Words)  // record one note: [TIME] ROAD DIRECTION JUNCTIONS (DELAY [CAUSE] | clear)
   | add(file: cli.FileOrDash)  // record a file of notes, one on each line, each with its time
+  | send  // bring the feed at FEED_URL up to date
   | script(ScriptOptions)  // print the script for the next broadcast
 
 Command is cli.Cli
@@ -26,6 +31,7 @@ table Trouble | exit_code: u8 {
   bad_note    | 1
   bad_setup   | 2
   notebook    | 3
+  feed        | 4
 }
 
 data Failure { trouble: Trouble, message: Text }
@@ -76,12 +82,22 @@ fn add_notes(file: NotebookFile, source: Path?) {
   file.add(parsed)
 }
 
+fn send(file: NotebookFile) {
+  public = Feed.configured() catch e { fail Failure { trouble: :bad_setup, message: "{e}" } }
+  with Http = client.new_pool(quiet: true) {
+    sending.catch_up(public, file) catch FeedError(e) {
+      fail Failure { trouble: :feed, message: "the feed may be out of date: {e}" }
+    }
+  }
+}
+
 fn run(command: Command) {
   file = NotebookFile.configured() catch e { fail Failure { trouble: :bad_setup, message: "{e}" } }
   {
     match command {
       :note(words) => add_note(file, words.join(" "))
       :add(source) => add_notes(file, source.path())
+      :send => send(file)
       :script(options) => for line in script.write(file.load(), options.top) { Console.print(line) }
     }
   } catch NotebookError(e) {

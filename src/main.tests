@@ -1,11 +1,45 @@
 // These tests run the real main on a simulated machine. Each begins on 2027-03-01 at 09:00 UTC.
+import json
+import tasks
 import server/scenarios {
-  CommandResult, check_all_or_nothing, check_concurrent, read_file, run_command, write_file,
+  Behavior, CommandResult, FakeResponse, PeerRequest, Peers, check_all_or_nothing, check_concurrent,
+  checkpoint, peer_address, read_file, run_command, set_peer, set_peer_behavior, start_command,
+  wait, write_file,
 }
+import ./fake_feed { Board }
 
 with scenarios
 
-fn at_station(scene: fn()) { scenarios.run(main, autostart: false, scene) }
+shared type FakeFeed { board: Board = Board {} }
+
+FakeFeed is Peers {
+  fn respond(edit self, request: PeerRequest) -> FakeResponse {
+    if request.header("authorization") != "Bearer placeholder" {
+      return FakeResponse { status: 401 }
+    }
+
+    last = @board.log.size
+    match request.route {
+      ["GET", "incidents"] => FakeResponse {
+        body: "\{\"last_notice\":{last},\"incidents\":{@board.incidents_json()}\}",
+      }
+      ["POST", "notices"] => {
+        if request.int_at("number") != last + 1 { return FakeResponse { status: 409 } }
+        if request.body.contains("NOWHERE") { return FakeResponse { status: 422 } }
+        @board.apply(json.parse(request.body).at("notice")) catch e { panic("a bad notice: {e}") }
+        FakeResponse { status: 201 }
+      }
+      else => FakeResponse { status: 404 }
+    }
+  }
+}
+
+with Peers = FakeFeed {}
+
+fn at_station(scene: fn()) {
+  variables: [Str] = ["FEED_URL={peer_address("feed")}", "FEED_TOKEN=placeholder"]
+  scenarios.run(main, autostart: false, settings: variables, scene)
+}
 
 fn note(line: Str) { expect run_command("note {line}") == CommandResult {} }
 
@@ -105,5 +139,87 @@ test "a late note doesn't bring a cleared stretch back into the script" {
     note("08:30 M6 north J1-J4 clear")
     note("08:10 m6 nb J3-J2 20min")
     expect run_command("script") == quiet
+  })
+}
+
+// ## Sending
+
+fn sent() -> List<Text> {
+  run = run_command("send")
+  expect run.stderr == "" and run.exit_code == 0
+  run.stdout.lines().map(line => "{line}")
+}
+
+test "a morning's queues are announced, extended, merged, split and cleared" {
+  at_station(() => {
+    note("08:00 M6 north J15-J16 20min overturned lorry")
+    expect sent() == ["M6 northbound: new incident at J15-J16, 20 min, overturned lorry"]
+
+    note("08:05 M6 north J11-J12 10min")
+    note("08:10 M6 north J14-J15 25min")
+    note("08:10 M6 south J12-J16 5min")
+    expect sent() == [
+      "M6 northbound: #1 is now J14-J16, 25 min, overturned lorry",
+      "M6 northbound: new incident at J11-J12, 10 min",
+      "M6 southbound: new incident at J12-J16, 5 min",
+    ]
+
+    note("08:20 M6 north J12-J14 40min")
+    expect sent() == ["M6 northbound: #1 absorbs #3, and is now J11-J16, 40 min, overturned lorry"]
+
+    note("08:40 M6 north J12-J15 clear")
+    expect sent() == [
+      "M6 northbound: split from #1 at J15-J16, 20 min, overturned lorry",
+      "M6 northbound: #1 is now J11-J12, 10 min",
+    ]
+
+    note("08:50 M6 north J11-J16 clear")
+    expect sent() == ["M6 northbound: #1 is all clear", "M6 northbound: #6 is all clear"]
+
+    note("08:45 M6 north J13-J16 30min")
+    expect sent().is_empty()
+    expect Peers.board.postings.keys() == [4]
+  })
+}
+
+test "a rejected notice holds back its own carriageway and no other" {
+  at_station(() => {
+    note("Nowhere north J1 50min")
+    note("Nowhere north J3 50min")
+    note("M6 north J1 5min")
+    since = checkpoint()
+    run = run_command("send")
+    expect run.exit_code == 4 and run.stderr.contains("rejected a notice for NOWHERE northbound")
+    expect since.outgoing_calls("POST").size == 2
+    expect Peers.board.log == ["new 1: M6 north J1 5"]
+  })
+}
+
+test "a missing address or a bad token is reported at once" {
+  at_station(() => {
+    since = checkpoint()
+    expect run_command("FEED_URL= send").exit_code == 2
+    run = run_command("FEED_TOKEN=mistaken send")
+    expect run.exit_code == 4 and run.stderr.contains("401") and not run.stderr.contains("mistaken")
+    expect since.outgoing_calls("GET").size == 1
+  })
+}
+
+test "nothing is sent from a listing or a notebook that can't be read" {
+  at_station(() => {
+    note("M6 north J1 5min")
+    if each(true, false) {
+      set_peer_behavior("feed", Behavior {
+        path: "/incidents",
+        body: each("<html>", `{"last_notice":0}`),
+      })
+
+      expect run_command("send").exit_code == 4
+    } else {
+      write_file("data/notebook.json", "")
+      expect run_command("send").exit_code == 3
+    }
+
+    expect Peers.board.log.is_empty()
   })
 }

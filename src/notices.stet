@@ -31,8 +31,31 @@ pub data Merge { id: IncidentId, absorbs: List<IncidentId>, details: Details }
 pub data Split { parent: IncidentId, details: Details }
 pub data AllClear { id: IncidentId }
 
+pub Details is Json
 pub Incident is Json
 pub Notice is Json { tag = :member("type") }
+
+Details is Shown {
+  fn text(self) -> Text {
+    summary = "{Stretch { from: @from, to: @to }}, {@delay_minutes} min"
+    if @cause is some(cause) { "{summary}, {cause}" } else { summary }
+  }
+}
+
+pub Notice is Shown {
+  fn text(self) -> Text {
+    match self {
+      :new(new) => "new incident at {new.details}"
+      :update(update) => "#{update.id} is now {update.details}"
+      :merge(merge) => {
+        absorbed = merge.absorbs.map(id => "#{id}").join(" and ")
+        "#{merge.id} absorbs {absorbed}, and is now {merge.details}"
+      }
+      :split(split) => "split from #{split.parent} at {split.details}"
+      :all_clear(all_clear) => "#{all_clear.id} is all clear"
+    }
+  }
+}
 
 // One carriageway's notices, which have to be sent in this order.
 pub data Batch { carriageway: Carriageway, notices: List<Notice> }

@@ -1,0 +1,51 @@
+// The public feed's HTTP API, which README.md describes.
+import error
+import json { Json }
+import web
+import ./notices { Incident, Notice }
+
+pub type Feed { api: web.Client }
+
+// The client has no `retry`, since a notice may no longer be true by the time that it's sent again.
+pub fn Feed.configured() -> Feed {
+  Feed { api: web.from_env(url: "FEED_URL", bearer: "FEED_TOKEN") }
+}
+
+pub type FeedError =
+  | unavailable(Text)  // Trying again may help. A notice may or may not have been published.
+  | rejected(Text)     // The feed won't take this notice, but may take others.
+  | unusable(Text)     // Nothing will work until someone steps in, as for a bad token.
+
+pub FeedError is Shown {
+  fn text(self) -> Text {
+    match self {
+      :unavailable(message) | :rejected(message) | :unusable(message) => message
+    }
+  }
+}
+
+// The live incidents, as they stand after the notice with that number.
+pub data Listing { last_notice: Size, incidents: List<Incident> }
+
+Listing is Json
+
+pub fn Feed.listing(self) -> Listing {
+  call = web.Request { headers: [("cache-control", "no-cache")] }
+  @api.request("/incidents", call).parse_json<Listing>() catch e { fail classify(e) }
+}
+
+data Submission is Json { number: Int, notice: Notice }
+
+// The feed takes a notice only if its number is the next one. So one that was planned from an old
+// listing is refused, whether it's a repeat, a slow call that was given up on, or another run's.
+pub fn Feed.publish(self, number: Int, notice: Notice) {
+  _ = @api.post("/notices", :json(json.encode(Submission { number, notice }))) catch e {
+    if e.code is "400" | "413" | "422" { fail FeedError.rejected(e.operator_message()) }
+    fail classify(e)
+  }
+}
+
+fn classify(e: error.Error) -> FeedError {
+  message = e.operator_message()
+  if e.code is "401" | "403" | "404" { :unusable(message) } else { :unavailable(message) }
+}
