@@ -223,3 +223,112 @@ test "nothing is sent from a listing or a notebook that can't be read" {
     expect Peers.board.log.is_empty()
   })
 }
+
+// ## Gaps, faults and races
+
+test "after a gap, only what is still true is sent" {
+  at_station(() => {
+    note("08:00 M6 north J1-J2 10min")
+    note("08:00 A1 south J7 5min")
+    expect sent().size == 2
+
+    set_peer("feed", each(:down, :stall, :status(503)))
+    for line in [
+      "08:10 M42 east J3 60min",
+      "08:10 M6 north J2-J3 20min",
+      "08:20 M6 north J3-J4 30min",
+      "08:30 A1 south J7 clear",
+      "08:30 M42 east J3 clear",
+    ] {
+      note(line)
+      expect run_command("send").exit_code == 4
+    }
+
+    set_peer("feed", :ok)
+    expect sent().size == 2
+    expect Peers.board.log[2..] == ["update 1: M6 north J1-J4 30", "all_clear 2"]
+  })
+}
+
+test "a queue that clears while its notice waits its turn is never announced" {
+  at_station(() => {
+    note("08:00 M6 north J1 30min")
+    note("08:00 A1 south J7 5min")
+    set_peer_behavior("feed", Behavior { path: "/notices", delay: 5s })
+    sender = start_command("send")
+    wait(2s)
+    note("A1 south J7 clear")
+    expect sender.wait_for_exit(1m) == 0
+    expect Peers.board.log == ["new 1: M6 north J1 30"]
+  })
+}
+
+test "a notice whose reply is lost isn't published again" {
+  at_station(() => {
+    note("08:00 M6 north J1 30min")
+    set_peer_behavior("feed", Behavior { path: "/notices", delay: 20s })
+    expect run_command("send").exit_code == 0
+    wait(1m)
+    expect Peers.board.log == ["new 1: M6 north J1 30"]
+  })
+}
+
+test "a notice that was stuck on its way can't overwrite newer ones" {
+  at_station(() => {
+    note("08:00 M6 north J1 30min")
+    set_peer_behavior("feed", Behavior { path: "/notices", response: :late(25s) })
+    expect run_command("send").exit_code == 4
+
+    set_peer_behavior("feed", Behavior { path: "/notices" })
+    note("08:10 M6 north J1-J2 10min")
+    expect sent().size == 1
+    wait(1m)
+    expect Peers.board.log == ["new 1: M6 north J1-J2 10"]
+  })
+}
+
+// Leaves one notice of each kind due.
+fn prepare_every_kind() {
+  note("08:00 M6 north J1-J6 30min")
+  note("08:00 M6 south J1-J2 20min")
+  note("08:00 M6 south J3-J4 20min")
+  note("08:00 A1 north J9 5min")
+  expect sent().size == 4
+
+  note("08:10 M6 north J3-J4 clear")
+  note("08:10 M6 south J2-J3 20min")
+  note("08:10 A1 north J9 clear")
+  note("08:10 A1 north J2 10min")
+}
+
+fn expect_every_kind_once() {
+  wait(1m)
+  expect Peers.board.log[4..] == [
+    "split 5 from 1: M6 north J4-J6 30",
+    "update 1: M6 north J1-J3 30",
+    "merge 2+3: M6 south J1-J4 20",
+    "new 8: A1 north J2 10",
+    "all_clear 4",
+  ]
+}
+
+test "whatever fails, each notice is published once and in order" {
+  at_station(() => {
+    prepare_every_kind()
+    run = simulate(() => run_command("send"))
+    if run.exit_code != 0 { _ = sent() }
+    expect_every_kind_once()
+  })
+}
+
+test "several desks can send at once over a bad connection" {
+  at_station(() => {
+    prepare_every_kind()
+    set_peer("feed", :flaky(30))
+    _ = simulate(only: [], () => tasks.map_index(3, _ => run_command("send")))
+
+    set_peer("feed", :ok)
+    _ = sent()
+    expect_every_kind_once()
+  })
+}
