@@ -3,6 +3,7 @@ import cli
 import client
 import io
 import system
+import tasks
 import web { Http }
 import zone
 import ./feed { Feed, FeedError }
@@ -16,10 +17,16 @@ import ./sending
 type Command =
   | note(words: Words)  // record one note: [TIME] ROAD DIRECTION JUNCTIONS (DELAY [CAUSE] | clear)
   | add(file: cli.FileOrDash)  // record a file of notes, one on each line, each with its time
-  | send  // bring the feed at FEED_URL up to date
+  | send(SendOptions)  // bring the feed at FEED_URL up to date
   | script(ScriptOptions)  // print the script for the next broadcast
 
 Command is cli.Cli
+
+data SendOptions is cli.Cli {
+  every: Interval?,  // keep running, and send again after this long, as in 30s
+}
+
+type Interval = Duration where it > 0s, "must be more than 0s"
 
 data ScriptOptions is cli.Cli {
   top: script.ItemLimit = 5,  // how many delays to read out
@@ -82,12 +89,34 @@ fn add_notes(file: NotebookFile, source: Path?) {
   file.add(parsed)
 }
 
-fn send(file: NotebookFile) {
+fn send(file: NotebookFile, interval: Interval?) {
   public = Feed.configured() catch e { fail Failure { trouble: :bad_setup, message: "{e}" } }
   with Http = client.new_pool(quiet: true) {
+    if interval is some(pause) { return keep_sending(public, file, pause) }
     sending.catch_up(public, file) catch FeedError(e) {
       fail Failure { trouble: :feed, message: "the feed may be out of date: {e}" }
     }
+  }
+}
+
+// Runs until it's stopped. A failure is reported when it begins or changes, and not at every try.
+fn keep_sending(public: Feed, file: NotebookFile, pause: Interval) {
+  var last_problem: Text? = none
+  loop {
+    var problem: Text? = none
+    sending.catch_up(public, file) catch e {
+      problem = match e {
+        FeedError(reason) => "the feed may be out of date: {reason}"
+        NotebookError(reason) => reason.message
+      }
+    }
+
+    if problem != last_problem {
+      io.print_error("bulletin: {problem else "the feed is up to date again"}")
+    }
+
+    last_problem = problem
+    if tasks.sleep(pause) is not :woke { return }
   }
 }
 
@@ -97,7 +126,7 @@ fn run(command: Command) {
     match command {
       :note(words) => add_note(file, words.join(" "))
       :add(source) => add_notes(file, source.path())
-      :send => send(file)
+      :send(options) => send(file, options.every)
       :script(options) => for line in script.write(file.load(), options.top) { Console.print(line) }
     }
   } catch NotebookError(e) {

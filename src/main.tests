@@ -83,7 +83,13 @@ test "bad lines are all named, and nothing is recorded" {
 
 test "a bad command line, file or time zone exits with 2" {
   at_station(() => {
-    for arguments in ["", "note", "add missing", "TZ=Nowhere/Land note M6 north J1 5min"] {
+    for arguments in [
+      "",
+      "note",
+      "add missing",
+      "send --every 0s",
+      "TZ=Nowhere/Land note M6 north J1 5min",
+    ] {
       expect run_command(arguments).exit_code == 2
     }
   })
@@ -284,6 +290,25 @@ test "a notice that was stuck on its way can't overwrite newer ones" {
     expect sent().size == 1
     wait(1m)
     expect Peers.board.log == ["new 1: M6 north J1-J2 10"]
+  })
+}
+
+test "with --every, it catches up by itself when the connection returns" {
+  at_station(() => {
+    set_peer("feed", :down)
+    sender = start_command("send --every 30s")
+    note("08:00 M6 north J1 30min")
+    note("08:00 A1 south J7 5min")
+    wait(2m)
+    note("A1 south J7 clear")
+    set_peer("feed", :ok)
+    wait(2m)
+
+    expect sender.stdout() == "M6 northbound: new incident at J1, 30 min\n"
+    messages = sender.stderr()
+    expect messages.lines().size == 2 and messages.ends_with("the feed is up to date again\n")
+    expect Peers.board.log == ["new 1: M6 north J1 30"]
+    sender.signal(:kill)
   })
 }
 
