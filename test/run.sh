@@ -1,6 +1,7 @@
 #!/bin/sh
 # Tests the output and exit codes of the built program, $PROGRAM. It runs in an empty folder.
 set -eu
+. "$(dirname "$0")/start_feed.sh"
 
 # Runs a command, saves what it prints in the files out and err, and checks its exit code.
 expect_exit() {
@@ -21,6 +22,13 @@ expect_text() {
 expect_exit 0 "$PROGRAM" note M6 north J14-J16 25min overturned lorry
 expect_exit 0 "$PROGRAM" script
 expect_text out 'between junctions 14 and 16: overturned lorry'
+
+expect_exit 0 "$PROGRAM" send
+expect_text out 'new incident at J14-J16, 25 min'
+
+expect_exit 0 "$PROGRAM" note M6 north J14-J16 clear
+expect_exit 0 "$PROGRAM" send
+expect_text out '#1 is all clear'
 
 expect_exit 1 "$PROGRAM" note M6 north J14-J16
 expect_text err 'expected a delay'
