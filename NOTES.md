@@ -15,3 +15,19 @@
 5. The public is never told that a stretch is clear unless a reporter said so, even between two notices.
 6. The script gives the worst delays first.
 7. A note that was accepted is never lost.
+
+## Other rules
+- A stretch includes the junctions at its ends. So J1-J2 meets J2-J3 but not J3-J4, and clearing J2 alone splits J1-J3.
+- At each place, the newest note gives the delay, and the longer delay wins a tie. A cause lasts until another is given or the place clears.
+- A queue's delay is its worst part's, and not a sum. Its cause is that part's, or another part's if that has none.
+- Any name is a road. Case and extra spaces are ignored, and it's shown in capitals.
+- Junctions may come in either order, but must rise clockwise and fall anticlockwise, so that J30-J2 isn't taken for the whole ring.
+- A note is refused if its time is in the future, if a clock change puts its time in doubt, or if anything follows "clear".
+- A merge keeps the oldest incident's id. In a split, the part at the lowest junctions keeps it.
+- A stretch that clears and blocks again between two sends is still the same incident.
+- The carriageway with the worst delay to announce is sent first. On each, a part is split off before its parent shrinks, and all-clears come last.
+- Where no note says anything, an incident on the feed stands. The script comes from the notes alone.
+- `send` gives up at its fourth failed call, or at once on a 401, 403 or 404. A rejected notice holds back only its own carriageway.
+- A notice counts as sent once its call has left. If that call is held up, and nothing else is published meanwhile, the feed may still take it after the road has changed. The next `send` puts that right.
+- `send` prints only the notices that the feed confirmed, so not one whose reply was lost.
+- In the script, equal delays are in order of road, direction and junction.
