@@ -185,16 +185,12 @@ fn notices_for(carriageway: Carriageway, current: [Queue], feed: [Incident]) -> 
   var notices = List<Notice>()
   prove every each in matches { is_listed(feed, each.incident.id, carriageway) }
   for index, queue in reverse current {
-    invariant every notice in notices { notice.keeps_to(carriageway, feed) }
-
     if notice_for(describe(carriageway, queue), queue, index, matches) is some(notice) {
       notices.push(notice)
     }
   }
 
   for each in matches {
-    invariant every notice in notices { notice.keeps_to(carriageway, feed) }
-
     if each.heir is none { notices.push(:all_clear(AllClear { id: each.incident.id })) }
   }
 

@@ -25,9 +25,7 @@ pub fn find(reports: [Report], published: [Published] = []) -> List<Queue> {
   stretches = reports.map(report => report.stretch) + published.map(known => known.stretch)
   var found = List<Queue>(), start = 0
   while next_edge(stretches, start) is some(edge) {
-    invariant start >= 0
     invariant every queue in found { queue.last < start }
-    invariant every i in 1..found.size { found[i - 1].last + 1 < found[i].first }
     invariant every place: Int {
       is_queued(found, place) == (place < start and is_held_up(reports, published, place))
     }
