@@ -10,7 +10,8 @@ import ./fake_feed { Board }
 
 with scenarios
 
-shared type FakeFeed { board: Board = Board {} }
+// A cache stands in front of the feed, and repeats its last listing unless it's told not to.
+shared type FakeFeed { board: Board = Board {}, cached_listing: Text? = none }
 
 FakeFeed is Peers {
   fn respond(edit self, request: PeerRequest) -> FakeResponse {
@@ -20,8 +21,14 @@ FakeFeed is Peers {
 
     last = @board.log.size
     match request.route {
-      ["GET", "incidents"] => FakeResponse {
-        body: "\{\"last_notice\":{last},\"incidents\":{@board.incidents_json()}\}",
+      ["GET", "incidents"] => {
+        if @cached_listing is some(cached) and request.header("cache-control") != "no-cache" {
+          return FakeResponse { body: cached }
+        }
+
+        body = "\{\"last_notice\":{last},\"incidents\":{@board.incidents_json()}\}"
+        @cached_listing = body
+        FakeResponse { body }
       }
       ["POST", "notices"] => {
         if request.int_at("number") != last + 1 { return FakeResponse { status: 409 } }
@@ -201,6 +208,35 @@ test "a rejected notice holds back its own carriageway and no other" {
   })
 }
 
+test "a rejected notice isn't tried again when the run has to plan afresh" {
+  at_station(() => {
+    note("08:00 Nowhere north J1 50min")
+    note("08:00 M6 north J1 5min")
+    set_peer_behavior("feed", Behavior { path: "/notices", delay: 5s })
+    since = checkpoint()
+    sender = start_command("send")
+    wait(2s)
+    note("M6 north J1-J2 10min")
+    expect sender.wait_for_exit(1m) == 4
+    expect since.outgoing_calls("POST").size == 2
+    expect sender.stderr().count("rejected a notice for NOWHERE northbound") == 1
+    expect Peers.board.log == ["new 1: M6 north J1-J2 10"]
+  })
+}
+
+test "a notice is tried four times if that may help, and otherwise once" {
+  at_station(() => {
+    note("M6 north J1 5min")
+    status = each(400, 401, 403, 404, 409, 413, 422, 429, 500)
+    set_peer_behavior("feed", Behavior { path: "/notices", response: :status(status) })
+    since = checkpoint()
+    run = run_command("send")
+    expect run.exit_code == 4 and run.stdout == ""
+    expect since.outgoing_calls("POST").size == if status is 409 | 429 | 500 { 4 } else { 1 }
+    expect run.stderr.contains("rejected a notice") == (status is 400 | 413 | 422)
+  })
+}
+
 test "a missing address or a bad token is reported at once" {
   at_station(() => {
     since = checkpoint()
@@ -266,6 +302,45 @@ test "a queue that clears while its notice waits its turn is never announced" {
     note("A1 south J7 clear")
     expect sender.wait_for_exit(1m) == 0
     expect Peers.board.log == ["new 1: M6 north J1 30"]
+  })
+}
+
+test "a note that comes in while the listing is on its way goes out in the same run" {
+  at_station(() => {
+    note("08:00 M6 north J1 30min")
+    expect sent().size == 1
+
+    set_peer_behavior("feed", Behavior { path: "/incidents", delay: 5s })
+    sender = start_command("send")
+    wait(2s)
+    note("M6 north J1 clear")
+    expect sender.wait_for_exit(1m) == 0
+    expect Peers.board.log[1..] == ["all_clear 1"]
+  })
+}
+
+test "a desk with a slow listing doesn't undo what another has sent meanwhile" {
+  at_station(() => {
+    note("08:00 M6 north J1 30min")
+    expect sent().size == 1
+
+    // The listing is made after the other desk's notices, or before them.
+    set_peer_behavior(
+      "feed",
+      each(
+        Behavior { path: "/incidents", response: :slow(5s) },
+        Behavior { path: "/incidents", send_duration: 5s },
+      ),
+    )
+    slow_desk = start_command("send")
+    wait(1s)
+    set_peer_behavior("feed", Behavior { path: "/incidents" })
+    note("M6 north J1 clear")
+    note("M6 north J5 10min")
+    expect sent().size == 2 and slow_desk.exit_code() is none
+
+    expect slow_desk.wait_for_exit(1m) == 0 and slow_desk.stdout() == ""
+    expect Peers.board.log[1..] == ["new 2: M6 north J5 10", "all_clear 1"]
   })
 }
 
