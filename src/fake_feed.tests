@@ -2,7 +2,14 @@
 // program.
 import json
 
-pub data Posting { carriageway: Text, from: Int, to: Int, delay: Int, details_json: Text }
+pub data Posting {
+  carriageway: Text,
+  from: Int,
+  to: Int,
+  delay: Int,
+  cause: Text?,
+  details_json: Text,
+}
 
 fn posting_in(notice: json.Node) -> Posting {
   details = notice.at("details")
@@ -11,6 +18,7 @@ fn posting_in(notice: json.Node) -> Posting {
     from: junction_number(details.at("from").text()),
     to: junction_number(details.at("to").text()),
     delay: details.at("delay_minutes").int(),
+    cause: details.get("cause").map(cause => cause.text()),
     details_json: details.json(),
   }
 }
@@ -18,7 +26,8 @@ fn posting_in(notice: json.Node) -> Posting {
 fn junction_number(text: Str) -> Int { text[1..].to_int() else panic("tests use plain numbers") }
 
 pub fn Posting.summary(self) -> Text {
-  if @from == @to { "J{@from} {@delay}" } else { "J{@from}-J{@to} {@delay}" }
+  junctions = if @from == @to { "J{@from}" } else { "J{@from}-J{@to}" }
+  if @cause is some(cause) { "{junctions} {@delay} {cause}" } else { "{junctions} {@delay}" }
 }
 
 // `log` has a line for each notice. An incident's id is the number of the notice that began it.

@@ -36,6 +36,17 @@ test "a queue that grows, shrinks or eases is updated, and one that's the same i
   expect changes(queue, [blocked(1, 2, 3, 20)]).is_empty()
 }
 
+test "a cause that is added, changed or dropped is sent, even if nothing else has changed" {
+  earlier: Cause? = each(none, "crash", "flood")
+  later: Cause? = each(none, "crash", "flood")
+  sent = changes([blocked(0, 2, 4, 20, earlier)], [cleared(1, 2, 4), blocked(2, 2, 4, 20, later)])
+  if later == earlier {
+    expect sent.is_empty()
+  } else {
+    expect sent == ["update 1: J2-J4 20 {later else ""}".trim()]
+  }
+}
+
 test "incidents that meet merge into the oldest" {
   apart = [blocked(0, 1, 2, 10), blocked(0, 4, 4, 30), blocked(0, 6, 7, 10)]
   expect changes(apart, [blocked(1, 2, 3, 15), blocked(0, 3, 6, 15)]) == ["merge 1+2+3: J1-J7 30"]
@@ -102,8 +113,8 @@ test "however the connection is cut, the feed follows a simple model" (rounds: L
     for notice in notices.first_items(round.cut_after else notices.size) {
       before = board
       post(edit board, notice)
-      for cell, delay in strip {
-        if delay == 0 or not shows(before, name, cell) { continue }
+      for cell, truth in strip {
+        if truth.delay == 0 or not shows(before, name, cell) { continue }
 
         // A blockage that the public knows of stays on the feed, and isn't announced again.
         expect shows(board, name, cell)

@@ -1,7 +1,10 @@
 import ./samples { Call, blocked, cleared, model_queues }
 
 fn described(reports: [Report]) -> List<Text> {
-  find(reports).map(queue => "{queue.stretch()} {queue.blockage.delay_minutes}")
+  find(reports).map(queue => {
+    summary = "{queue.stretch()} {queue.blockage.delay_minutes}"
+    if queue.blockage.cause is some(cause) { "{summary} {cause}" } else { summary }
+  })
 }
 
 test "queues that overlap or meet are one, with the worst delay" {

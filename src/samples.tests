@@ -52,32 +52,57 @@ pub fn places() -> List<Int> {
   found
 }
 
+// The delay is 0 where the road is clear.
+pub data Cell { delay: Int = 0, cause: Text? = none }
+
 // A model that shares nothing with the program. It paints the calls in time order onto a strip with
-// a cell for each junction and each gap. A cell holds its delay, or 0 if it's clear.
-pub fn model_strip(calls: [Call]) -> List<Int> {
-  var strip = List.filled(22, 0)
-  for call in calls.sorted_by(call => (call.minute, call.sight is :clear, call.severity)) {
-    for cell in 2 * call.from..=2 * (call.from + call.length) {
-      strip[cell] = if call.sight is :clear { 0 } else { 10 * (call.severity + 1) }
+// a cell for each junction and each gap.
+pub fn model_strip(calls: [Call]) -> List<Cell> {
+  var strip = List.filled(22, Cell {})
+  in_order =
+    calls.sorted_by(call => (call.minute, call.sight is :clear, call.severity, call.sight.name))
+  for call in in_order {
+    for edit cell in strip[2 * call.from..=2 * (call.from + call.length)] {
+      cell.delay = if call.sight is :clear { 0 } else { 10 * (call.severity + 1) }
+      match call.sight {
+        :clear => cell.cause = none
+        :queue => {}
+        :crash | :flood => cell.cause = "{call.sight.name}"
+      }
     }
   }
 
   strip
 }
 
-// Each run of blocked cells, as in "J1-J3 20".
-pub fn model_queues(calls: [Call]) -> List<Text> {
-  var found = List<Text>(), start = 0, worst = 0
-  for cell, delay in model_strip(calls) {
-    if delay > 0 {
-      if worst == 0 { start = cell }
-      worst = max(worst, delay)
-    } else if worst > 0 {
-      (from, to) = (start / 2, cell / 2)
-      found.push(if from == to { "J{from} {worst}" } else { "J{from}-J{to} {worst}" })
-      worst = 0
+// A run of blocked cells, from one junction to another.
+pub data Run { from: Int, to: Int, delay: Int, cause: Text? }
+
+pub fn model_runs(calls: [Call]) -> List<Run> {
+  var found = List<Run>(), start = 0, worst = Cell {}
+  for index, cell in model_strip(calls) {
+    if cell.delay > 0 {
+      if worst.delay == 0 { start = index }
+      if cell.cause is not none and (cell.delay > worst.delay or worst.cause is none) {
+        worst.cause = cell.cause
+      }
+
+      worst.delay = max(worst.delay, cell.delay)
+    } else if worst.delay > 0 {
+      found.push(Run { from: start / 2, to: index / 2, delay: worst.delay, cause: worst.cause })
+      worst = Cell {}
     }
   }
 
   found
+}
+
+// Each run, as in "J1-J3 20 crash".
+pub fn model_queues(calls: [Call]) -> List<Text> {
+  model_runs(calls).map(run => {
+    var line = if run.from == run.to { "J{run.from}" } else { "J{run.from}-J{run.to}" }
+    line.add(" {run.delay}")
+    if run.cause is some(cause) { line.add(" {cause}") }
+    line
+  })
 }
