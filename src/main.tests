@@ -111,6 +111,14 @@ test "a damaged notebook is reported and left alone" {
   })
 }
 
+test "a notebook that can't be opened isn't taken for an empty one" {
+  at_station(() => {
+    write_file("data/notebook.json/stray", "")
+    run = run_command(each("script", "send", "note M6 north J1 10min"))
+    expect run.exit_code == 3 and run.stdout == ""
+  })
+}
+
 test "two reporters can add notes at once" {
   at_station(() => check_concurrent("note 08:00 M6 north J1 10min", "note 08:00 M6 north J2 5min"))
 }

@@ -30,3 +30,12 @@ test "a stretch is the same from either end" {
   expect "{Stretch.between(junction("J9a"), junction("J12"))}" == "J9A-J12"
   expect "{Stretch.between(junction("J3"), junction("J3"))}" == "J3"
 }
+
+// A saved name is put in capitals again as it's read, and mustn't become another road's.
+test "a road's name reads back from its text, whatever letter it has" {
+  for code in 0..0x20000 {
+    letter = Char.of(u32(code)) else continue
+    road = Road.read("A{letter}") else continue
+    expect Road.read("{road}") == road
+  }
+}
