@@ -36,10 +36,54 @@ pub spec fn is_blocked(reports: [Report], place: Int) -> Bool {
   }
 }
 
+// This report is of a blockage here, and nobody has seen the place clear since.
+spec fn Report.stands(self, reports: [Report], place: Int) -> Bool {
+  @condition is :blocked(_) and @stretch.covers(place) and not is_cleared_since(reports, place, @at)
+}
+
+spec fn Report.delay(self) -> Int {
+  if @condition is :blocked(seen) { seen.delay_minutes } else { 0 }
+}
+
+spec fn Report.cause(self) -> Cause? {
+  if @condition is :blocked(seen) { seen.cause } else { none }
+}
+
+// The newest report that stands gives this delay, or the longest if several are as new.
+pub spec fn is_latest_delay(reports: [Report], place: Int, delay: Int) -> Bool {
+  any newest in reports {
+    newest.stands(reports, place) and newest.delay() == delay and every other in reports {
+      if other.stands(reports, place) {
+        other.at < newest.at or (other.at == newest.at and other.delay() <= delay)
+      }
+    }
+  }
+}
+
+// Of the reports that stand and give a cause, the newest gives this one. It's none if none does.
+pub spec fn is_latest_cause(reports: [Report], place: Int, cause: Cause?) -> Bool {
+  if cause is none {
+    return every report in reports {
+      if report.stands(reports, place) { report.cause() is none }
+    }
+  }
+
+  any newest in reports {
+    newest.stands(reports, place) and newest.cause() == cause and every other in reports {
+      if other.stands(reports, place) and other.cause() is not none {
+        (other.at, other.delay(), other.cause() else "")
+          <= (newest.at, newest.delay(), cause else "")
+      }
+    }
+  }
+}
+
 // Returns what blocks this place. The newest report gives the delay, and the newest that has a
 // cause gives that, since a caller who updates a queue seldom repeats it.
 pub fn blockage_at(reports: [Report], place: Int) -> Blockage? {
   claim (result is not none) == is_blocked(reports, place)
+  claim if result is some(blockage) { is_latest_delay(reports, place, blockage.delay_minutes) }
+  claim if result is some(blockage) { is_latest_cause(reports, place, blockage.cause) }
 
   last_clear = reports
     .filter(report => report.condition is :clear and report.stretch.covers(place))
@@ -47,7 +91,19 @@ pub fn blockage_at(reports: [Report], place: Int) -> Blockage? {
     .max()
 
   var standing = List<(Moment, Blockage)>()
-  for report in reports {
+  for index, report in reports {
+    invariant every entry in standing {
+      any each in reports {
+        each.stands(reports, place) and each.at == entry.0 and each.condition == :blocked(entry.1)
+      }
+    }
+
+    invariant every each in reports[..index] {
+      if each.stands(reports, place) {
+        any entry in standing { each.at == entry.0 and each.condition == :blocked(entry.1) }
+      }
+    }
+
     if not report.stretch.covers(place) { continue }
     if last_clear is some(cleared_at) and cleared_at >= report.at { continue }
     if report.condition is :blocked(blockage) { standing.push((report.at, blockage)) }
@@ -87,6 +143,15 @@ pub fn record(edit reports: List<Report>, report: Report) {
       == is_cleared_since(old reports + [report], place, since)
   }
 
+  // Nor does it change any place's delay or cause.
+  claim every place: Int, delay: Int {
+    is_latest_delay(reports, place, delay) == is_latest_delay(old reports + [report], place, delay)
+  }
+
+  claim every place: Int, cause: Cause? {
+    is_latest_cause(reports, place, cause) == is_latest_cause(old reports + [report], place, cause)
+  }
+
   // **A late-arriving older note never reopens a cleared stretch.**
   claim every place: Int {
     if is_cleared_since(old reports, place, report.at) and not is_blocked(old reports, place) {
@@ -97,4 +162,10 @@ pub fn record(edit reports: List<Report>, report: Report) {
   if reports.any(known => known == report or known.supersedes(report)) { return }
   reports.retain(known => not report.supersedes(known))
   reports.push(report)
+}
+
+// Two places that are in just the same reports have the same blockage.
+pub proof fn same_reports_same_blockage(reports: [Report], one: Int, other: Int) {
+  require every report in reports { report.stretch.covers(one) == report.stretch.covers(other) }
+  claim blockage_at(reports, one) == blockage_at(reports, other)
 }
