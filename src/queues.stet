@@ -1,5 +1,10 @@
 // Joins the blocked places of one carriageway into queues.
-import ./reports { Blockage, Report, blockage_at, is_blocked }
+part proofs/queues
+
+import ./reports {
+  Blockage, Report, blockage_at, is_blocked, is_latest_cause, is_latest_delay,
+  same_reports_same_blockage,
+}
 import ./roads { Place, Stretch }
 
 // An unbroken run of blocked places.
@@ -22,6 +27,16 @@ pub fn find(reports: [Report], published: [Published] = []) -> List<Queue> {
   // Queues that meet are one queue.
   claim every i in 1..result.size { result[i - 1].last + 1 < result[i].first }
 
+  // Each is a whole run of places, with the delay and cause that they have between them.
+  claim every queue in result { queue.is_current(reports, published) }
+
+  // No delay is played down or added up, and no cause is made up.
+  claim every queue in result {
+    sums_up(queue.blockage, reports, published, queue.first, queue.last)
+  } by {
+    joining_keeps_worst(reports, published, queue.first, queue.last)
+  }
+
   stretches = reports.map(report => report.stretch) + published.map(known => known.stretch)
   var found = List<Queue>(), start = 0
   while next_edge(stretches, start) is some(edge) {
@@ -30,7 +45,29 @@ pub fn find(reports: [Report], published: [Published] = []) -> List<Queue> {
       is_queued(found, place) == (place < start and is_held_up(reports, published, place))
     }
 
+    invariant every queue in found {
+      blockage_over(reports, published, queue.first, queue.last) == queue.blockage
+    }
+
+    invariant every queue in found {
+      not is_held_up(reports, published, queue.first - 1)
+        and (queue.last + 1 == start or not is_held_up(reports, published, queue.last + 1))
+    }
+
+    invariant every j in 0..found.size {
+      every i in 0..j { found[i].last + 1 < found[j].first }
+    }
+
     if hold_up_at(reports, published, start) is some(blockage) {
+      prove every place in start..edge { hold_up_at(reports, published, place) == blockage } by {
+        same_stretches_same_hold_up(reports, published, start, place)
+      }
+
+      proof level_piece(reports, published, start, start, edge - 1, blockage)
+      proof if found.last() is some(previous) {
+        level_piece(reports, published, previous.first, start, edge - 1, blockage)
+      }
+
       append(edit found, Queue { first: start, last: edge - 1, blockage })
     }
 
@@ -44,13 +81,72 @@ pub spec fn is_queued(queues: [Queue], place: Int) -> Bool {
   any queue in queues { queue.covers(place) }
 }
 
-spec fn is_held_up(reports: [Report], published: [Published], place: Int) -> Bool {
+pub spec fn is_held_up(reports: [Report], published: [Published], place: Int) -> Bool {
   is_blocked(reports, place)
     or (any known in published { known.stretch.covers(place) }
       and every report in reports { not report.stretch.covers(place) })
 }
 
+// The queue is held up from end to end, has open road on both sides, and has the right blockage.
+pub spec fn Queue.is_current(self, reports: [Report], published: [Published]) -> Bool {
+  every place in @first..=@last { is_held_up(reports, published, place) }
+    and not is_held_up(reports, published, @first - 1)
+    and not is_held_up(reports, published, @last + 1)
+    and blockage_over(reports, published, @first, @last) == @blockage
+}
+
+// Joins what holds up each of these places, one at a time. It's none if any of them is open.
+spec fn blockage_over(
+  reports: [Report],
+  published: [Published],
+  first: Place,
+  last: Place,
+) -> Blockage? {
+  decreases last
+
+  here = try hold_up_at(reports, published, last)
+  if last <= first {
+    here
+  } else {
+    joined(try blockage_over(reports, published, first, last - 1), here)
+  }
+}
+
+// The delay is the worst at any of these places. The cause is one of theirs, if they have any.
+spec fn sums_up(
+  whole: Blockage,
+  reports: [Report],
+  published: [Published],
+  first: Place,
+  last: Place,
+) -> Bool {
+  every place in first..=last {
+    hold_up_at(reports, published, place) is some(here)
+      and here.delay_minutes <= whole.delay_minutes
+      and (here.cause is none or whole.cause is not none)
+  }
+    and any place in first..=last {
+      hold_up_at(reports, published, place) is some(here)
+        and here.delay_minutes == whole.delay_minutes
+    }
+    and any place in first..=last {
+      hold_up_at(reports, published, place) is some(here) and here.cause == whole.cause
+    }
+}
+
 fn hold_up_at(reports: [Report], published: [Published], place: Int) -> Blockage? {
+  claim (result is not none) == is_held_up(reports, published, place)
+
+  // Wherever a note speaks, it overrules the feed.
+  claim if result is some(blockage) {
+    if is_blocked(reports, place) {
+      is_latest_delay(reports, place, blockage.delay_minutes)
+        and is_latest_cause(reports, place, blockage.cause)
+    } else {
+      any known in published { known.stretch.covers(place) and known.blockage == blockage }
+    }
+  }
+
   if reports.any(report => report.stretch.covers(place)) { return blockage_at(reports, place) }
   published.first_where(known => known.stretch.covers(place))?.blockage
 }
