@@ -12,7 +12,15 @@ Notebook is Json { is_saved = true }
 
 pub fn Notebook.new() -> Notebook { Notebook { pages: Map() } }
 
-pub fn Notebook.carriageways(self) -> List<Carriageway> { @pages.keys() }
+pub fn Notebook.carriageways(self) -> List<Carriageway> {
+  // Each that has a report is there, and none is there twice.
+  claim every carriageway: Carriageway { @page(carriageway).is_empty() or result.has(carriageway) }
+  claim every j in 0..result.size {
+    every i in 0..j { result[i] != result[j] }
+  }
+
+  @pages.keys()
+}
 
 pub fn Notebook.page(self, carriageway: Carriageway) -> [Report] {
   if @pages.get(carriageway) is some(page) { page } else { [] }

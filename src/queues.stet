@@ -25,7 +25,7 @@ pub fn find(reports: [Report], published: [Published] = []) -> List<Queue> {
   }
 
   // Queues that meet are one queue.
-  claim every i in 1..result.size { result[i - 1].last + 1 < result[i].first }
+  claim are_apart(result)
 
   // Each is a whole run of places, with the delay and cause that they have between them.
   claim every queue in result { queue.is_current(reports, published) }
@@ -54,9 +54,7 @@ pub fn find(reports: [Report], published: [Published] = []) -> List<Queue> {
         and (queue.last + 1 == start or not is_held_up(reports, published, queue.last + 1))
     }
 
-    invariant every j in 0..found.size {
-      every i in 0..j { found[i].last + 1 < found[j].first }
-    }
+    invariant are_apart(found)
 
     if hold_up_at(reports, published, start) is some(blockage) {
       prove every place in start..edge { hold_up_at(reports, published, place) == blockage } by {
@@ -75,6 +73,13 @@ pub fn find(reports: [Report], published: [Published] = []) -> List<Queue> {
   }
 
   found
+}
+
+// They're in order along the road, with open road between any two.
+pub spec fn are_apart(queues: [Queue]) -> Bool {
+  every j in 0..queues.size {
+    every i in 0..j { queues[i].last + 1 < queues[j].first }
+  }
 }
 
 pub spec fn is_queued(queues: [Queue], place: Int) -> Bool {
