@@ -2,10 +2,12 @@
 //
 // There's no backlog of notices. They come only from comparing the feed with what's true now, so
 // whatever came and went during a gap in the connection is never mentioned.
+part proofs/notices
+
 import json { Json }
 import ./notebook { Notebook }
-import ./queues { Published, Queue }
-import ./reports { Blockage, Cause, Minutes }
+import ./queues { Published, Queue, is_held_up }
+import ./reports { Blockage, Cause, Minutes, Report, is_clear }
 import ./roads { Carriageway, Direction, Junction, Road, Stretch }
 
 // The feed gives these out, in rising order.
@@ -62,19 +64,46 @@ pub data Batch { carriageway: Carriageway, notices: List<Notice> }
 
 // Returns all the notices that are due. The connection may not last, so the worst news goes first.
 pub fn plan(notebook: Notebook, feed: [Incident]) -> List<Batch> {
+  // **Opposite directions are never merged.**
   claim every batch in result {
     every notice in batch.notices { notice.keeps_to(batch.carriageway, feed) }
   }
 
+  // **Only what's still true is sent.**
+  claim every batch in result {
+    every notice in batch.notices {
+      notice.is_true(batch.carriageway, notebook.page(batch.carriageway), feed)
+    }
+  }
+
   var batches = List<Batch>()
   for carriageway in notebook.carriageways() {
-    published =
-      feed.filter(incident => incident.is_on(carriageway)).map(incident => incident.published())
-    notices = notices_for(carriageway, queues.find(notebook.page(carriageway), published), feed)
+    notices = due_on(carriageway, notebook.page(carriageway), feed)
     if not notices.is_empty() { batches.push(Batch { carriageway, notices }) }
   }
 
   batches.sorted_by(batch => -batch.worst_delay())
+}
+
+fn due_on(carriageway: Carriageway, reports: [Report], feed: [Incident]) -> List<Notice> {
+  claim every notice in result { notice.keeps_to(carriageway, feed) }
+  claim every notice in result { notice.is_true(carriageway, reports, feed) }
+
+  published =
+    feed.filter(incident => incident.is_on(carriageway)).map(incident => incident.published())
+  prove published == published_on(feed, carriageway)
+  current = queues.find(reports, published)
+  proof shown_is_held_up_or_clear(carriageway, reports, feed)
+  prove every incident in feed {
+    if incident.details.is_on(carriageway)
+        and every queue in current { not incident.overlaps(queue) } {
+      every place: Int {
+        if incident.details.covers(place) { is_clear(reports, place) }
+      }
+    }
+  }
+
+  notices_for(carriageway, current, feed)
 }
 
 // This is 0 if the batch has only all-clears.
@@ -91,6 +120,11 @@ fn Incident.published(self) -> Published {
 
 fn describe(carriageway: Carriageway, queue: Queue) -> Details {
   claim result.road == carriageway.road and result.direction == carriageway.direction
+  claim result.delay_minutes == queue.blockage.delay_minutes
+    and result.cause == queue.blockage.cause
+
+  // It reaches no further than the nearest junctions.
+  claim queue.first - 1 <= result.from.place() and result.to.place() <= queue.last + 1
 
   // Once it's published, the queue matches its incident, and so can't be new again.
   claim result.from.place() <= queue.first and queue.last <= result.to.place()
@@ -126,7 +160,46 @@ spec fn is_listed(feed: [Incident], id: IncidentId, carriageway: Carriageway) ->
   }
 }
 
-spec fn Notice.keeps_to(self, carriageway: Carriageway, feed: [Incident]) -> Bool {
+spec fn Details.is_on(self, carriageway: Carriageway) -> Bool {
+  @road == carriageway.road and @direction == carriageway.direction
+}
+
+spec fn Details.covers(self, place: Int) -> Bool { @from.place() <= place <= @to.place() }
+
+spec fn published_on(feed: [Incident], carriageway: Carriageway) -> [Published] {
+  feed.filter(incident => incident.details.is_on(carriageway)).map(incident => incident.published())
+}
+
+// An all-clear is for an incident that reporters have seen clear from end to end. Any other notice
+// describes a current queue, and calls it new only if none of that queue is on the feed.
+pub spec fn Notice.is_true(
+  self,
+  carriageway: Carriageway,
+  reports: [Report],
+  feed: [Incident],
+) -> Bool {
+  if self is :all_clear(all_clear) {
+    return any incident in feed {
+      incident.id == all_clear.id and incident.details.is_on(carriageway) and every place: Int {
+        if incident.details.covers(place) { is_clear(reports, place) }
+      }
+    }
+  }
+
+  any queue: Queue {
+    queue.is_current(reports, published_on(feed, carriageway))
+      and @details() == describe(carriageway, queue)
+      and if self is :new(_) {
+        every incident in feed {
+          not (incident.details.is_on(carriageway) and incident.overlaps(queue))
+        }
+      }
+  }
+}
+
+// The notice describes this carriageway, and names only incidents that are on it.
+pub spec fn Notice.keeps_to(self, carriageway: Carriageway, feed: [Incident]) -> Bool {
+  if @details() is some(details) and not details.is_on(carriageway) { return false }
   match self {
     :new(_) => true
     :update(update) => is_listed(feed, update.id, carriageway)

@@ -36,6 +36,12 @@ pub spec fn is_blocked(reports: [Report], place: Int) -> Bool {
   }
 }
 
+// Someone saw this place clear, and nobody has seen it blocked since.
+pub spec fn is_clear(reports: [Report], place: Int) -> Bool {
+  not is_blocked(reports, place)
+    and any report in reports { report.condition is :clear and report.stretch.covers(place) }
+}
+
 // This report is of a blockage here, and nobody has seen the place clear since.
 spec fn Report.stands(self, reports: [Report], place: Int) -> Bool {
   @condition is :blocked(_) and @stretch.covers(place) and not is_cleared_since(reports, place, @at)
