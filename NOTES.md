@@ -28,6 +28,7 @@
 - The carriageway with the worst delay to announce is sent first. On each, a part is split off before its parent shrinks, and all-clears come last.
 - Where no note says anything, an incident on the feed stands. The script comes from the notes alone.
 - `send` gives up at its fourth failed call, or at once on a 401, 403 or 404. A rejected notice holds back only its own carriageway.
+- A listing that gives two incidents the same id counts as a failed call, and nothing is sent from it.
 - A notice counts as sent once its call has left. If that call is held up, and nothing else is published meanwhile, the feed may still take it after the road has changed. The next `send` puts that right.
 - `send` prints only the notices that the feed confirmed, so not one whose reply was lost.
 - In the script, equal delays are in order of road, direction and junction.

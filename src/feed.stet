@@ -2,7 +2,7 @@
 import error
 import json { Json }
 import web
-import ./notices { Incident, Notice }
+import ./notices { Incident, IncidentId, Notice, has_distinct_ids }
 
 pub type Feed { api: web.Client }
 
@@ -30,8 +30,35 @@ pub data Listing { last_notice: Size, incidents: List<Incident> }
 Listing is Json
 
 pub fn Feed.listing(self) -> Listing {
+  claim if succeeds { has_distinct_ids(result.incidents) }
+
   call = web.Request { headers: [("cache-control", "no-cache")] }
-  @api.request("/incidents", call).parse_json<Listing>() catch e { fail classify(e) }
+  listing = @api.request("/incidents", call).parse_json<Listing>() catch e { fail classify(e) }
+
+  // A notice for one of them could change or end the other.
+  if repeats_an_id(listing.incidents) {
+    fail FeedError.unavailable("it lists two incidents with the same id")
+  }
+
+  listing
+}
+
+fn repeats_an_id(incidents: [Incident]) -> Bool {
+  claim result == not has_distinct_ids(incidents)
+
+  var seen = Set<IncidentId>()
+  for index, incident in incidents {
+    invariant every id: IncidentId {
+      seen.has(id) == any i in 0..index { incidents[i].id == id }
+    }
+
+    invariant has_distinct_ids(incidents[..index])
+
+    if seen.has(incident.id) { return true }
+    seen.add(incident.id)
+  }
+
+  false
 }
 
 data Submission is Json { number: Int, notice: Notice }

@@ -274,6 +274,23 @@ test "nothing is sent from a listing or a notebook that can't be read" {
   })
 }
 
+test "nothing is sent from a listing that gives two incidents the same id" {
+  at_station(() => {
+    note("M6 north J1 clear")
+    incidents = ["north", "south"].map(
+      direction => `{"id":1,"details":{"road":"M6","direction":"`
+        + direction
+        + `","from":"J1","to":"J1","delay_minutes":5}}`
+    )
+    body = "\{\"last_notice\":0,\"incidents\":[{incidents.join(",")}]\}"
+    set_peer_behavior("feed", Behavior { path: "/incidents", body })
+    since = checkpoint()
+    run = run_command("send")
+    expect since.outgoing_calls("POST").is_empty()
+    expect run.exit_code == 4 and run.stderr.contains("the same id")
+  })
+}
+
 // ## Gaps, faults and races
 
 test "after a gap, only what is still true is sent" {

@@ -25,6 +25,12 @@ pub data Details {
 
 pub data Incident { id: IncidentId, details: Details }
 
+pub spec fn has_distinct_ids(feed: [Incident]) -> Bool {
+  every j in 0..feed.size {
+    every i in 0..j { feed[i].id != feed[j].id }
+  }
+}
+
 pub type Notice = new(New) | update(Update) | merge(Merge) | split(Split) | all_clear(AllClear)
 
 pub data New { details: Details }
