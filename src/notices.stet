@@ -2,11 +2,11 @@
 //
 // There's no backlog of notices. They come only from comparing the feed with what's true now, so
 // whatever came and went during a gap in the connection is never mentioned.
-part proofs/notices
+part feed_model, proofs/notices
 
 import json { Json }
 import ./notebook { Notebook }
-import ./queues { Published, Queue, is_held_up }
+import ./queues { Published, Queue, are_apart, are_the_queues, is_held_up, is_queued }
 import ./reports { Blockage, Cause, Minutes, Report, is_clear }
 import ./roads { Carriageway, Direction, Junction, Road, Stretch }
 
@@ -70,6 +70,8 @@ pub data Batch { carriageway: Carriageway, notices: List<Notice> }
 
 // Returns all the notices that are due. The connection may not last, so the worst news goes first.
 pub fn plan(notebook: Notebook, feed: [Incident]) -> List<Batch> {
+  proved require has_distinct_ids(feed)
+
   // **Opposite directions are never merged.**
   claim every batch in result {
     every notice in batch.notices { notice.keeps_to(batch.carriageway, feed) }
@@ -82,8 +84,58 @@ pub fn plan(notebook: Notebook, feed: [Incident]) -> List<Batch> {
     }
   }
 
+  // **No place drops off the feed unless a reporter saw it clear,** even between two notices.
+  claim every batch in result {
+    every place: Int {
+      if drops(batch.notices, feed, batch.carriageway, place) {
+        is_clear(notebook.page(batch.carriageway), place)
+      }
+    }
+  }
+
+  // **All that's due is planned.** A batch leaves its carriageway up to date, and one with no batch
+  // is so already.
+  claim every batch in result {
+    is_up_to_date(
+      feed_after(feed, batch.notices),
+      batch.carriageway,
+      notebook.page(batch.carriageway),
+      feed,
+    )
+  }
+
+  claim every carriageway in notebook.carriageways() {
+    any batch in result { batch.carriageway == carriageway }
+      or is_up_to_date(feed_after(feed, []), carriageway, notebook.page(carriageway), feed)
+  }
+
+  // Batches don't affect each other, so any of them can be held back or cut short.
+  claim every batch in result {
+    leaves_others_alone(feed_after(feed, batch.notices), batch.carriageway, feed)
+  }
+
+  claim every j in 0..result.size {
+    every i in 0..j { result[i].carriageway != result[j].carriageway }
+  }
+
   var batches = List<Batch>()
-  for carriageway in notebook.carriageways() {
+  carriageways = notebook.carriageways()
+  for index, carriageway in carriageways {
+    invariant every batch in batches {
+      carriageways[..index].has(batch.carriageway)
+        and not batch.notices.is_empty()
+        and batch.notices == due_on(batch.carriageway, notebook.page(batch.carriageway), feed)
+    }
+
+    invariant every done in carriageways[..index] {
+      any batch in batches { batch.carriageway == done }
+        or is_up_to_date(feed_after(feed, []), done, notebook.page(done), feed)
+    }
+
+    invariant every j in 0..batches.size {
+      every i in 0..j { batches[i].carriageway != batches[j].carriageway }
+    }
+
     notices = due_on(carriageway, notebook.page(carriageway), feed)
     if not notices.is_empty() { batches.push(Batch { carriageway, notices }) }
   }
@@ -92,8 +144,15 @@ pub fn plan(notebook: Notebook, feed: [Incident]) -> List<Batch> {
 }
 
 fn due_on(carriageway: Carriageway, reports: [Report], feed: [Incident]) -> List<Notice> {
+  proved require has_distinct_ids(feed)
   claim every notice in result { notice.keeps_to(carriageway, feed) }
   claim every notice in result { notice.is_true(carriageway, reports, feed) }
+  claim leaves_others_alone(feed_after(feed, result), carriageway, feed)
+  claim every place: Int {
+    if drops(result, feed, carriageway, place) { is_clear(reports, place) }
+  }
+
+  claim is_up_to_date(feed_after(feed, result), carriageway, reports, feed)
 
   published =
     feed.filter(incident => incident.is_on(carriageway)).map(incident => incident.published())
@@ -229,6 +288,8 @@ fn Notice.details(self) -> Details? {
 // Returns one carriageway's notices, in the order to send them. `current` is in order along the
 // road.
 fn notices_for(carriageway: Carriageway, current: [Queue], feed: [Incident]) -> List<Notice> {
+  proved require are_apart(current), has_distinct_ids(feed)
+
   // **Opposite directions are never merged,** since a notice names only this carriageway's
   // incidents.
   claim every notice in result { notice.keeps_to(carriageway, feed) }
@@ -254,6 +315,11 @@ fn notices_for(carriageway: Carriageway, current: [Queue], feed: [Incident]) -> 
     }
   }
 
+  claim has_just(feed_after(feed, result), carriageway, current)
+  claim leaves_others_alone(feed_after(feed, result), carriageway, feed)
+  spec job = Job { carriageway, current, feed }
+  claim job.drops_fairly(result)
+
   matches = feed.filter(incident => incident.is_on(carriageway)).map(incident => Match {
     incident,
     heir: current.find_where(queue => incident.overlaps(queue)),
@@ -263,16 +329,52 @@ fn notices_for(carriageway: Carriageway, current: [Queue], feed: [Incident]) -> 
   // that's still blocked never drops off the feed, even if the connection fails partway.
   var notices = List<Notice>()
   prove every each in matches { is_listed(feed, each.incident.id, carriageway) }
-  for index, queue in reverse current {
-    if notice_for(describe(carriageway, queue), queue, index, matches) is some(notice) {
-      notices.push(notice)
+  spec listed = feed.filter(incident => incident.is_on(carriageway))
+  prove every each in matches {
+    feed.has(each.incident) and (each.heir else -1) == job.heir(each.incident.details)
+  }
+
+  prove every incident in feed {
+    if incident.is_on(carriageway) {
+      any each in matches { each.incident == incident }
     }
   }
 
-  for each in matches {
-    if each.heir is none { notices.push(:all_clear(AllClear { id: each.incident.id })) }
+  proof nothing_done_yet(job)
+  for index, queue in reverse current {
+    invariant job.is_partway(feed_after(feed, notices), index, [])
+    invariant job.drops_fairly(notices)
+    invariant every sent in notices { sent.keeps_to(carriageway, feed) }
+
+    if notice_for(describe(carriageway, queue), queue, index, matches) is some(notice) {
+      prove every id: IncidentId {
+        if notice.replaces(id) { is_listed(feed, id, carriageway) }
+      }
+
+      prove if notice.entry()?.id is some(id) { notice.replaces(id) }
+      prove notice.keeps_to(carriageway, feed)
+      proof queue_is_published(job, feed_after(feed, notices), index, notice)
+      proof one_more_notice(job, notices, notice)
+      notices.push(notice)
+    } else {
+      proof queue_was_right(job, feed_after(feed, notices), index)
+    }
   }
 
+  for index, each in matches {
+    invariant job.is_partway(feed_after(feed, notices), 0, listed[..index])
+    invariant job.drops_fairly(notices)
+    invariant every sent in notices { sent.keeps_to(carriageway, feed) }
+
+    proof incident_is_passed(job, feed_after(feed, notices), listed[..index], each.incident)
+    prove listed[..index + 1] == listed[..index] + [each.incident]
+    if each.heir is none {
+      proof one_more_notice(job, notices, :all_clear(AllClear { id: each.incident.id }))
+      notices.push(:all_clear(AllClear { id: each.incident.id }))
+    }
+  }
+
+  proof all_is_done(job, feed_after(feed, notices), listed)
   notices
 }
 
@@ -281,9 +383,30 @@ data Match { incident: Incident, heir: Size? }
 
 // Returns none if the feed already has this queue right.
 fn notice_for(details: Details, queue: Queue, index: Int, matches: [Match]) -> Notice? {
+  proved require every each in matches {
+    if each.heir == index { each.incident.overlaps(queue) }
+  }
+
   claim if result is some(:merge(merge)) {
     every id in merge.absorbs {
       any each in matches { each.incident.id == id }
+    }
+  }
+
+  claim (result is some(:new(_))) == every each in matches { not each.incident.overlaps(queue) }
+  claim if result is some(:split(split)) {
+    any each in matches { each.incident.id == split.parent }
+  }
+
+  // The queue takes the place of just the incidents that it inherits.
+  claim if result is some(notice) {
+    notice.details() == details and every id: IncidentId {
+      notice.replaces(id) == any each in matches { each.heir == index and each.incident.id == id }
+    }
+  } else {
+    any only in matches {
+      only.incident.details == details
+        and every each in matches { each.heir != index or each.incident.id == only.incident.id }
     }
   }
 
@@ -295,6 +418,21 @@ fn notice_for(details: Details, queue: Queue, index: Int, matches: [Match]) -> N
     else return :split(Split { parent: parent.incident.id, details })
 
   absorbs = inherited.map(incident => incident.id).filter(id => id != oldest.id)
+  prove every each in matches {
+    if each.heir == index { inherited.has(each.incident) }
+  }
+
+  prove every incident in inherited { incident.id == oldest.id or absorbs.has(incident.id) }
   if not absorbs.is_empty() { return :merge(Merge { id: oldest.id, absorbs, details }) }
+  prove every incident in inherited { incident.id == oldest.id }
+  prove any each in matches { each.incident == oldest }
+  prove every each in matches {
+    if each.heir == index { overlapping.has(each) }
+  }
+
+  prove every each in matches {
+    if each.heir == index { inherited.has(each.incident) }
+  }
+
   if oldest.details == details { none } else { :update(Update { id: oldest.id, details }) }
 }

@@ -82,6 +82,14 @@ pub spec fn are_apart(queues: [Queue]) -> Bool {
   }
 }
 
+pub spec fn are_the_queues(queues: [Queue], reports: [Report], published: [Published]) -> Bool {
+  are_apart(queues)
+    and every queue in queues { queue.is_current(reports, published) }
+    and every place: Int {
+      is_queued(queues, place) == is_held_up(reports, published, place)
+    }
+}
+
 pub spec fn is_queued(queues: [Queue], place: Int) -> Bool {
   any queue in queues { queue.covers(place) }
 }

@@ -10,3 +10,172 @@ proof fn shown_is_held_up_or_clear(carriageway: Carriageway, reports: [Report], 
     }
   }
 }
+
+// ## Following the feed through a batch
+
+// What `notices_for` is given.
+spec data Job { carriageway: Carriageway, current: List<Queue>, feed: List<Incident> }
+
+spec fn Job.is_sound(self) -> Bool { are_apart(@current) and has_distinct_ids(@feed) }
+
+// The index of the queue that an incident lives on as, or -1 if there's none.
+spec fn Job.heir(self, details: Details) -> Int {
+  if not details.is_on(@carriageway) { return -1 }
+  @current.find_where(
+    queue => details.from.place() <= queue.last and queue.first <= details.to.place()
+  ) else -1
+}
+
+// `passed` has the incidents that have had their turn for an all-clear.
+spec fn Job.has_ended(self, incident: Incident, passed: [Incident]) -> Bool {
+  @heir(incident.details) < 0 and passed.has(incident)
+}
+
+// The board has the queues from `done` on, each once, in place of the incidents that they inherit.
+// The other listed incidents are still there, unless they've ended.
+spec fn Job.is_partway(self, board: [Entry], done: Int, passed: [Incident]) -> Bool {
+  0 <= done <= @current.size
+    and every incident in @feed {
+      @heir(incident.details) >= done or @has_ended(incident, passed) or board.has(incident.entry())
+    }
+    and every entry in board {
+      if @heir(entry.details) >= done {
+        entry.details == describe(@carriageway, @current[@heir(entry.details)])
+          and every incident in @feed { entry.id != incident.id or @heir(incident.details) >= done }
+      } else {
+        any incident in @feed {
+          entry == incident.entry() and not @has_ended(incident, passed)
+        }
+      }
+    }
+    and every index in done..@current.size {
+      any entry in board { entry.details == describe(@carriageway, @current[index]) }
+    }
+    and every j in 0..board.size {
+      every i in 0..j {
+        board[i].details != board[j].details
+          or (@heir(board[i].details) < done and board[i].id != board[j].id)
+      }
+    }
+}
+
+// The place was listed, and has no queue now.
+spec fn Job.may_drop(self, place: Int) -> Bool {
+  not is_queued(@current, place) and any incident in @feed {
+    incident.details.is_on(@carriageway) and incident.details.covers(place)
+  }
+}
+
+spec fn Job.drops_fairly(self, notices: [Notice]) -> Bool {
+  every place: Int {
+    if drops(notices, @feed, @carriageway, place) { @may_drop(place) }
+  }
+}
+
+proof fn queue_is_its_own_heir(job: Job, index: Int) {
+  require are_apart(job.current), 0 <= index < job.current.size
+  claim job.heir(describe(job.carriageway, job.current[index])) == index
+}
+
+proof fn one_more_notice(job: Job, notices: [Notice], notice: Notice) {
+  require job.drops_fairly(notices)
+
+  spec board = feed_after(job.feed, notices)
+
+  require every place: Int {
+    if shows(board, job.carriageway, place) {
+      shows(notice.applied_to(board), job.carriageway, place) or job.may_drop(place)
+    }
+  }
+
+  claim feed_after(job.feed, notices + [notice]) == notice.applied_to(board)
+  claim job.drops_fairly(notices + [notice])
+
+  prove every sent in 0..=notices.size { (notices + [notice])[..sent] == notices[..sent] }
+}
+
+proof fn nothing_done_yet(job: Job) {
+  require job.is_sound()
+  claim job.is_partway(feed_after(job.feed, []), job.current.size, [])
+}
+
+proof fn queue_is_published(job: Job, board: [Entry], index: Int, notice: Notice) {
+  require job.is_sound(), 0 <= index, job.is_partway(board, index + 1, [])
+  require notice.details() == describe(job.carriageway, job.current[index])
+  require every id: IncidentId {
+    notice.replaces(id)
+      == any incident in job.feed { incident.id == id and job.heir(incident.details) == index }
+  }
+
+  claim job.is_partway(notice.applied_to(board), index, [])
+  claim every place: Int {
+    if shows(board, job.carriageway, place) {
+      shows(notice.applied_to(board), job.carriageway, place) or job.may_drop(place)
+    }
+  }
+
+  queue_is_its_own_heir(job, index)
+  prove every entry in board {
+    (entry.id is some(id) and notice.replaces(id)) == (job.heir(entry.details) == index)
+  }
+
+  prove every later in index..job.current.size {
+    job.heir(describe(job.carriageway, job.current[later])) == later
+  } by {
+    queue_is_its_own_heir(job, later)
+  }
+
+  prove job.is_partway(notice.applied_to(board), index, [])
+}
+
+proof fn queue_was_right(job: Job, board: [Entry], index: Int) {
+  require job.is_sound(), 0 <= index, job.is_partway(board, index + 1, [])
+  require any only in job.feed {
+    only.details == describe(job.carriageway, job.current[index]) and every incident in job.feed {
+      job.heir(incident.details) != index or incident.id == only.id
+    }
+  }
+
+  claim job.is_partway(board, index, [])
+
+  queue_is_its_own_heir(job, index)
+}
+
+proof fn incident_is_passed(job: Job, board: [Entry], passed: [Incident], incident: Incident) {
+  require job.is_sound(), job.is_partway(board, 0, passed)
+  require job.feed.has(incident), incident.details.is_on(job.carriageway)
+
+  spec after = Notice.all_clear(AllClear { id: incident.id }).applied_to(board)
+  claim job.is_partway(
+    if job.heir(incident.details) < 0 { after } else { board },
+    0,
+    passed + [incident],
+  )
+  claim every place: Int {
+    if job.heir(incident.details) < 0 and shows(board, job.carriageway, place) {
+      shows(after, job.carriageway, place) or job.may_drop(place)
+    }
+  }
+
+  prove every index in 0..job.current.size {
+    job.heir(describe(job.carriageway, job.current[index])) == index
+  } by {
+    queue_is_its_own_heir(job, index)
+  }
+}
+
+proof fn all_is_done(job: Job, board: [Entry], passed: [Incident]) {
+  require job.is_sound(), job.is_partway(board, 0, passed)
+  require every incident in job.feed {
+    passed.has(incident) == incident.details.is_on(job.carriageway)
+  }
+
+  claim has_just(board, job.carriageway, job.current)
+  claim leaves_others_alone(board, job.carriageway, job.feed)
+
+  prove every index in 0..job.current.size {
+    job.heir(describe(job.carriageway, job.current[index])) == index
+  } by {
+    queue_is_its_own_heir(job, index)
+  }
+}

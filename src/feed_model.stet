@@ -1,0 +1,89 @@
+// What notices do to the feed, as README.md describes it. Only claims use this.
+part of notices
+
+// An incident that began after the listing has an id that no notice can name, which is none here.
+data Entry { id: IncidentId?, details: Details }
+
+spec fn Incident.entry(self) -> Entry { Entry { id: @id, details: @details } }
+
+// The live incidents, once the feed has taken these notices in turn.
+spec fn feed_after(feed: [Incident], sent: [Notice]) -> [Entry] {
+  last = sent.last() else return feed.map(incident => incident.entry())
+  last.applied_to(feed_after(feed, sent[..sent.size - 1]))
+}
+
+spec fn Notice.applied_to(self, board: [Entry]) -> [Entry] {
+  kept = board.filter(entry => not (entry.id is some(id) and @replaces(id)))
+  if @entry() is some(entry) { kept + [entry] } else { kept }
+}
+
+// Whether the notice changes or ends that incident.
+spec fn Notice.replaces(self, id: IncidentId) -> Bool {
+  match self {
+    :new(_) | :split(_) => false
+    :update(update) => id == update.id
+    :merge(merge) => id == merge.id or merge.absorbs.has(id)
+    :all_clear(all_clear) => id == all_clear.id
+  }
+}
+
+spec fn Notice.entry(self) -> Entry? {
+  match self {
+    :new(new) => Entry { id: none, details: new.details }
+    :split(split) => Entry { id: none, details: split.details }
+    :update(update) => Entry { id: update.id, details: update.details }
+    :merge(merge) => Entry { id: merge.id, details: merge.details }
+    :all_clear(_) => none
+  }
+}
+
+spec fn shows(board: [Entry], carriageway: Carriageway, place: Int) -> Bool {
+  any entry in board {
+    entry.details.is_on(carriageway) and entry.details.covers(place)
+  }
+}
+
+// The place is on the feed just before one of the notices, and isn't just after it.
+spec fn drops(notices: [Notice], feed: [Incident], carriageway: Carriageway, place: Int) -> Bool {
+  any sent in 0..notices.size {
+    shows(feed_after(feed, notices[..sent]), carriageway, place)
+      and not shows(feed_after(feed, notices[..sent + 1]), carriageway, place)
+  }
+}
+
+// On this carriageway, the board has one incident for each queue, and no others.
+spec fn has_just(board: [Entry], carriageway: Carriageway, current: [Queue]) -> Bool {
+  every queue in current {
+    any entry in board { entry.details == describe(carriageway, queue) }
+  }
+    and every entry in board {
+      if entry.details.is_on(carriageway) {
+        any queue in current { entry.details == describe(carriageway, queue) }
+      }
+    }
+    and every j in 0..board.size {
+      every i in 0..j {
+        if board[i].details.is_on(carriageway) { board[i].details != board[j].details }
+      }
+    }
+}
+
+spec fn leaves_others_alone(board: [Entry], carriageway: Carriageway, feed: [Incident]) -> Bool {
+  every entry: Entry {
+    entry.details.is_on(carriageway)
+      or board.has(entry) == any incident in feed { incident.entry() == entry }
+  }
+}
+
+// On this carriageway, the board has one incident for each current queue, and no others.
+spec fn is_up_to_date(
+  board: [Entry],
+  carriageway: Carriageway,
+  reports: [Report],
+  feed: [Incident],
+) -> Bool {
+  any current: List<Queue> {
+    are_the_queues(current, reports, published_on(feed, carriageway))
+      and has_just(board, carriageway, current)
+  }
+}
