@@ -87,3 +87,27 @@ spec fn is_up_to_date(
       and has_just(board, carriageway, current)
   }
 }
+
+// On this carriageway, the listing has just what the board has, in any order and with any ids.
+spec fn lists(listing: [Incident], board: [Entry], carriageway: Carriageway) -> Bool {
+  is_permutation(details_on(feed_after(listing, []), carriageway), details_on(board, carriageway))
+}
+
+spec fn details_on(board: [Entry], carriageway: Carriageway) -> [Details] {
+  board.map(entry => entry.details).filter(details => details.is_on(carriageway))
+}
+
+spec fn notices_on(batches: [Batch], carriageway: Carriageway) -> [Notice] {
+  if batches.first_where(batch => batch.carriageway == carriageway) is some(batch) {
+    batch.notices
+  } else {
+    []
+  }
+}
+
+// `later` lists the feed as it is once it has taken all of these batches.
+spec fn lists_outcome(later: [Incident], feed: [Incident], batches: [Batch]) -> Bool {
+  every carriageway: Carriageway {
+    lists(later, feed_after(feed, notices_on(batches, carriageway)), carriageway)
+  }
+}

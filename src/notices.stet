@@ -109,6 +109,17 @@ pub fn plan(notebook: Notebook, feed: [Incident]) -> List<Batch> {
       or is_up_to_date(feed_after(feed, []), carriageway, notebook.page(carriageway), feed)
   }
 
+  // Nothing is sent again for a carriageway that's up to date.
+  claim every batch in result {
+    notebook.carriageways().has(batch.carriageway)
+      and not is_up_to_date(
+        feed_after(feed, []),
+        batch.carriageway,
+        notebook.page(batch.carriageway),
+        feed,
+      )
+  }
+
   // Batches don't affect each other, so any of them can be held back or cut short.
   claim every batch in result {
     leaves_others_alone(feed_after(feed, batch.notices), batch.carriageway, feed)
@@ -143,6 +154,31 @@ pub fn plan(notebook: Notebook, feed: [Incident]) -> List<Batch> {
   batches.sorted_by(batch => -batch.worst_delay())
 }
 
+// **Nothing is announced twice.** Once the feed has taken a plan, the next one is empty.
+pub proof fn second_plan_is_empty(notebook: Notebook, feed: [Incident], later: [Incident]) {
+  require has_distinct_ids(feed), has_distinct_ids(later)
+
+  claim if plan(notebook, feed) returns first and plan(notebook, later) returns second {
+    if lists_outcome(later, feed, first) { second.is_empty() }
+  }
+
+  if plan(notebook, feed) returns first
+      and plan(notebook, later) returns second
+      and second.size > 0 {
+    carriageway = second[0].carriageway
+    sent = notices_on(first, carriageway)
+    board = feed_after(feed, sent)
+    prove notebook.carriageways().has(carriageway)
+    prove is_up_to_date(board, carriageway, notebook.page(carriageway), feed)
+    prove not is_up_to_date(feed_after(later, []), carriageway, notebook.page(carriageway), later)
+    if lists(later, board, carriageway) {
+      listing_is_up_to_date(later, sent, carriageway, notebook.page(carriageway), feed)
+    }
+
+    prove not lists(later, board, carriageway)
+  }
+}
+
 fn due_on(carriageway: Carriageway, reports: [Report], feed: [Incident]) -> List<Notice> {
   proved require has_distinct_ids(feed)
   claim every notice in result { notice.keeps_to(carriageway, feed) }
@@ -153,11 +189,20 @@ fn due_on(carriageway: Carriageway, reports: [Report], feed: [Incident]) -> List
   }
 
   claim is_up_to_date(feed_after(feed, result), carriageway, reports, feed)
+  claim if is_up_to_date(feed_after(feed, []), carriageway, reports, feed) { result.is_empty() }
 
   published =
     feed.filter(incident => incident.is_on(carriageway)).map(incident => incident.published())
   prove published == published_on(feed, carriageway)
   current = queues.find(reports, published)
+  proof any_list_of_the_queues_will_do(
+    feed_after(feed, []),
+    carriageway,
+    reports,
+    feed,
+    published,
+    current,
+  )
   proof shown_is_held_up_or_clear(carriageway, reports, feed)
   prove every incident in feed {
     if incident.details.is_on(carriageway)
@@ -232,6 +277,8 @@ spec fn Details.is_on(self, carriageway: Carriageway) -> Bool {
 spec fn Details.covers(self, place: Int) -> Bool { @from.place() <= place <= @to.place() }
 
 spec fn published_on(feed: [Incident], carriageway: Carriageway) -> [Published] {
+  claim result.size <= feed.size
+
   feed.filter(incident => incident.details.is_on(carriageway)).map(incident => incident.published())
 }
 
@@ -317,6 +364,7 @@ fn notices_for(carriageway: Carriageway, current: [Queue], feed: [Incident]) -> 
 
   claim has_just(feed_after(feed, result), carriageway, current)
   claim leaves_others_alone(feed_after(feed, result), carriageway, feed)
+  claim if has_just(feed_after(feed, []), carriageway, current) { result.is_empty() }
   spec job = Job { carriageway, current, feed }
   claim job.drops_fairly(result)
 
@@ -341,10 +389,23 @@ fn notices_for(carriageway: Carriageway, current: [Queue], feed: [Incident]) -> 
   }
 
   proof nothing_done_yet(job)
+  spec is_quiet = has_just(feed_after(feed, []), carriageway, current)
+  proof if is_quiet { every_incident_has_an_heir(job) }
   for index, queue in reverse current {
     invariant job.is_partway(feed_after(feed, notices), index, [])
     invariant job.drops_fairly(notices)
+    invariant if is_quiet { notices.is_empty() }
     invariant every sent in notices { sent.keeps_to(carriageway, feed) }
+
+    prove if is_quiet {
+      any only in matches {
+        only.heir == index
+          and only.incident.details == describe(carriageway, queue)
+          and every each in matches { each.heir != index or each.incident == only.incident }
+      }
+    } by {
+      queue_has_one_match(job, matches, index)
+    }
 
     if notice_for(describe(carriageway, queue), queue, index, matches) is some(notice) {
       prove every id: IncidentId {
@@ -364,6 +425,7 @@ fn notices_for(carriageway: Carriageway, current: [Queue], feed: [Incident]) -> 
   for index, each in matches {
     invariant job.is_partway(feed_after(feed, notices), 0, listed[..index])
     invariant job.drops_fairly(notices)
+    invariant if is_quiet { notices.is_empty() }
     invariant every sent in notices { sent.keeps_to(carriageway, feed) }
 
     proof incident_is_passed(job, feed_after(feed, notices), listed[..index], each.incident)
@@ -407,6 +469,14 @@ fn notice_for(details: Details, queue: Queue, index: Int, matches: [Match]) -> N
     any only in matches {
       only.incident.details == details
         and every each in matches { each.heir != index or each.incident.id == only.incident.id }
+    }
+  }
+
+  claim every only in matches {
+    if only.heir == index
+        and only.incident.details == details
+        and every each in matches { each.heir != index or each.incident == only.incident } {
+      result is none
     }
   }
 

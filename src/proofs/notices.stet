@@ -26,6 +26,17 @@ spec fn Job.heir(self, details: Details) -> Int {
   ) else -1
 }
 
+spec fn Job.has_matches(self, matches: [Match]) -> Bool {
+  every each in matches {
+    @feed.has(each.incident) and (each.heir else -1) == @heir(each.incident.details)
+  }
+    and every incident in @feed {
+      if incident.is_on(@carriageway) {
+        any each in matches { each.incident == incident }
+      }
+    }
+}
+
 // `passed` has the incidents that have had their turn for an all-clear.
 spec fn Job.has_ended(self, incident: Incident, passed: [Incident]) -> Bool {
   @heir(incident.details) < 0 and passed.has(incident)
@@ -177,5 +188,159 @@ proof fn all_is_done(job: Job, board: [Entry], passed: [Incident]) {
     job.heir(describe(job.carriageway, job.current[index])) == index
   } by {
     queue_is_its_own_heir(job, index)
+  }
+}
+
+// ## Planning again
+
+proof fn every_incident_has_an_heir(job: Job) {
+  require job.is_sound(), has_just(feed_after(job.feed, []), job.carriageway, job.current)
+  claim every incident in job.feed {
+    if incident.details.is_on(job.carriageway) {
+      job.heir(incident.details) >= 0
+        and incident.details == describe(job.carriageway, job.current[job.heir(incident.details)])
+    }
+  }
+
+  prove every index in 0..job.current.size {
+    job.heir(describe(job.carriageway, job.current[index])) == index
+  } by {
+    queue_is_its_own_heir(job, index)
+  }
+
+  prove every i in 0..job.feed.size { feed_after(job.feed, [])[i].details == job.feed[i].details }
+}
+
+proof fn queue_has_one_match(job: Job, matches: [Match], index: Size) {
+  require job.is_sound(), has_just(feed_after(job.feed, []), job.carriageway, job.current)
+  require job.has_matches(matches), index < job.current.size
+  claim any only in matches {
+    only.heir == index
+      and only.incident.details == describe(job.carriageway, job.current[index])
+      and every each in matches { each.heir != index or each.incident == only.incident }
+  }
+
+  every_incident_has_an_heir(job)
+  queue_is_its_own_heir(job, index)
+  spec details = describe(job.carriageway, job.current[index])
+  prove every i in 0..job.feed.size { feed_after(job.feed, [])[i].details == job.feed[i].details }
+  prove any incident in job.feed { incident.details == details }
+  prove any only in matches { only.incident.details == details }
+  prove every one in job.feed {
+    every other in job.feed {
+      if one.details == details and other.details == details { one == other }
+    }
+  }
+}
+
+proof fn any_list_of_the_queues_will_do(
+  board: [Entry],
+  carriageway: Carriageway,
+  reports: [Report],
+  feed: [Incident],
+  published: [Published],
+  current: [Queue],
+) {
+  require published == published_on(feed, carriageway)
+
+  require are_the_queues(current, reports, published)
+
+  claim if is_up_to_date(board, carriageway, reports, feed) {
+    has_just(board, carriageway, current)
+  }
+
+  prove every other: List<Queue> {
+    if are_the_queues(other, reports, published) and has_just(board, carriageway, other) {
+      has_just(board, carriageway, current)
+    }
+  } by {
+    prove every queue in other { current.has(queue) } by {
+      queues.current_queue_is_found(current, reports, published, queue)
+    }
+
+    prove every queue in current { other.has(queue) } by {
+      queues.current_queue_is_found(other, reports, published, queue)
+    }
+  }
+}
+
+proof fn listing_has_the_same_queues(
+  later: [Incident],
+  board: [Entry],
+  carriageway: Carriageway,
+  current: [Queue],
+) {
+  require lists(later, board, carriageway), has_just(board, carriageway, current)
+  claim has_just(feed_after(later, []), carriageway, current)
+
+  only_details_count(board, carriageway, current)
+  only_details_count(feed_after(later, []), carriageway, current)
+}
+
+spec fn describes_each_once(shown: [Details], carriageway: Carriageway, current: [Queue]) -> Bool {
+  every details: Details {
+    shown.count_of(details)
+      == if any queue in current { details == describe(carriageway, queue) } { 1 } else { 0 }
+  }
+}
+
+proof fn only_details_count(board: [Entry], carriageway: Carriageway, current: [Queue]) {
+  spec shown = details_on(board, carriageway)
+  claim has_just(board, carriageway, current) == describes_each_once(shown, carriageway, current)
+
+  prove every details: Details {
+    shown.count_of(details) >= 0
+      and (shown.count_of(details) >= 1)
+        == (details.is_on(carriageway) and any entry in board { entry.details == details })
+      and (shown.count_of(details) >= 2)
+        == (details.is_on(carriageway) and has_twice(board, details))
+  } by {
+    count_in_board(board, carriageway, details)
+  }
+
+  prove every entry in board { shown.count_of(entry.details) >= 0 }
+  prove every queue in current { shown.count_of(describe(carriageway, queue)) >= 0 }
+}
+
+spec fn has_twice(board: [Entry], details: Details) -> Bool {
+  any j in 0..board.size {
+    any i in 0..j { board[i].details == details and board[j].details == details }
+  }
+}
+
+proof fn count_in_board(board: [Entry], carriageway: Carriageway, details: Details) {
+  spec count = details_on(board, carriageway).count_of(details)
+  claim (count >= 1)
+    == (details.is_on(carriageway) and any entry in board { entry.details == details })
+  claim (count >= 2) == (details.is_on(carriageway) and has_twice(board, details))
+  if board.size > 0 {
+    count_in_board(board[..board.size - 1], carriageway, details)
+  }
+}
+
+proof fn listing_is_up_to_date(
+  later: [Incident],
+  sent: [Notice],
+  carriageway: Carriageway,
+  reports: [Report],
+  feed: [Incident],
+) {
+  spec board = feed_after(feed, sent)
+
+  require lists(later, board, carriageway), is_up_to_date(board, carriageway, reports, feed)
+
+  claim is_up_to_date(feed_after(later, []), carriageway, reports, later)
+
+  spec earlier = published_on(feed, carriageway)
+  spec now = published_on(later, carriageway)
+  prove every current: List<Queue> {
+    if are_the_queues(current, reports, earlier) and has_just(board, carriageway, current) {
+      are_the_queues(current, reports, now)
+        and has_just(feed_after(later, []), carriageway, current)
+    }
+  } by {
+    listing_has_the_same_queues(later, board, carriageway, current)
+    prove every i in 0..later.size { feed_after(later, [])[i].details == later[i].details }
+    queues.publishing_keeps_queues(current, reports, earlier, now)
   }
 }

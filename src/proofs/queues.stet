@@ -44,3 +44,138 @@ proof fn joining_keeps_worst(reports: [Report], published: [Published], first: P
 
   if first < last { joining_keeps_worst(reports, published, first, last - 1) }
 }
+
+// There's only one way to join the places into queues.
+pub proof fn current_queue_is_found(
+  queues: [Queue],
+  reports: [Report],
+  published: [Published],
+  queue: Queue,
+) {
+  require are_the_queues(queues, reports, published), queue.is_current(reports, published)
+  claim queues.has(queue)
+
+  prove is_queued(queues, queue.first)
+  prove every found in queues {
+    if found.covers(queue.first) { found.first == queue.first and found.last == queue.last }
+  }
+}
+
+// Where no note speaks, the feed's incidents count toward the queues. Even so, publishing the
+// queues doesn't change them.
+pub proof fn publishing_keeps_queues(
+  queues: [Queue],
+  reports: [Report],
+  earlier: [Published],
+  later: [Published],
+) {
+  require are_the_queues(queues, reports, earlier)
+  require every queue in queues {
+    any known in later { known.stretch == queue.stretch() }
+  }
+
+  require every known in later {
+    any queue in queues {
+      known.stretch == queue.stretch() and known.blockage == queue.blockage
+    }
+  }
+
+  claim are_the_queues(queues, reports, later)
+
+  prove every queue in queues {
+    every place: Int {
+      if queue.stretch().covers(place) and is_unreported(reports, place) { queue.covers(place) }
+    }
+  } by {
+    rounding_adds_only_reported_places(queue, reports, earlier)
+  }
+
+  prove every place: Int {
+    is_held_up(reports, later, place) == is_held_up(reports, earlier, place)
+  } by {
+    prove is_queued(queues, place) == is_held_up(reports, earlier, place)
+  }
+
+  prove every queue in queues {
+    blockage_over(reports, later, queue.first, queue.last) == queue.blockage
+  } by {
+    prove every place in queue.first..=queue.last {
+      hold_up_at(reports, later, place) == hold_up_at(reports, earlier, place)
+        or hold_up_at(reports, later, place) == queue.blockage
+    }
+
+    whole_can_replace_parts(reports, earlier, later, queue, queue.last)
+  }
+}
+
+spec fn is_unreported(reports: [Report], place: Int) -> Bool {
+  every report in reports { not report.stretch.covers(place) }
+}
+
+proof fn rounding_adds_only_reported_places(
+  queue: Queue,
+  reports: [Report],
+  published: [Published],
+) {
+  require queue.is_current(reports, published)
+  claim every place: Int {
+    if queue.stretch().covers(place) and is_unreported(reports, place) { queue.covers(place) }
+  }
+
+  prove is_held_up(reports, published, queue.first) and is_held_up(reports, published, queue.last)
+}
+
+// Joining this part to the whole, on either side, gives the whole.
+spec fn leads_to(part: Blockage, whole: Blockage) -> Bool {
+  part.delay_minutes <= whole.delay_minutes
+    and (part.cause is none or whole.cause is not none)
+    and (part.cause is none
+      or part.delay_minutes < whole.delay_minutes
+      or part.cause == whole.cause)
+}
+
+proof fn beginning_leads_to_whole(
+  reports: [Report],
+  published: [Published],
+  first: Place,
+  middle: Place,
+  last: Place,
+) {
+  require first <= middle <= last
+  claim if blockage_over(reports, published, first, last) is some(whole) {
+    blockage_over(reports, published, first, middle) is some(part) and leads_to(part, whole)
+  }
+
+  decreases last
+
+  if middle < last {
+    beginning_leads_to_whole(reports, published, first, middle, last - 1)
+  }
+}
+
+// Joining goes as it did before, until it meets the whole queue's blockage, and then stays at that.
+proof fn whole_can_replace_parts(
+  reports: [Report],
+  earlier: [Published],
+  later: [Published],
+  queue: Queue,
+  last: Place,
+) {
+  require queue.first <= last <= queue.last
+  require blockage_over(reports, earlier, queue.first, queue.last) == queue.blockage
+  require every place in queue.first..=queue.last {
+    hold_up_at(reports, later, place) == hold_up_at(reports, earlier, place)
+      or hold_up_at(reports, later, place) == queue.blockage
+  }
+
+  spec so_far = blockage_over(reports, later, queue.first, last)
+  claim so_far == blockage_over(reports, earlier, queue.first, last) or so_far == queue.blockage
+
+  decreases last
+
+  joining_keeps_worst(reports, earlier, queue.first, queue.last)
+  if queue.first < last {
+    whole_can_replace_parts(reports, earlier, later, queue, last - 1)
+    beginning_leads_to_whole(reports, earlier, queue.first, last - 1, queue.last)
+  }
+}
