@@ -13,6 +13,11 @@ import ./notes { Note }
 import ./script
 import ./sending
 
+// Every notice goes out by way of `send_due`, and every write is a turn at the notebook.
+claim never uses Feed.publish except [sending.send_due]
+claim never uses web.Http except [Feed.listing, Feed.publish]
+claim never uses files except [files.read, NotebookFile.add]
+
 // Turns reporters' road notes into public incidents and a broadcast script.
 type Command =
   | note(words: Words)  // record one note: [TIME] ROAD DIRECTION JUNCTIONS (DELAY [CAUSE] | clear)

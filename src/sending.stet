@@ -4,7 +4,7 @@ import backoff
 import io
 import ./feed { Feed, FeedError }
 import ./notebook { NotebookFile }
-import ./notices
+import ./notices { Notice }
 import ./roads { Carriageway }
 
 // Prints each notice that the feed confirms.
@@ -28,16 +28,80 @@ pub fn catch_up(feed: Feed, file: NotebookFile) {
 type Outcome = finished | notes_changed
 
 fn send_due(feed: Feed, file: NotebookFile, edit rejected: Set<Carriageway>) -> Outcome {
+  // **Only what's still true is sent,** going by the listing and the latest look at the notebook.
+  // Nothing is sent for a carriageway that had already been rejected.
+  claim before Feed.publish(_, _, notice) {
+    last Feed.listing returned listed
+      and last NotebookFile.load returned latest
+      and any carriageway: Carriageway {
+        notice.keeps_to(carriageway, listed.incidents)
+          and notice.is_true(carriageway, latest.page(carriageway), listed.incidents)
+          and not (old rejected).has(carriageway)
+      }
+  }
+
+  // A notice waits until the feed has confirmed those before it in its batch, and a run doesn't
+  // finish until each batch has been confirmed or rejected.
+  claim before Feed.publish(_, _, notice) {
+    last Feed.listing returned listed
+      and any NotebookFile.load(_) returned loaded {
+        any batch in notices.plan(loaded, listed.incidents) {
+          any index in 0..batch.notices.size {
+            batch.notices[index] == notice and are_confirmed(batch.notices[..index])
+          }
+        }
+      }
+  }
+
+  claim if succeeds and result is :finished {
+    last Feed.listing returned listed
+      and any NotebookFile.load(_) returned loaded {
+        every batch in notices.plan(loaded, listed.incidents) {
+          rejected.has(batch.carriageway) or are_confirmed(batch.notices)
+        }
+      }
+  }
+
+  // The notebook is read after the listing has come, and again after each notice.
+  claim Feed.listing.calls.size <= 1
+  claim before NotebookFile.load(_) { Feed.listing returned _ }
+  claim before Feed.publish(_, _, _) {
+    after Feed.publish(_, _, _) returned _ { NotebookFile.load returned _ }
+      and after Feed.publish(_, _, _) failed _ { NotebookFile.load returned _ }
+  }
+
+  // Numbers go on from the listing's, so the feed refuses a notice if anyone else has got in first.
+  claim before Feed.publish(_, given, _) {
+    last Feed.listing returned listed and is_next_number(given, listed.last_notice)
+  }
+
   // The notebook is read second, so it's never older than what another run has put in the listing.
   listing = feed.listing()
   notebook = file.load()
 
   var number = listing.last_notice + 1
-  for batch in notices.plan(notebook, listing.incidents) {
+  batches = notices.plan(notebook, listing.incidents)
+  for position, batch in batches {
+    invariant is_next_number(number, listing.last_notice)
+    invariant every carriageway in old rejected { rejected.has(carriageway) }
+    invariant every done in batches[..position] {
+      rejected.has(done.carriageway) or are_confirmed(done.notices)
+    }
+
     if rejected.has(batch.carriageway) { continue }
-    for notice in batch.notices {
+    for index, notice in batch.notices {
+      invariant is_next_number(number, listing.last_notice)
+      invariant are_confirmed(batch.notices[..index])
+      invariant every done in batches[..position] {
+        rejected.has(done.carriageway) or are_confirmed(done.notices)
+      }
+
       // On a slow connection, a road can clear while its notice waits its turn.
-      if file.load() != notebook { return :notes_changed }
+      fresh = file.load()
+      if fresh != notebook { return :notes_changed }
+      prove fresh.page(batch.carriageway) == notebook.page(batch.carriageway)
+      prove notice.keeps_to(batch.carriageway, listing.incidents)
+      prove notice.is_true(batch.carriageway, fresh.page(batch.carriageway), listing.incidents)
 
       // The rest of the batch depends on this notice, but other carriageways don't.
       feed.publish(number, notice) catch :rejected(reason) {
@@ -52,4 +116,17 @@ fn send_due(feed: Feed, file: NotebookFile, edit rejected: Set<Carriageway>) -> 
   }
 
   :finished
+}
+
+spec fn are_confirmed(due: [Notice]) -> Bool {
+  every notice in due {
+    any Feed.publish(_, _, sent) returned _ { sent == notice }
+  }
+}
+
+// It's one more than the latest number that the feed has listed or confirmed.
+spec fn is_next_number(number: Int, last_listed: Int) -> Bool {
+  every Feed.publish(_, earlier, _) returned _ { earlier < number }
+    and (number == last_listed + 1
+      or any Feed.publish(_, earlier, _) returned _ { number == earlier + 1 })
 }
