@@ -131,3 +131,26 @@ test "however the connection is cut, the feed follows a simple model" (rounds: L
     }
   }
 }
+
+test "with a new notebook, the feed keeps what no note speaks of" (
+  lost: List<Call>,
+  calls: List<Call>,
+  cut_after: samples.Few,
+) {
+  var board = Board {}
+  for notice in due(board, :north, lost.map(call => call.report())) { post(edit board, notice) }
+  inherited = board
+
+  known = calls.map(call => call.report())
+  for notice in due(board, :north, known).first_items(cut_after) { post(edit board, notice) }
+  for notice in due(board, :north, known) { post(edit board, notice) }
+  expect due(board, :north, known).is_empty()
+
+  // These cells are the gaps, since a clear junction is shown if a queue reaches up to it.
+  strip = model_strip(calls)
+  for cell in 1..strip.size by 2 {
+    is_reported = calls.any(call => 2 * call.from <= cell <= 2 * (call.from + call.length))
+    expected = if is_reported { strip[cell].delay > 0 } else { shows(inherited, "M6 north", cell) }
+    expect shows(board, "M6 north", cell) == expected
+  }
+}
