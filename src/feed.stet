@@ -52,8 +52,6 @@ fn repeats_an_id(incidents: [Incident]) -> Bool {
       seen.has(id) == any i in 0..index { incidents[i].id == id }
     }
 
-    invariant has_distinct_ids(incidents[..index])
-
     if seen.has(incident.id) { return true }
     seen.add(incident.id)
   }

@@ -168,14 +168,9 @@ pub proof fn second_plan_is_empty(notebook: Notebook, feed: [Incident], later: [
     carriageway = second[0].carriageway
     sent = notices_on(first, carriageway)
     board = feed_after(feed, sent)
-    prove notebook.carriageways().has(carriageway)
-    prove is_up_to_date(board, carriageway, notebook.page(carriageway), feed)
-    prove not is_up_to_date(feed_after(later, []), carriageway, notebook.page(carriageway), later)
     if lists(later, board, carriageway) {
       listing_is_up_to_date(later, sent, carriageway, notebook.page(carriageway), feed)
     }
-
-    prove not lists(later, board, carriageway)
   }
 }
 
@@ -193,7 +188,6 @@ fn due_on(carriageway: Carriageway, reports: [Report], feed: [Incident]) -> List
 
   published =
     feed.filter(incident => incident.is_on(carriageway)).map(incident => incident.published())
-  prove published == published_on(feed, carriageway)
   current = queues.find(reports, published)
   proof any_list_of_the_queues_will_do(
     feed_after(feed, []),
@@ -204,14 +198,6 @@ fn due_on(carriageway: Carriageway, reports: [Report], feed: [Incident]) -> List
     current,
   )
   proof shown_is_held_up_or_clear(carriageway, reports, feed)
-  prove every incident in feed {
-    if incident.details.is_on(carriageway)
-        and every queue in current { not incident.overlaps(queue) } {
-      every place: Int {
-        if incident.details.covers(place) { is_clear(reports, place) }
-      }
-    }
-  }
 
   notices_for(carriageway, current, feed)
 }
@@ -362,6 +348,7 @@ fn notices_for(carriageway: Carriageway, current: [Queue], feed: [Incident]) -> 
     }
   }
 
+  // The feed ends up with just these queues, and loses no part of one on the way.
   claim has_just(feed_after(feed, result), carriageway, current)
   claim leaves_others_alone(feed_after(feed, result), carriageway, feed)
   claim if has_just(feed_after(feed, []), carriageway, current) { result.is_empty() }
@@ -378,16 +365,7 @@ fn notices_for(carriageway: Carriageway, current: [Queue], feed: [Incident]) -> 
   var notices = List<Notice>()
   prove every each in matches { is_listed(feed, each.incident.id, carriageway) }
   spec listed = feed.filter(incident => incident.is_on(carriageway))
-  prove every each in matches {
-    feed.has(each.incident) and (each.heir else -1) == job.heir(each.incident.details)
-  }
-
-  prove every incident in feed {
-    if incident.is_on(carriageway) {
-      any each in matches { each.incident == incident }
-    }
-  }
-
+  prove job.has_matches(matches)
   proof nothing_done_yet(job)
   spec is_quiet = has_just(feed_after(feed, []), carriageway, current)
   proof if is_quiet { every_incident_has_an_heir(job) }
@@ -395,25 +373,13 @@ fn notices_for(carriageway: Carriageway, current: [Queue], feed: [Incident]) -> 
     invariant job.is_partway(feed_after(feed, notices), index, [])
     invariant job.drops_fairly(notices)
     invariant if is_quiet { notices.is_empty() }
-    invariant every sent in notices { sent.keeps_to(carriageway, feed) }
 
-    prove if is_quiet {
-      any only in matches {
-        only.heir == index
-          and only.incident.details == describe(carriageway, queue)
-          and every each in matches { each.heir != index or each.incident == only.incident }
-      }
-    } by {
-      queue_has_one_match(job, matches, index)
-    }
-
+    proof if is_quiet { queue_has_one_match(job, matches, index) }
     if notice_for(describe(carriageway, queue), queue, index, matches) is some(notice) {
       prove every id: IncidentId {
         if notice.replaces(id) { is_listed(feed, id, carriageway) }
       }
 
-      prove if notice.entry()?.id is some(id) { notice.replaces(id) }
-      prove notice.keeps_to(carriageway, feed)
       proof queue_is_published(job, feed_after(feed, notices), index, notice)
       proof one_more_notice(job, notices, notice)
       notices.push(notice)
@@ -424,12 +390,8 @@ fn notices_for(carriageway: Carriageway, current: [Queue], feed: [Incident]) -> 
 
   for index, each in matches {
     invariant job.is_partway(feed_after(feed, notices), 0, listed[..index])
-    invariant job.drops_fairly(notices)
-    invariant if is_quiet { notices.is_empty() }
-    invariant every sent in notices { sent.keeps_to(carriageway, feed) }
 
     proof incident_is_passed(job, feed_after(feed, notices), listed[..index], each.incident)
-    prove listed[..index + 1] == listed[..index] + [each.incident]
     if each.heir is none {
       proof one_more_notice(job, notices, :all_clear(AllClear { id: each.incident.id }))
       notices.push(:all_clear(AllClear { id: each.incident.id }))
@@ -442,6 +404,15 @@ fn notices_for(carriageway: Carriageway, current: [Queue], feed: [Incident]) -> 
 
 // An incident lives on as the first queue that it overlaps. `heir` is that queue's index.
 data Match { incident: Incident, heir: Size? }
+
+// The queue at this index inherits one incident, which has these details.
+spec fn inherits_just(details: Details, index: Int, matches: [Match]) -> Bool {
+  any only in matches {
+    only.heir == index
+      and only.incident.details == details
+      and every each in matches { each.heir != index or each.incident == only.incident }
+  }
+}
 
 // Returns none if the feed already has this queue right.
 fn notice_for(details: Details, queue: Queue, index: Int, matches: [Match]) -> Notice? {
@@ -472,13 +443,7 @@ fn notice_for(details: Details, queue: Queue, index: Int, matches: [Match]) -> N
     }
   }
 
-  claim every only in matches {
-    if only.heir == index
-        and only.incident.details == details
-        and every each in matches { each.heir != index or each.incident == only.incident } {
-      result is none
-    }
-  }
+  claim if inherits_just(details, index, matches) { result is none }
 
   overlapping = matches.filter(each => each.incident.overlaps(queue))
   parent = overlapping.first() else return :new(New { details })
@@ -496,13 +461,6 @@ fn notice_for(details: Details, queue: Queue, index: Int, matches: [Match]) -> N
   if not absorbs.is_empty() { return :merge(Merge { id: oldest.id, absorbs, details }) }
   prove every incident in inherited { incident.id == oldest.id }
   prove any each in matches { each.incident == oldest }
-  prove every each in matches {
-    if each.heir == index { overlapping.has(each) }
-  }
-
-  prove every each in matches {
-    if each.heir == index { inherited.has(each.incident) }
-  }
 
   if oldest.details == details { none } else { :update(Update { id: oldest.id, details }) }
 }

@@ -26,6 +26,7 @@ spec fn Job.heir(self, details: Details) -> Int {
   ) else -1
 }
 
+// There's a match for each incident on the carriageway, with the right heir.
 spec fn Job.has_matches(self, matches: [Match]) -> Bool {
   every each in matches {
     @feed.has(each.incident) and (each.heir else -1) == @heir(each.incident.details)
@@ -132,11 +133,7 @@ proof fn queue_is_published(job: Job, board: [Entry], index: Int, notice: Notice
 
   prove every later in index..job.current.size {
     job.heir(describe(job.carriageway, job.current[later])) == later
-  } by {
-    queue_is_its_own_heir(job, later)
   }
-
-  prove job.is_partway(notice.applied_to(board), index, [])
 }
 
 proof fn queue_was_right(job: Job, board: [Entry], index: Int) {
@@ -148,8 +145,6 @@ proof fn queue_was_right(job: Job, board: [Entry], index: Int) {
   }
 
   claim job.is_partway(board, index, [])
-
-  queue_is_its_own_heir(job, index)
 }
 
 proof fn incident_is_passed(job: Job, board: [Entry], passed: [Incident], incident: Incident) {
@@ -183,12 +178,6 @@ proof fn all_is_done(job: Job, board: [Entry], passed: [Incident]) {
 
   claim has_just(board, job.carriageway, job.current)
   claim leaves_others_alone(board, job.carriageway, job.feed)
-
-  prove every index in 0..job.current.size {
-    job.heir(describe(job.carriageway, job.current[index])) == index
-  } by {
-    queue_is_its_own_heir(job, index)
-  }
 }
 
 // ## Planning again
@@ -201,31 +190,16 @@ proof fn every_incident_has_an_heir(job: Job) {
         and incident.details == describe(job.carriageway, job.current[job.heir(incident.details)])
     }
   }
-
-  prove every index in 0..job.current.size {
-    job.heir(describe(job.carriageway, job.current[index])) == index
-  } by {
-    queue_is_its_own_heir(job, index)
-  }
-
-  prove every i in 0..job.feed.size { feed_after(job.feed, [])[i].details == job.feed[i].details }
 }
 
 proof fn queue_has_one_match(job: Job, matches: [Match], index: Size) {
   require job.is_sound(), has_just(feed_after(job.feed, []), job.carriageway, job.current)
   require job.has_matches(matches), index < job.current.size
-  claim any only in matches {
-    only.heir == index
-      and only.incident.details == describe(job.carriageway, job.current[index])
-      and every each in matches { each.heir != index or each.incident == only.incident }
-  }
+  claim inherits_just(describe(job.carriageway, job.current[index]), index, matches)
 
   every_incident_has_an_heir(job)
   queue_is_its_own_heir(job, index)
   spec details = describe(job.carriageway, job.current[index])
-  prove every i in 0..job.feed.size { feed_after(job.feed, [])[i].details == job.feed[i].details }
-  prove any incident in job.feed { incident.details == details }
-  prove any only in matches { only.incident.details == details }
   prove every one in job.feed {
     every other in job.feed {
       if one.details == details and other.details == details { one == other }
@@ -254,10 +228,12 @@ proof fn any_list_of_the_queues_will_do(
       has_just(board, carriageway, current)
     }
   } by {
+    // `current` has all of the other list's queues.
     prove every queue in other { current.has(queue) } by {
       queues.current_queue_is_found(current, reports, published, queue)
     }
 
+    // The same goes the other way round.
     prove every queue in current { other.has(queue) } by {
       queues.current_queue_is_found(other, reports, published, queue)
     }
@@ -273,8 +249,8 @@ proof fn listing_has_the_same_queues(
   require lists(later, board, carriageway), has_just(board, carriageway, current)
   claim has_just(feed_after(later, []), carriageway, current)
 
+  // `has_just` comes down to counts, which don't depend on order or ids.
   only_details_count(board, carriageway, current)
-  only_details_count(feed_after(later, []), carriageway, current)
 }
 
 spec fn describes_each_once(shown: [Details], carriageway: Carriageway, current: [Queue]) -> Bool {
@@ -297,9 +273,6 @@ proof fn only_details_count(board: [Entry], carriageway: Carriageway, current: [
   } by {
     count_in_board(board, carriageway, details)
   }
-
-  prove every entry in board { shown.count_of(entry.details) >= 0 }
-  prove every queue in current { shown.count_of(describe(carriageway, queue)) >= 0 }
 }
 
 spec fn has_twice(board: [Entry], details: Details) -> Bool {

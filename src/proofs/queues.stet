@@ -11,6 +11,7 @@ proof fn same_stretches_same_hold_up(
   require every known in published { known.stretch.covers(one) == known.stretch.covers(other) }
   claim hold_up_at(reports, published, one) == hold_up_at(reports, published, other)
 
+  // This settles it wherever a note speaks.
   same_reports_same_blockage(reports, one, other)
 }
 
@@ -54,11 +55,6 @@ pub proof fn current_queue_is_found(
 ) {
   require are_the_queues(queues, reports, published), queue.is_current(reports, published)
   claim queues.has(queue)
-
-  prove is_queued(queues, queue.first)
-  prove every found in queues {
-    if found.covers(queue.first) { found.first == queue.first and found.last == queue.last }
-  }
 }
 
 // Where no note speaks, the feed's incidents count toward the queues. Even so, publishing the
@@ -92,18 +88,11 @@ pub proof fn publishing_keeps_queues(
 
   prove every place: Int {
     is_held_up(reports, later, place) == is_held_up(reports, earlier, place)
-  } by {
-    prove is_queued(queues, place) == is_held_up(reports, earlier, place)
   }
 
   prove every queue in queues {
     blockage_over(reports, later, queue.first, queue.last) == queue.blockage
   } by {
-    prove every place in queue.first..=queue.last {
-      hold_up_at(reports, later, place) == hold_up_at(reports, earlier, place)
-        or hold_up_at(reports, later, place) == queue.blockage
-    }
-
     whole_can_replace_parts(reports, earlier, later, queue, queue.last)
   }
 }
@@ -121,8 +110,6 @@ proof fn rounding_adds_only_reported_places(
   claim every place: Int {
     if queue.stretch().covers(place) and is_unreported(reports, place) { queue.covers(place) }
   }
-
-  prove is_held_up(reports, published, queue.first) and is_held_up(reports, published, queue.last)
 }
 
 // Joining this part to the whole, on either side, gives the whole.
