@@ -84,6 +84,11 @@ pub fn plan(notebook: Notebook, feed: [Incident]) -> List<Batch> {
     }
   }
 
+  // A split names an incident that the part was in.
+  claim every batch in result {
+    every notice in batch.notices { notice.has_true_parent(feed) }
+  }
+
   // **No place drops off the feed unless a reporter saw it clear,** even between two notices.
   claim every batch in result {
     every place: Int {
@@ -178,6 +183,7 @@ fn due_on(carriageway: Carriageway, reports: [Report], feed: [Incident]) -> List
   proved require has_distinct_ids(feed)
   claim every notice in result { notice.keeps_to(carriageway, feed) }
   claim every notice in result { notice.is_true(carriageway, reports, feed) }
+  claim every notice in result { notice.has_true_parent(feed) }
   claim leaves_others_alone(feed_after(feed, result), carriageway, feed)
   claim every place: Int {
     if drops(result, feed, carriageway, place) { is_clear(reports, place) }
@@ -295,6 +301,15 @@ pub spec fn Notice.is_true(
   }
 }
 
+spec fn Notice.has_true_parent(self, feed: [Incident]) -> Bool {
+  :split(split) = self else return true
+  any parent in feed {
+    parent.id == split.parent
+      and parent.details.from.rank <= split.details.to.rank
+      and split.details.from.rank <= parent.details.to.rank
+  }
+}
+
 // The notice describes this carriageway, and names only incidents that are on it.
 pub spec fn Notice.keeps_to(self, carriageway: Carriageway, feed: [Incident]) -> Bool {
   if @details() is some(details) and not details.is_on(carriageway) { return false }
@@ -347,6 +362,8 @@ fn notices_for(carriageway: Carriageway, current: [Queue], feed: [Incident]) -> 
       }
     }
   }
+
+  claim every notice in result { notice.has_true_parent(feed) }
 
   // The feed ends up with just these queues, and loses no part of one on the way.
   claim has_just(feed_after(feed, result), carriageway, current)
@@ -428,7 +445,9 @@ fn notice_for(details: Details, queue: Queue, index: Int, matches: [Match]) -> N
 
   claim (result is some(:new(_))) == every each in matches { not each.incident.overlaps(queue) }
   claim if result is some(:split(split)) {
-    any each in matches { each.incident.id == split.parent }
+    any each in matches {
+      each.incident.id == split.parent and each.incident.overlaps(queue)
+    }
   }
 
   // The queue takes the place of just the incidents that it inherits.

@@ -57,6 +57,16 @@ test "parts are split off before their parent shrinks, and aren't new" {
     == ["split 2 from 1: J7-J9 20", "split 3 from 1: J4-J7 20", "update 1: J1-J3 20"]
 }
 
+test "a split names the incident that it came from" {
+  expect changes([blocked(0, 1, 4, 20), blocked(0, 6, 9, 20)], [cleared(1, 2, 3), cleared(1, 7, 8)])
+    == [
+      "split 3 from 1: J8-J9 20",
+      "update 1: J6-J7 20",
+      "split 5 from 2: J3-J4 20",
+      "update 2: J1-J2 20",
+    ]
+}
+
 test "a part that passes to a neighbour is taken over before it's given up" {
   expect changes(
     [blocked(0, 1, 5, 20), blocked(0, 7, 9, 20)],
