@@ -88,6 +88,16 @@ test "bad lines are all named, and nothing is recorded" {
   })
 }
 
+test "a note in a file can't reopen a road by leaving out its time" {
+  at_station(() => {
+    note("08:30 M6 north J1 clear")
+    saved = read_file("data/notebook.json")
+    run = run_command("add -", input: "M6 north J1 10min\n")
+    expect run.exit_code == 1 and run.stderr.contains("line 1: expected a time")
+    expect read_file("data/notebook.json") == saved
+  })
+}
+
 test "a bad command line, file or time zone exits with 2" {
   at_station(() => {
     for arguments in [
@@ -149,6 +159,14 @@ test "the script gives the worst delays first, and keeps directions apart" {
       """
     expect run_command("script --top {each(4, Int.max_value())}").stdout
       .ends_with("M42 eastbound, delays of 1 minute at junction 1.\n")
+  })
+}
+
+test "the script reads out five delays unless it's told otherwise" {
+  at_station(() => {
+    for junction in 1..=7 { note("M6 north J{junction} {junction}min") }
+    expect run_command("script").stdout
+      .ends_with("at junction 3.\nElsewhere, we're following 2 other delays.\n")
   })
 }
 
@@ -412,6 +430,22 @@ test "with --every, it catches up by itself when the connection returns" {
   })
 }
 
+test "with --every, it carries on once a damaged notebook is put back" {
+  at_station(() => {
+    note("08:00 M6 north J1 30min")
+    saved = read_file("data/notebook.json") else panic("the note was saved")
+    write_file("data/notebook.json", "")
+    sender = start_command("send --every 30s")
+    wait(2m)
+    expect sender.stderr().count("the notebook is damaged") == 1
+
+    write_file("data/notebook.json", saved)
+    wait(1m)
+    expect Peers.board.log == ["new 1: M6 north J1 30"]
+    sender.signal(:kill)
+  })
+}
+
 // Leaves one notice of each kind due.
 fn prepare_every_kind() {
   note("08:00 M6 north J1-J6 30min")
@@ -455,5 +489,28 @@ test "several desks can send at once over a bad connection" {
     set_peer("feed", :ok)
     _ = sent()
     expect_every_kind_once()
+  })
+}
+
+test "several desks can send while the road clears and a late note comes in" {
+  at_station(() => {
+    note("08:00 M6 north J1-J6 30min")
+    desks = [
+      ["send", "note 08:10 M6 north J1-J6 40min"],
+      ["note 08:30 M6 north J1-J4 clear", "send"],
+      ["send", "send"],
+    ]
+    _ = simulate(only: [], () => tasks.map(desks, commands => {
+      for command in commands { expect run_command(command).exit_code == 0 }
+    }))
+
+    _ = sent()
+    expect Peers.board.summaries("M6 north") == ["J4-J6 40"]
+    expect Peers.board.log.count(line => line.starts_with("new")) == 1
+
+    // Once the feed has been told of the clearing, no desk takes it back.
+    log = Peers.board.log
+    told = log.find_where(line => line.contains("J4-J6")) else panic("the feed has it")
+    expect log[told..].all(line => line.contains("J4-J6"))
   })
 }

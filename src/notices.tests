@@ -91,6 +91,13 @@ test "an incident that the notebook doesn't know changes only where a note speak
   expect due(board, :north, later).is_empty()
 }
 
+test "an incident that no note speaks of keeps its delay and cause" {
+  var board = Board {}
+  for notice in due(board, :north, [blocked(0, 2, 6, 45, "flood")]) { post(edit board, notice) }
+  for notice in due(board, :north, [cleared(1, 2, 3)]) { post(edit board, notice) }
+  expect board.log[1..] == ["update 1: M6 north J3-J6 45 flood"]
+}
+
 test "the carriageway with the worst news goes first" {
   var board = Board {}
   for notice in due(board, :east, [blocked(0, 1, 2, 90)]) { post(edit board, notice) }
@@ -98,6 +105,7 @@ test "the carriageway with the worst news goes first" {
     on_m6(:east, cleared(1, 1, 2)),
     on_m6(:north, blocked(1, 1, 2, 10)),
     on_m6(:south, blocked(1, 1, 2, 40)),
+    on_m6(:south, blocked(1, 4, 5, 5)),
   ]
   expect planned(board, notes).map(batch => batch.carriageway.direction) == [:south, :north, :east]
 }

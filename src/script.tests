@@ -1,4 +1,5 @@
 import ./notes { Note }
+import ./reports { Cause }
 import ./roads { Direction }
 import ./samples { Call, Few, blocked, carriageway, model_runs }
 
@@ -63,4 +64,11 @@ test "matches a simple model" (north: List<Call>, south: List<Call>, extra: Few)
 
   if sentences.is_empty() { expected = ["On the roads, no delays are being reported."] }
   expect write(notebook, limit) == expected
+}
+
+test "a cause that ends a sentence gets no second stop" {
+  cause: Cause = each("fog.", "fog!", "fog?")
+  var notebook = Notebook.new()
+  notebook.add(Note { carriageway: carriageway("M6", :north), report: blocked(0, 1, 1, 5, cause) })
+  expect write(notebook, 5)[1].ends_with(": {cause}")
 }
