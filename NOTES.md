@@ -5,6 +5,7 @@
 - **Does anyone else publish on the feed?** It's assumed that they don't. Wherever a note speaks, however old, it overrules the feed, and an incident that someone else removes is announced afresh.
 - **Should a blockage expire if nobody reports on it?** It doesn't. It stands until a note clears it.
 - **Which wins if a blockage and an all-clear have the same time?** The all-clear, so that entering a note twice can't reopen a road.
+- **Is a queue that moves along the road still the same incident?** Only while it overlaps what's on the feed. If it moves wholly off that between two sends, it's announced as new and the old one gets an all-clear.
 - **Do all junctions have numbers?** It's assumed that they do, in order along the road, since that's how queues are known to meet. A queue across the start of a ring road's numbering is two incidents.
 
 ## Rules that must always hold
@@ -26,7 +27,7 @@
 - A merge keeps the oldest incident's id. In a split, the part at the lowest junctions keeps it.
 - A stretch that clears and blocks again between two sends is still the same incident.
 - The carriageway with the worst delay to announce is sent first. On each, a part is split off before its parent shrinks, and all-clears come last.
-- Where no note says anything, an incident on the feed stands. The script comes from the notes alone.
+- Where no note says anything, an incident on the feed stands, with the delay and cause that it was last given, even if those came from a part that has since cleared. The script comes from the notes alone.
 - `send` gives up at its fourth failed call, or at once on a 401, 403 or 404. A rejected notice holds back only its own carriageway.
 - A listing that gives two incidents the same id counts as a failed call, and nothing is sent from it.
 - A notice counts as sent once its call has left. If that call is held up, and nothing else is published meanwhile, the feed may still take it after the road has changed. The next `send` puts that right.

@@ -70,17 +70,46 @@ Both calls send `FEED_TOKEN` as a bearer token.
 
 ## What's proved, and what's only tested
 
-Proved, for every input:
-- By the notebook, a place is blocked exactly if someone saw it blocked and nobody has seen it clear since. So a late, older note never reopens it. A note never changes another road or direction.
-- The queues cover just what's blocked, and what's on the feed where no note speaks. Queues that meet are one.
-- A planned notice names only incidents on its own road and direction.
-- A planned all-clear is for an incident with no queue left on it. Any other notice describes a current queue, and calls it new only if no incident in the feed's listing overlaps it.
-- The script's sort puts the worst delays first, and loses none. Gathering and wording them is only tested.
+### Proved, for every input
 
-Only tested, by examples, a simple model and simulated faults:
-- Reading notes and their times, and the choice of each queue's delay and cause.
-- That every notice that's due is planned, in an order that never drops a blocked stretch from the feed.
-- That sending follows the plan, and publishes each notice once, despite gaps, lost replies, kills and several senders.
-- That saved notes survive kills, power cuts and two reporters at once.
+**Notes and queues**
+- By the notebook, a place is blocked exactly if someone saw it blocked and nobody has seen it clear since. So a late, older note never reopens it. A note never changes another road or direction.
+- A place's delay is from the newest note that still stands, and its cause from the newest of those that gives one. Dropping superseded notes changes neither.
+- The queues cover just what's blocked, and what's on the feed where no note speaks. Queues that meet are one. Each has the worst delay of its places, and one of their causes if they have any.
+
+**The plan of notices**
+- A notice describes and names only incidents on its own road and direction, and leaves all others alone.
+- An all-clear is for an incident that reporters have seen clear from end to end. Any other notice gives a current queue, out to the nearest junctions, with its delay and cause. It calls a queue new only if no listed incident overlaps it, and a split names an incident that overlaps the part.
+- No place drops off the feed, even between two notices, unless a reporter saw it clear and nobody has seen it blocked since.
+- Once the feed has taken the plan, each road and direction in the notebook has one incident for each queue, and no others. A second plan from the same notebook is then empty.
+
+**Sending**
+- Each notice that's sent is true, in that sense, by the listing and by a reading of the notebook that was made after the listing came, and after the previous notice.
+- A notice waits until the feed has confirmed those before it on its road and direction. Numbers go on from the listing's.
+- A pass through the plan counts as finished only when every road and direction has had all its notices confirmed, or has been set aside as rejected.
+- The program has no other way to publish, and writes files only when it adds notes.
+
+**The script**
+- It reads out the notebook's queues with the worst delays first, each once, up to `--top`. None that's left out is worse than one that's read.
+
+### Where the proofs stop
+
+- They're about a model of the feed, src/feed_model.stet, which follows the table above. They assume that the real feed does too, that it never reuses an id, and that it refuses a notice whose number isn't the next. That's what stops a repeat after a lost reply, or from a second desk.
+- A note that comes in just after `send` has read the notebook can't stop the one notice that's then sent.
+- They don't rule out a panic, or a `send` that never ends because the notes keep changing.
+
+### Checked at run time
+
+- A listing is refused if it's malformed or repeats an id, and a notebook if it's malformed.
+- A note is refused if its time is in the future.
+
+### Only tested, by examples, a simple model and simulated faults
+
+- Reading notes, their times and their junctions, and which places a stretch takes in.
+- Which cause a queue gets if it has several, which id a merge or a split keeps, which road is sent first, and that all-clears come last.
+- The HTTP calls and their JSON, getting past a cache, which replies count as rejections, retries, `--every` and exit codes.
+- That whole runs publish each notice once, despite gaps, lost replies, kills and several senders.
+- That the notebook reads back as it was saved, and that its notes survive kills, power cuts and two reporters at once.
+- The script's wording and printing, and its order for equal delays.
 
 NOTES.md has the open questions and the finer rules.
