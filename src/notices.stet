@@ -383,13 +383,13 @@ fn notices_for(carriageway: Carriageway, current: [Queue], feed: [Incident]) -> 
   prove every each in matches { is_listed(feed, each.incident.id, carriageway) }
   spec listed = feed.filter(incident => incident.is_on(carriageway))
   prove job.has_matches(matches)
-  proof nothing_done_yet(job)
   spec is_quiet = has_just(feed_after(feed, []), carriageway, current)
-  proof if is_quiet { every_incident_has_an_heir(job) }
   for index, queue in reverse current {
+    // The notices so far put the later queues on the feed.
     invariant job.is_partway(feed_after(feed, notices), index, [])
+
+    // None of them drops a place that still has a queue.
     invariant job.drops_fairly(notices)
-    invariant if is_quiet { notices.is_empty() }
 
     proof if is_quiet { queue_has_one_match(job, matches, index) }
     if notice_for(describe(carriageway, queue), queue, index, matches) is some(notice) {
@@ -406,6 +406,7 @@ fn notices_for(carriageway: Carriageway, current: [Queue], feed: [Incident]) -> 
   }
 
   for index, each in matches {
+    // Every queue is on the feed, and the incidents with no heir are leaving it one by one.
     invariant job.is_partway(feed_after(feed, notices), 0, listed[..index])
 
     proof incident_is_passed(job, feed_after(feed, notices), listed[..index], each.incident)

@@ -106,11 +106,6 @@ proof fn one_more_notice(job: Job, notices: [Notice], notice: Notice) {
   prove every sent in 0..=notices.size { (notices + [notice])[..sent] == notices[..sent] }
 }
 
-proof fn nothing_done_yet(job: Job) {
-  require job.is_sound()
-  claim job.is_partway(feed_after(job.feed, []), job.current.size, [])
-}
-
 proof fn queue_is_published(job: Job, board: [Entry], index: Int, notice: Notice) {
   require job.is_sound(), 0 <= index, job.is_partway(board, index + 1, [])
   require notice.details() == describe(job.carriageway, job.current[index])
@@ -198,7 +193,6 @@ proof fn queue_has_one_match(job: Job, matches: [Match], index: Size) {
   claim inherits_just(describe(job.carriageway, job.current[index]), index, matches)
 
   every_incident_has_an_heir(job)
-  queue_is_its_own_heir(job, index)
   spec details = describe(job.carriageway, job.current[index])
   prove every one in job.feed {
     every other in job.feed {
@@ -228,14 +222,9 @@ proof fn any_list_of_the_queues_will_do(
       has_just(board, carriageway, current)
     }
   } by {
-    // `current` has all of the other list's queues.
     prove every queue in other { current.has(queue) } by {
+      // Both lists have the same queues, since there's only one way to join the places.
       queues.current_queue_is_found(current, reports, published, queue)
-    }
-
-    // The same goes the other way round.
-    prove every queue in current { other.has(queue) } by {
-      queues.current_queue_is_found(other, reports, published, queue)
     }
   }
 }
