@@ -335,6 +335,31 @@ test "after a gap, only what is still true is sent" {
   })
 }
 
+test "a queue that moves along the road during a gap isn't announced again" {
+  at_station(() => {
+    note("08:00 M6 north J7-J8 20min")
+    expect sent() == ["M6 northbound: new incident at J7-J8, 20 min"]
+
+    note("08:10 M6 north J5-J7 20min")
+    note("08:20 M6 north J6-J8 clear")
+    note("08:30 M6 north J3-J5 20min")
+    note("08:40 M6 north J4-J8 clear")
+    expect sent() == ["M6 northbound: #1 is now J3-J4, 20 min"]
+  })
+}
+
+test "a tail that grows and breaks off during a gap is a split" {
+  at_station(() => {
+    note("08:00 M6 north J5-J6 20min")
+    expect sent() == ["M6 northbound: new incident at J5-J6, 20 min"]
+
+    note("08:10 M6 north J1-J5 20min")
+    note("08:20 M6 north J3-J4 clear")
+    expect sent()
+      == ["M6 northbound: split from #1 at J1-J3, 20 min", "M6 northbound: #1 is now J4-J6, 20 min"]
+  })
+}
+
 test "a queue that clears while its notice waits its turn is never announced" {
   at_station(() => {
     note("08:00 M6 north J1 30min")
