@@ -1,3 +1,4 @@
+import random
 import ./fake_feed { Board }
 import ./notes { Note }
 import ./reports { Report }
@@ -146,6 +147,51 @@ test "however the connection is cut, the feed follows a simple model" (rounds: L
     if round.cut_after is none {
       expect board.summaries(name) == model_queues(calls[direction])
       expect due(board, direction, known).is_empty()
+    }
+  }
+}
+
+// Returns the blocked cells that are in one queue with any of these.
+fn joined_to(cells: [Int], strip: [samples.Cell]) -> List<Int> {
+  List
+    .filled_by(strip.size, cell => cell)
+    .filter(
+      cell => cells.any(
+        other => strip[min(cell, other)..=max(cell, other)].all(between => between.delay > 0)
+      )
+    )
+}
+
+// Calls come roughly in time order and are close together, so that queues often grow and break up.
+fn next_call(edit rng: random.Rng, step: Int) -> Call {
+  Call {
+    minute: max(step / 2 - rng.below(2), 0),
+    from: rng.below(8),
+    length: rng.below(4),
+    sight: if rng.below(2) == 0 { :clear } else { :queue },
+    severity: 0,
+  }
+}
+
+test "wherever the gaps fall, no part of a queue that has been on the feed is new" (seed: u64) {
+  var rng = random.new(seed), board = Board {}, calls = List<Call>(), announced = List<Int>()
+  for step in 0..16 {
+    calls.push(next_call(edit rng, step))
+    strip = model_strip(calls)
+    announced = joined_to(announced, strip)
+    if rng.below(3) > 0 { continue }
+
+    notices = due(board, :north, calls.map(call => call.report()))
+    for notice in notices.first_items(1 + rng.below(3)) {
+      post(edit board, notice)
+      details = notice.details() else continue
+      cells = List.filled_by(strip.size, cell => cell).filter(cell => {
+        place = samples.junction(cell / 2).place() + cell % 2
+        details.from.place() <= place <= details.to.place()
+      })
+
+      if notice is :new(_) { expect not cells.any(cell => announced.has(cell)) }
+      announced = joined_to(announced + cells, strip)
     }
   }
 }
