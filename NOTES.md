@@ -5,7 +5,6 @@
 - **Does anyone else publish on the feed?** It's assumed that they don't. Wherever a note speaks, however old, it overrules the feed, and an incident that someone else removes is announced afresh.
 - **Should a blockage expire if nobody reports on it?** It doesn't. It stands until a note clears it.
 - **Which wins if a blockage and an all-clear have the same time?** The all-clear, so that entering a note twice can't reopen a road.
-- **Is a queue that moves along the road still the same incident?** Only while it overlaps what's on the feed. If it moves wholly off that between two sends, it's announced as new and the old one gets an all-clear.
 - **Do all junctions have numbers?** It's assumed that they do, in order along the road, since that's how queues are known to meet. A queue across the start of a ring road's numbering is two incidents.
 
 ## Rules that must always hold
@@ -26,6 +25,7 @@
 - A note is refused if its time is in the future, if a clock change puts its time in doubt, or if anything follows "clear".
 - A merge keeps the oldest incident's id. In a split, the part at the lowest junctions keeps it.
 - A stretch that clears and blocks again between two sends is still the same incident.
+- A queue that's on no listed incident belongs to any that lie on the ground it has covered since it began, so it's sent as an update, a merge or a split. A queue that breaks up before it's first sent may be announced as one new incident for each part.
 - The carriageway with the worst delay to announce is sent first. On each, a part is split off before its parent shrinks, and all-clears come last.
 - Where no note says anything, an incident on the feed stands, with the delay and cause that it was last given, even if those came from a part that has since cleared. The script comes from the notes alone.
 - `send` gives up at its fourth failed call, or at once on a 401, 403 or 404. A rejected notice holds back only its own carriageway.

@@ -65,7 +65,7 @@ Both calls send `FEED_TOKEN` as a bearer token.
 | `new` | `details` | Begins an incident. |
 | `update` | `id`, `details` | Changes one. |
 | `merge` | `id`, `absorbs`, `details` | Changes one, and ends those whose ids it absorbs. |
-| `split` | `parent`, `details` | Makes part of an incident one of its own. A later notice shrinks the parent. |
+| `split` | `parent`, `details` | Makes part of an incident one of its own. A later notice shrinks the parent, if it still shows that part. |
 | `all_clear` | `id` | Ends one. |
 
 ## What's proved, and what's only tested
@@ -79,7 +79,7 @@ Both calls send `FEED_TOKEN` as a bearer token.
 
 **The plan of notices**
 - A notice describes and names only incidents on its own road and direction, and leaves all others alone.
-- An all-clear is for an incident that reporters have seen clear from end to end. Any other notice gives a current queue, out to the nearest junctions, with its delay and cause. It calls a queue new only if no listed incident overlaps it, and a split names an incident that overlaps the part.
+- An all-clear is for an incident that reporters have seen clear from end to end. Any other notice gives a current queue, out to the nearest junctions, with its delay and cause. It calls a queue new only if no listed incident overlaps it or its trail, which is the notebook's record of where it has been. A split names an incident that overlaps the part or its trail.
 - No place drops off the feed, even between two notices, unless a reporter saw it clear and nobody has seen it blocked since.
 - Once the feed has taken the plan, each road and direction in the notebook has one incident for each queue, and no others. A second plan from the same notebook is then empty.
 
@@ -106,6 +106,7 @@ Both calls send `FEED_TOKEN` as a bearer token.
 ### Only tested, by examples, a simple model and simulated faults
 
 - Reading notes, their times and their junctions, and which places a stretch takes in.
+- That the trails follow the queues from note to note, so that one that moves during a gap isn't announced again.
 - Which cause a queue gets if it has several, which id a merge or a split keeps, which road is sent first, and that all-clears come last.
 - The HTTP calls and their JSON, getting past a cache, which replies count as rejections, retries, `--every` and exit codes.
 - That whole runs publish each notice once, despite gaps, lost replies, kills and several senders.

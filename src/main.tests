@@ -348,6 +348,21 @@ test "a queue that moves along the road during a gap isn't announced again" {
   })
 }
 
+test "a queue is followed through a file that has its newest notes first" {
+  at_station(() => {
+    note("08:00 M6 north J7-J8 20min")
+    expect sent().size == 1
+
+    input = """
+      2027-03-01T08:30 M6 north J4-J8 clear
+      2027-03-01T08:20 M6 north J3-J5 20min
+      2027-03-01T08:10 M6 north J5-J7 20min
+      """
+    expect run_command("add -", input: input) == CommandResult {}
+    expect sent() == ["M6 northbound: #1 is now J3-J4, 20 min"]
+  })
+}
+
 test "a tail that grows and breaks off during a gap is a split" {
   at_station(() => {
     note("08:00 M6 north J5-J6 20min")

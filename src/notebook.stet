@@ -5,8 +5,12 @@ import settings
 import ./notes { Note }
 import ./reports { Report, is_blocked, is_cleared_since }
 import ./roads { Carriageway }
+import ./trails { Trail }
 
-pub type Notebook { pages: Map<Carriageway, List<Report>> }
+pub type Notebook {
+  pages: Map<Carriageway, List<Report>>,
+  trails: Map<Carriageway, List<Trail>> = Map(),
+}
 
 Notebook is Json { is_saved = true }
 
@@ -24,6 +28,10 @@ pub fn Notebook.carriageways(self) -> List<Carriageway> {
 
 pub fn Notebook.page(self, carriageway: Carriageway) -> [Report] {
   if @pages.get(carriageway) is some(page) { page } else { [] }
+}
+
+pub fn Notebook.trails_on(self, carriageway: Carriageway) -> [Trail] {
+  if @trails.get(carriageway) is some(known) { known } else { [] }
 }
 
 pub fn Notebook.add(edit self, note: Note) {
@@ -44,7 +52,9 @@ pub fn Notebook.add(edit self, note: Note) {
   }
 
   edit page = @pages.get_or_insert(note.carriageway, [])
+  edit known = @trails.get_or_insert_by(note.carriageway, () => trails.begin(page))
   reports.record(edit page, note.report)
+  trails.follow(edit known, page, note.report.stretch)
 }
 
 pub data NotebookError { message: Text }
@@ -72,7 +82,9 @@ pub fn NotebookFile.add(self, notes: [Note]) {
     io.make_folders(@folder)
     io.update(@path(), contents => {
       var notebook = if contents is some(saved) { decode(saved) } else { Notebook.new() }
-      for note in notes { notebook.add(note) }
+
+      // Trails follow the notes as they're added, so a file's are put in the order of events.
+      for note in notes.sorted_by(note => note.report.at) { notebook.add(note) }
       json.encode(notebook).into_bytes()
     })
   } catch io.Error(e) {

@@ -1,4 +1,5 @@
 import ./roads { Direction, Road }
+import ./samples { blocked, cleared, stretch }
 
 // One note that didn't read back would put the whole notebook out of reach.
 test "whatever is noted reads back as it was saved" (entries: List<(Text, Direction, Report)>) {
@@ -9,4 +10,14 @@ test "whatever is noted reads back as it was saved" (entries: List<(Text, Direct
   }
 
   expect decode(json.encode(notebook)) == notebook
+}
+
+test "a notebook that was saved without trails begins them from its queues" {
+  var notebook = decode(
+    `{"pages":[[{"road":"M6","direction":"north"},[{"at":"1970-01-01T00:00:00Z",`
+      + `"stretch":{"from":"J1","to":"J5"},"condition":{"blocked":{"delay_minutes":20}}}]]]}`
+  )
+  north = samples.carriageway("M6", :north)
+  notebook.add(Note { carriageway: north, report: cleared(1, 2, 5) })
+  expect notebook.trails_on(north) == [Trail { stretch: stretch(1, 2), ground: stretch(1, 5) }]
 }

@@ -6,9 +6,10 @@ part feed_model, proofs/notices
 
 import json { Json }
 import ./notebook { Notebook }
-import ./queues { Published, Queue, are_apart, are_the_queues, is_held_up, is_queued }
+import ./queues { Published, Queue, are_separate, are_the_queues, is_held_up, is_queued }
 import ./reports { Blockage, Cause, Minutes, Report, is_clear }
 import ./roads { Carriageway, Direction, Junction, Road, Stretch }
+import ./trails { Trail }
 
 // The feed gives these out, in rising order.
 pub type IncidentId = Int
@@ -22,6 +23,8 @@ pub data Details {
   delay_minutes: Minutes,
   cause: Cause?,
 } where from.rank <= to.rank, "must begin at its lower junction"
+
+fn Details.stretch(self) -> Stretch { Stretch { from: @from, to: @to } }
 
 pub data Incident { id: IncidentId, details: Details }
 
@@ -45,7 +48,7 @@ pub Notice is Json { tag = :member("type") }
 
 Details is Shown {
   fn text(self) -> Text {
-    summary = "{Stretch { from: @from, to: @to }}, {@delay_minutes} min"
+    summary = "{@stretch()}, {@delay_minutes} min"
     if @cause is some(cause) { "{summary}, {cause}" } else { summary }
   }
 }
@@ -84,9 +87,12 @@ pub fn plan(notebook: Notebook, feed: [Incident]) -> List<Batch> {
     }
   }
 
-  // A split names an incident that the part was in.
+  // **A queue that has moved isn't announced again,** and a split names an incident that the part
+  // has been on.
   claim every batch in result {
-    every notice in batch.notices { notice.has_true_parent(feed) }
+    every notice in batch.notices {
+      notice.has_true_origin(batch.carriageway, notebook.trails_on(batch.carriageway), feed)
+    }
   }
 
   // **No place drops off the feed unless a reporter saw it clear,** even between two notices.
@@ -140,7 +146,12 @@ pub fn plan(notebook: Notebook, feed: [Incident]) -> List<Batch> {
     invariant every batch in batches {
       carriageways[..index].has(batch.carriageway)
         and not batch.notices.is_empty()
-        and batch.notices == due_on(batch.carriageway, notebook.page(batch.carriageway), feed)
+        and batch.notices == due_on(
+          batch.carriageway,
+          notebook.page(batch.carriageway),
+          notebook.trails_on(batch.carriageway),
+          feed,
+        )
     }
 
     invariant every done in carriageways[..index] {
@@ -152,7 +163,7 @@ pub fn plan(notebook: Notebook, feed: [Incident]) -> List<Batch> {
       every i in 0..j { batches[i].carriageway != batches[j].carriageway }
     }
 
-    notices = due_on(carriageway, notebook.page(carriageway), feed)
+    notices = due_on(carriageway, notebook.page(carriageway), notebook.trails_on(carriageway), feed)
     if not notices.is_empty() { batches.push(Batch { carriageway, notices }) }
   }
 
@@ -179,11 +190,16 @@ pub proof fn second_plan_is_empty(notebook: Notebook, feed: [Incident], later: [
   }
 }
 
-fn due_on(carriageway: Carriageway, reports: [Report], feed: [Incident]) -> List<Notice> {
+fn due_on(
+  carriageway: Carriageway,
+  reports: [Report],
+  trails: [Trail],
+  feed: [Incident],
+) -> List<Notice> {
   proved require has_distinct_ids(feed)
   claim every notice in result { notice.keeps_to(carriageway, feed) }
   claim every notice in result { notice.is_true(carriageway, reports, feed) }
-  claim every notice in result { notice.has_true_parent(feed) }
+  claim every notice in result { notice.has_true_origin(carriageway, trails, feed) }
   claim leaves_others_alone(feed_after(feed, result), carriageway, feed)
   claim every place: Int {
     if drops(result, feed, carriageway, place) { is_clear(reports, place) }
@@ -192,8 +208,8 @@ fn due_on(carriageway: Carriageway, reports: [Report], feed: [Incident]) -> List
   claim is_up_to_date(feed_after(feed, result), carriageway, reports, feed)
   claim if is_up_to_date(feed_after(feed, []), carriageway, reports, feed) { result.is_empty() }
 
-  published =
-    feed.filter(incident => incident.is_on(carriageway)).map(incident => incident.published())
+  listed = feed.filter(incident => incident.is_on(carriageway))
+  published = listed.map(incident => incident.published())
   current = queues.find(reports, published)
   proof any_list_of_the_queues_will_do(
     feed_after(feed, []),
@@ -205,7 +221,12 @@ fn due_on(carriageway: Carriageway, reports: [Report], feed: [Incident]) -> List
   )
   proof shown_is_held_up_or_clear(carriageway, reports, feed)
 
-  notices_for(carriageway, current, feed)
+  // Queues that have moved go last, and so are sent first, while the incident that they left is
+  // still on their trail.
+  moved_last = current.sorted_by(
+    queue => listed.any(incident => has_left(queue, incident.details, trails, listed))
+  )
+  notices_for(carriageway, moved_last, trails, feed)
 }
 
 // This is 0 if the batch has only all-clears.
@@ -215,7 +236,7 @@ fn Batch.worst_delay(self) -> Int {
 
 fn Incident.published(self) -> Published {
   Published {
-    stretch: Stretch { from: @details.from, to: @details.to },
+    stretch: @details.stretch(),
     blockage: Blockage { delay_minutes: @details.delay_minutes, cause: @details.cause },
   }
 }
@@ -251,7 +272,13 @@ fn Incident.overlaps(self, queue: Queue) -> Bool {
     if @details.from.place() <= place <= @details.to.place() and queue.covers(place) { result }
   }
 
-  @details.from.place() <= queue.last and queue.first <= @details.to.place()
+  queue.overlaps(@details.stretch())
+}
+
+// The queue has been where this incident is, and is now on none that's listed.
+fn has_left(queue: Queue, details: Details, trails: [Trail], listed: [Incident]) -> Bool {
+  trails.any(trail => trail.stretch == queue.stretch() and trail.ground.overlaps(details.stretch()))
+    and not listed.any(incident => incident.overlaps(queue))
 }
 
 spec fn is_listed(feed: [Incident], id: IncidentId, carriageway: Carriageway) -> Bool {
@@ -301,12 +328,30 @@ pub spec fn Notice.is_true(
   }
 }
 
-spec fn Notice.has_true_parent(self, feed: [Incident]) -> Bool {
-  :split(split) = self else return true
-  any parent in feed {
-    parent.id == split.parent
-      and parent.details.from.rank <= split.details.to.rank
-      and split.details.from.rank <= parent.details.to.rank
+// A new incident's queue has never been where a listed one is. A split's has been, or still is,
+// where its parent is.
+spec fn Notice.has_true_origin(
+  self,
+  carriageway: Carriageway,
+  trails: [Trail],
+  feed: [Incident],
+) -> Bool {
+  match self {
+    :new(new) => every incident in feed {
+      not (incident.details.is_on(carriageway) and new.details.has_been_on(incident, trails))
+    }
+    :split(split) => any parent in feed {
+      parent.id == split.parent
+        and (split.details.stretch().overlaps(parent.details.stretch())
+          or split.details.has_been_on(parent, trails))
+    }
+    :update(_) | :merge(_) | :all_clear(_) => true
+  }
+}
+
+spec fn Details.has_been_on(self, incident: Incident, trails: [Trail]) -> Bool {
+  any trail in trails {
+    trail.stretch == @stretch() and trail.ground.overlaps(incident.details.stretch())
   }
 }
 
@@ -333,10 +378,14 @@ fn Notice.details(self) -> Details? {
   }
 }
 
-// Returns one carriageway's notices, in the order to send them. `current` is in order along the
-// road.
-fn notices_for(carriageway: Carriageway, current: [Queue], feed: [Incident]) -> List<Notice> {
-  proved require are_apart(current), has_distinct_ids(feed)
+// Returns one carriageway's notices, in the order to send them. That's the reverse of `current`'s.
+fn notices_for(
+  carriageway: Carriageway,
+  current: [Queue],
+  trails: [Trail],
+  feed: [Incident],
+) -> List<Notice> {
+  proved require are_separate(current), has_distinct_ids(feed)
 
   // **Opposite directions are never merged,** since a notice names only this carriageway's
   // incidents.
@@ -363,25 +412,26 @@ fn notices_for(carriageway: Carriageway, current: [Queue], feed: [Incident]) -> 
     }
   }
 
-  claim every notice in result { notice.has_true_parent(feed) }
+  claim every notice in result { notice.has_true_origin(carriageway, trails, feed) }
 
   // The feed ends up with just these queues, and loses no part of one on the way.
   claim has_just(feed_after(feed, result), carriageway, current)
   claim leaves_others_alone(feed_after(feed, result), carriageway, feed)
   claim if has_just(feed_after(feed, []), carriageway, current) { result.is_empty() }
-  spec job = Job { carriageway, current, feed }
+  spec job = Job { carriageway, current, trails, feed }
   claim job.drops_fairly(result)
 
-  matches = feed.filter(incident => incident.is_on(carriageway)).map(incident => Match {
+  listed = feed.filter(incident => incident.is_on(carriageway))
+  matches = listed.map(incident => Match {
     incident,
-    heir: current.find_where(queue => incident.overlaps(queue)),
+    heir: current.find_where(queue => incident.overlaps(queue))
+      else current.find_where(queue => has_left(queue, incident.details, trails, listed)),
   })
 
   // Going backward publishes an incident's other parts before it shrinks to its heir, so a stretch
   // that's still blocked never drops off the feed, even if the connection fails partway.
   var notices = List<Notice>()
   prove every each in matches { is_listed(feed, each.incident.id, carriageway) }
-  spec listed = feed.filter(incident => incident.is_on(carriageway))
   prove job.has_matches(matches)
   spec is_quiet = has_just(feed_after(feed, []), carriageway, current)
   for index, queue in reverse current {
@@ -390,13 +440,30 @@ fn notices_for(carriageway: Carriageway, current: [Queue], feed: [Incident]) -> 
 
     // None of them drops a place that still has a queue.
     invariant job.drops_fairly(notices)
+    invariant every notice in notices { notice.has_true_origin(carriageway, trails, feed) }
+
+    related = matches.filter(
+      each => each.incident.overlaps(queue)
+        or has_left(queue, each.incident.details, trails, listed)
+    )
+    prove every each in matches {
+      if each.heir == index { related.has(each) }
+    }
+
+    prove every incident in feed {
+      if job.heir(incident.details) == index {
+        any each in related { each.incident == incident and each.heir == index }
+      }
+    }
 
     proof if is_quiet { queue_has_one_match(job, matches, index) }
-    if notice_for(describe(carriageway, queue), queue, index, matches) is some(notice) {
+    prove if is_quiet { inherits_just(describe(carriageway, queue), index, related) }
+    if notice_for(describe(carriageway, queue), index, related) is some(notice) {
       prove every id: IncidentId {
         if notice.replaces(id) { is_listed(feed, id, carriageway) }
       }
 
+      prove notice.has_true_origin(carriageway, trails, feed)
       proof queue_is_published(job, feed_after(feed, notices), index, notice)
       proof one_more_notice(job, notices, notice)
       notices.push(notice)
@@ -420,7 +487,8 @@ fn notices_for(carriageway: Carriageway, current: [Queue], feed: [Incident]) -> 
   notices
 }
 
-// An incident lives on as the first queue that it overlaps. `heir` is that queue's index.
+// An incident lives on as the first queue that it overlaps, or else the first that has left it.
+// `heir` is that queue's index.
 data Match { incident: Incident, heir: Size? }
 
 // The queue at this index inherits one incident, which has these details.
@@ -432,23 +500,18 @@ spec fn inherits_just(details: Details, index: Int, matches: [Match]) -> Bool {
   }
 }
 
-// Returns none if the feed already has this queue right.
-fn notice_for(details: Details, queue: Queue, index: Int, matches: [Match]) -> Notice? {
-  proved require every each in matches {
-    if each.heir == index { each.incident.overlaps(queue) }
-  }
-
+// `matches` has the incidents that this queue overlaps or has left. Returns none if the feed
+// already has the queue right.
+fn notice_for(details: Details, index: Int, matches: [Match]) -> Notice? {
   claim if result is some(:merge(merge)) {
     every id in merge.absorbs {
       any each in matches { each.incident.id == id }
     }
   }
 
-  claim (result is some(:new(_))) == every each in matches { not each.incident.overlaps(queue) }
+  claim (result is some(:new(_))) == matches.is_empty()
   claim if result is some(:split(split)) {
-    any each in matches {
-      each.incident.id == split.parent and each.incident.overlaps(queue)
-    }
+    any each in matches { each.incident.id == split.parent }
   }
 
   // The queue takes the place of just the incidents that it inherits.
@@ -465,10 +528,9 @@ fn notice_for(details: Details, queue: Queue, index: Int, matches: [Match]) -> N
 
   claim if inherits_just(details, index, matches) { result is none }
 
-  overlapping = matches.filter(each => each.incident.overlaps(queue))
-  parent = overlapping.first() else return :new(New { details })
+  parent = matches.first() else return :new(New { details })
 
-  inherited = overlapping.filter(each => each.heir == index).map(each => each.incident)
+  inherited = matches.filter(each => each.heir == index).map(each => each.incident)
   oldest = inherited.min_by(incident => incident.id)
     else return :split(Split { parent: parent.incident.id, details })
 

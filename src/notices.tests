@@ -75,6 +75,30 @@ test "a part that passes to a neighbour is taken over before it's given up" {
   ) == ["update 1: J4-J9 20", "update 2: J1-J2 20"]
 }
 
+test "a queue that has moved is sent before the incident that it left can shrink off its trail" {
+  expect changes([blocked(0, 5, 6, 20)], [blocked(1, 1, 9, 20), cleared(2, 3, 7)])
+    == ["split 2 from 1: J7-J9 20", "update 1: J1-J3 20"]
+  expect changes([blocked(0, 5, 9, 20)], [cleared(2, 3, 7), blocked(1, 1, 5, 20)])
+    == ["split 2 from 1: J1-J3 20", "update 1: J7-J9 20"]
+}
+
+test "queues that meet and then move on are merged" {
+  apart = [blocked(0, 5, 6, 20), blocked(0, 8, 9, 20)]
+  expect changes(apart, [blocked(1, 2, 8, 20), cleared(2, 3, 9)]) == ["merge 1+2: J2-J3 20"]
+}
+
+test "a blockage on ground that a published queue has left is an incident of its own" {
+  shrunk: List<Report> = [blocked(0, 1, 9, 20), cleared(1, 2, 9)]
+  crash = blocked(2, 5, 6, 10)
+  expect changes(shrunk, [crash]) == ["new 2: J5-J6 10"]
+  expect changes(shrunk + [crash], [cleared(3, 5, 6)]) == ["all_clear 1"]
+}
+
+test "a queue that has never met a listed incident is new, however far it has moved" {
+  later = [blocked(1, 5, 7, 10), blocked(2, 1, 5, 10), cleared(3, 2, 9)]
+  expect changes([blocked(0, 8, 9, 20)], later) == ["new 2: J1-J2 10", "all_clear 1"]
+}
+
 test "all-clears come last" {
   expect changes([blocked(0, 5, 6, 20)], [cleared(1, 5, 6), blocked(2, 1, 2, 10)])
     == ["new 2: J1-J2 10", "all_clear 1"]

@@ -12,6 +12,10 @@ pub data Queue { first: Place, last: Place, blockage: Blockage } where first <= 
 
 pub fn Queue.covers(self, place: Int) -> Bool { @first <= place <= @last }
 
+pub fn Queue.overlaps(self, stretch: Stretch) -> Bool {
+  stretch.from.place() <= @last and @first <= stretch.to.place()
+}
+
 pub fn Queue.stretch(self) -> Stretch { Stretch.around(@first, @last) }
 
 pub data Published { stretch: Stretch, blockage: Blockage }
@@ -79,6 +83,15 @@ pub fn find(reports: [Report], published: [Published] = []) -> List<Queue> {
 pub spec fn are_apart(queues: [Queue]) -> Bool {
   every j in 0..queues.size {
     every i in 0..j { queues[i].last + 1 < queues[j].first }
+  }
+}
+
+// The same, in any order.
+pub spec fn are_separate(queues: [Queue]) -> Bool {
+  every j in 0..queues.size {
+    every i in 0..j {
+      queues[i].last + 1 < queues[j].first or queues[j].last + 1 < queues[i].first
+    }
   }
 }
 

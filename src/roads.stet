@@ -109,6 +109,22 @@ pub fn Stretch.contains(self, other: Stretch) -> Bool {
   @from.rank <= other.from.rank and other.to.rank <= @to.rank
 }
 
+pub fn Stretch.overlaps(self, other: Stretch) -> Bool {
+  claim result == any place: Int { @covers(place) and other.covers(place) }
+
+  spec first = max(@from.place(), other.from.place())
+  prove if first <= min(@to.place(), other.to.place()) { @covers(first) and other.covers(first) }
+  @from.rank <= other.to.rank and other.from.rank <= @to.rank
+}
+
+// Returns the shortest stretch that contains both.
+pub fn Stretch.spanning(self, other: Stretch) -> Stretch {
+  Stretch {
+    from: Junction { rank: min(@from.rank, other.from.rank) },
+    to: Junction { rank: max(@to.rank, other.to.rank) },
+  }
+}
+
 pub fn Stretch.between(one: Junction, other: Junction) -> Stretch {
   if one.rank <= other.rank {
     Stretch { from: one, to: other }

@@ -14,16 +14,32 @@ proof fn shown_is_held_up_or_clear(carriageway: Carriageway, reports: [Report], 
 // ## Following the feed through a batch
 
 // What `notices_for` is given.
-spec data Job { carriageway: Carriageway, current: List<Queue>, feed: List<Incident> }
+spec data Job {
+  carriageway: Carriageway,
+  current: List<Queue>,
+  trails: List<Trail>,
+  feed: List<Incident>,
+}
 
-spec fn Job.is_sound(self) -> Bool { are_apart(@current) and has_distinct_ids(@feed) }
+spec fn Job.is_sound(self) -> Bool { are_separate(@current) and has_distinct_ids(@feed) }
 
 // The index of the queue that an incident lives on as, or -1 if there's none.
 spec fn Job.heir(self, details: Details) -> Int {
   if not details.is_on(@carriageway) { return -1 }
   @current.find_where(
     queue => details.from.place() <= queue.last and queue.first <= details.to.place()
-  ) else -1
+  )
+    else @current.find_where(queue => @has_left(queue, details))
+    else -1
+}
+
+spec fn Job.has_left(self, queue: Queue, details: Details) -> Bool {
+  any trail in @trails {
+    trail.stretch == queue.stretch() and trail.ground.overlaps(details.stretch())
+  }
+    and every incident in @feed {
+      not (incident.is_on(@carriageway) and incident.overlaps(queue))
+    }
 }
 
 // There's a match for each incident on the carriageway, with the right heir.
@@ -85,7 +101,7 @@ spec fn Job.drops_fairly(self, notices: [Notice]) -> Bool {
 }
 
 proof fn queue_is_its_own_heir(job: Job, index: Int) {
-  require are_apart(job.current), 0 <= index < job.current.size
+  require are_separate(job.current), 0 <= index < job.current.size
   claim job.heir(describe(job.carriageway, job.current[index])) == index
 }
 
