@@ -181,6 +181,15 @@ test "a late note doesn't bring a cleared stretch back into the script" {
   })
 }
 
+test "a late note can't reopen a road by a pasted character that nobody can see" {
+  at_station(() => {
+    note("08:30 M6 north J1 clear")
+    input = "2027-03-01T08:10 {each("M6\u{a0}", "M6\u{200b}")} north J1 20min"
+    expect run_command("add -", input: input) == CommandResult {}
+    expect run_command("script").stdout == "On the roads, no delays are being reported.\n"
+  })
+}
+
 // ## Sending
 
 fn sent() -> List<Text> {
