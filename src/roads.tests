@@ -39,3 +39,20 @@ test "a road's name reads back from its text, whatever letter it has" {
     expect Road.read("{road}") == road
   }
 }
+
+test "names that differ only in spaces, unseen characters or how accents are typed are one road" {
+  for code in 0..0x20000 {
+    char = Char.of(u32(code)) else continue
+    if char.is_unsafe_to_print() { continue }
+    plain = if char.is_space() {
+      " "
+    } else if unicode.is_default_ignorable(char) {
+      ""
+    } else {
+      unicode.nfd("{char}")
+    }
+
+    road = Road.read("{char}A{char}1 {char}")
+    expect road is not none and road == Road.read("{plain}A{plain}1 {plain}")
+  }
+}
