@@ -20,7 +20,7 @@
 - A stretch includes the junctions at its ends. So J1-J2 meets J2-J3 but not J3-J4, and clearing J2 alone splits J1-J3.
 - At each place, the newest note gives the delay, and the longer delay wins a tie. A cause lasts until another is given or the place clears.
 - A queue's delay is its worst part's, and not a sum. Its cause is that part's, or another part's if that has none.
-- Any name is a road. Case and extra spaces are ignored, and it's shown in capitals.
+- Any name is a road, and it's shown in capitals. Case, extra spaces of any kind, invisible characters and how an accent was typed are ignored. A name that begins with a digit needs a time before it.
 - Junctions may come in either order, but must rise clockwise and fall anticlockwise, so that J30-J2 isn't taken for the whole ring.
 - A note is refused if its time is in the future, if a clock change puts its time in doubt, or if anything follows "clear".
 - A merge keeps the oldest incident's id. In a split, the part at the lowest junctions keeps it.

@@ -12,7 +12,27 @@ pub type Notebook {
   trails: Map<Carriageway, List<Trail>> = Map(),
 }
 
-Notebook is Json { is_saved = true }
+Notebook is Json {
+  is_saved = true
+  version = 2
+
+  fn upgrade(take old: NotebookV1) -> Notebook {
+    var pages = Map<Carriageway, List<Report>>()
+    for (carriageway, page) in old.pages { pages.get_or_insert(carriageway, []).extend(page) }
+
+    // Pages that are joined have other queues, whose trails begin at the next note.
+    Notebook {
+      pages,
+      trails: if pages.size == old.pages.size { Map.of_pairs(old.trails) } else { Map() },
+    }
+  }
+}
+
+// This version could have a road twice, under names that look the same.
+data NotebookV1 is Json {
+  pages: List<(Carriageway, List<Report>)>,
+  trails: List<(Carriageway, List<Trail>)> = [],
+}
 
 pub fn Notebook.new() -> Notebook { Notebook { pages: Map() } }
 

@@ -21,3 +21,16 @@ test "a notebook that was saved without trails begins them from its queues" {
   notebook.add(Note { carriageway: north, report: cleared(1, 2, 5) })
   expect notebook.trails_on(north) == [Trail { stretch: stretch(1, 2), ground: stretch(1, 5) }]
 }
+
+test "pages that were saved under two spellings of a road are read as one" {
+  saved = [("M6", cleared(1, 1, 2)), ("M6\u{a0}", blocked(0, 1, 3, 20))].map(
+    ((name, report)) => `[{"road":"`
+      + name
+      + `","direction":"north"},[`
+      + json.encode(report)
+      + "]]"
+  )
+  notebook = decode(`{"pages":[` + saved.join(",") + "]\}")
+  expect notebook.page(samples.carriageway("M6", :north))
+    == [cleared(1, 1, 2), blocked(0, 1, 3, 20)]
+}

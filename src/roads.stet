@@ -2,7 +2,8 @@
 import json { Json }
 import unicode
 
-// The name is in capitals with single spaces, so that "m6" and "M6" are the same road.
+// The name is in capitals with single spaces, so that "m6" and "M6" are the same road. So are
+// names that differ only in characters that can't be seen, or in how an accent was typed.
 pub type Road { name: Text }
 
 pub Road is Ordered
@@ -15,7 +16,10 @@ pub Road is FromText {
   misfit = "must be a road's name"
 
   fn read(text: Str) -> Road? {
-    name = unicode.upper(text.words().list().join(" "))
+    seen =
+      text.chars.filter(char => char.is_unsafe_to_print() or not unicode.is_default_ignorable(char))
+    spaced = unicode.words(seen.map(char => "{char}").join("")).join(" ")
+    name = unicode.nfc(unicode.upper(unicode.nfd(spaced)))
     if name.is_empty() or name.chars.any(char => char.is_unsafe_to_print()) { return none }
     Road { name }
   }
