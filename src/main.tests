@@ -98,6 +98,17 @@ test "a note in a file can't reopen a road by leaving out its time" {
   })
 }
 
+test "yesterday's file can't reopen a road by leaving out its date" {
+  at_station(() => {
+    write_file("calls", "08:10 M6 north J1 10min\n")
+    note("08:30 M6 north J1 clear")
+    wait(24h)
+    run = run_command("add calls")
+    expect run_command("script").stdout == "On the roads, no delays are being reported.\n"
+    expect run.exit_code == 1 and run.stderr.contains("line 1: a time in a file needs its date")
+  })
+}
+
 test "a bad command line, file or time zone exits with 2" {
   at_station(() => {
     for arguments in [
