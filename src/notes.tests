@@ -32,6 +32,18 @@ test "only a live note may leave out its time" {
   expect complaint("M6 north J1 5min").starts_with("expected a time")
 }
 
+test "a line of a file means the same however late it's read" (late_minutes: u16) {
+  time = each("", "0:15", "00:15", "23:00", "1970-01-01T00:15", "1970-01-01T00:15:00Z")
+  line = "{time} M6 north J1 5min"
+  at_once = parsed(line) catch _ {
+    expect not time.starts_with("1970")
+    return
+  }
+
+  later = StationClock { ..one_o_clock(), now: one_o_clock().now + 1m * Int(late_minutes) }
+  expect parse(line, later) == at_once
+}
+
 test "a stretch can't cross the start of a ring road's numbers" {
   expect complaint("00:15 M25 {each("cw J30-J2", "acw J2-J30")} 5min").contains("two notes")
   expect parsed("00:15 M25 {each("cw J2-J4", "acw J4-J2")} 5min").report == blocked(15, 2, 4, 5)
