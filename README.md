@@ -32,7 +32,7 @@ bulletin script
 | Command | What it does |
 |-|-|
 | `note WORDS...` | Records one note. Without a time, it's taken as now. |
-| `add FILE` | Records a file of notes, or standard input for `-`. Each needs its time. Blank lines and those that begin with `#` are skipped. One bad line refuses them all. |
+| `add FILE` | Records a file of notes, or standard input for `-`. Each needs its date and time. Blank lines and those that begin with `#` are skipped. One bad line refuses them all. |
 | `send [--every 30s]` | Brings the feed at `FEED_URL` up to date. With `--every` it keeps running, and catches up when the connection returns. |
 | `script [--top 5]` | Prints the script, with the worst delays first. |
 
@@ -46,7 +46,7 @@ The exit code is 1 for a bad note, 2 for a bad command line, setting or input fi
     08:15 M6   north     J14-J16   25min overturned lorry
     08:40 M6   nb        J15A      clear
 
-- **Time** is when the road was seen, in the station's zone (`TZ`): `08:15` within the last 12 hours, or `2027-03-01T08:15`, or RFC 3339. Give dates in a file that may be added on a later day, or its notes will pass for that day's.
+- **Time** is when the road was seen, in the station's zone (`TZ`): `08:15` within the last 12 hours, or `2027-03-01T08:15`, or RFC 3339. In a file, the date is required, since the file may arrive on a later day.
 - **Direction** is north, south, east, west (or northbound, nb and so on), clockwise (cw) or anticlockwise (acw).
 
 ## The feed

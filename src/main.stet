@@ -21,8 +21,9 @@ claim never uses files except [files.read, NotebookFile.add]
 // Turns reporters' road notes into public incidents and a broadcast script.
 type Command =
   | note(words: Words)  // record one note: [TIME] ROAD DIRECTION JUNCTIONS (DELAY [CAUSE] | clear)
-  | add(file: cli.FileOrDash)  // record a file of notes, one on each line, each with its time
-  | send(SendOptions)  // bring the feed at FEED_URL up to date
+  // record a file of notes, one on each line, each with its date and time
+  | add(file: cli.FileOrDash)
+  | send(SendOptions)      // bring the feed at FEED_URL up to date
   | script(ScriptOptions)  // print the script for the next broadcast
 
 Command is cli.Cli

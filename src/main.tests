@@ -61,7 +61,7 @@ test "a file of notes is the same as typing each, even if it's added twice" {
 
     write_file(
       "calls",
-      "# Ann\r\n08:00 M6 north J1-J3 10min crash\r\n\r\n08:10 M6 north J2-J3 clear",
+      "# Ann\r\n2027-03-01T08:00 M6 north J1-J3 10min crash\r\n\r\n2027-03-01T08:10 M6 north J2-J3 clear",
     )
     for _ in 0..2 {
       expect run_command("BULLETIN_DATA=desk add calls") == CommandResult {}
@@ -72,7 +72,8 @@ test "a file of notes is the same as typing each, even if it's added twice" {
 
 test "bad lines are all named, and nothing is recorded" {
   at_station(() => {
-    input = concat(["08:00 M6 north J1 10min\n08:10 M6 north J1 claer\n", [0xff]])
+    input =
+      concat(["2027-03-01T08:00 M6 north J1 10min\n2027-03-01T08:10 M6 north J1 claer\n", [0xff]])
     expect run_command("add -", input: input) == CommandResult {
       exit_code: 1,
       stderr: """
@@ -147,7 +148,10 @@ test "two reporters can add notes at once" {
 test "whatever fails, a file's notes are all saved or none are" {
   at_station(() => {
     if each(true, false) { note("07:00 M6 north J1-J4 10min") }
-    check_all_or_nothing("add -", input: "08:00 M6 north J1 clear\n08:00 A1 south J2 5min\n")
+    check_all_or_nothing(
+      "add -",
+      input: "2027-03-01T08:00 M6 north J1 clear\n2027-03-01T08:00 A1 south J2 5min\n",
+    )
   })
 }
 

@@ -7,6 +7,7 @@ pub data StationClock { now: Moment, zone: zone.Zone }
 
 pub table TimeProblem | message: Str {
   malformed           | "expected a time first, such as 08:15 or 2027-03-01T08:15"
+  undated             | "a time in a file needs its date, as in 2027-03-01T08:15"
   future              | "that time hasn't come yet; give the date if it was over 12 hours ago"
   skipped             | "the clocks went forward over that time"
   repeated            | "that time came twice; give its offset, as in 2027-10-31T01:30:00+01:00"
@@ -20,6 +21,12 @@ pub fn StationClock.read(self, word: Str) -> Moment {
   at = time.parse(word) else @resolve(@wall_time(word) else fail TimeProblem.malformed)
   if at > @now { fail TimeProblem.future }
   at
+}
+
+// The same, for a time that may have been written on any earlier day.
+pub fn StationClock.read_dated(self, word: Str) -> Moment {
+  if hour_and_minute(word) is not none { fail TimeProblem.undated }
+  @read(word)
 }
 
 fn StationClock.wall_time(self, word: Str) -> zone.LocalTime? {

@@ -8,18 +8,20 @@ import ./roads { Carriageway, Direction, Junction, Road, Stretch }
 pub data Note { carriageway: Carriageway, report: Report }
 pub data InvalidNote { message: Text }
 
+// A note in a file needs its time and date, or it would pass for new however late it arrived.
 pub fn parse(line: Str, clock: StationClock) -> Note {
   words = line.words().list()
   time_word = words.first() else fail InvalidNote { message: "the note is empty" }
-  at = clock.read(time_word) catch problem { fail InvalidNote { message: problem.message } }
+  at = clock.read_dated(time_word) catch problem { fail InvalidNote { message: problem.message } }
   parse_sighting(words[1..], at)
 }
 
-// A note that is typed as the call comes in may leave out its time. One in a file may not, since it
-// would pass for new however late it arrived.
+// A note that is typed as the call comes in may leave out its date, or its time too.
 pub fn parse_live(line: Str, clock: StationClock) -> Note {
-  has_time = line.trim().get(0) is some('0'..='9')
-  if has_time { parse(line, clock) } else { parse_sighting(line.words().list(), clock.now) }
+  words = line.words().list()
+  if words.first()?.get(0) is not some('0'..='9') { return parse_sighting(words, clock.now) }
+  at = clock.read(words[0]) catch problem { fail InvalidNote { message: problem.message } }
+  parse_sighting(words[1..], at)
 }
 
 fn parse_sighting(words: [Str], at: Moment) -> Note {

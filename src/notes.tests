@@ -5,7 +5,7 @@ fn one_o_clock() -> StationClock {
   StationClock { now: Moment.epoch() + 1h, zone: zone.Zone.new_utc() }
 }
 
-fn parsed(line: Str) -> Note { parse(line, one_o_clock()) }
+fn parsed(line: Str) -> Note { parse_live(line, one_o_clock()) }
 
 fn complaint(line: Str) -> Text {
   _ = parsed(line) catch e { return e.message }
@@ -29,13 +29,15 @@ test "only a live note may leave out its time" {
   expect parse_live("M6 north J1 5min", one_o_clock()).report == blocked(60, 1, 1, 5)
   expect parse_live("00:10 M6 north J1 5min", one_o_clock()).report == blocked(10, 1, 1, 5)
   expect parse_live("0010 M6 north J1 5min", one_o_clock()) fails InvalidNote { .. }
-  expect complaint("M6 north J1 5min").starts_with("expected a time")
+  expect parse("M6 north J1 5min", one_o_clock()) fails InvalidNote {
+    message: "expected a time first, such as 08:15 or 2027-03-01T08:15",
+  }
 }
 
 test "a line of a file means the same however late it's read" (late_minutes: u16) {
   time = each("", "0:15", "00:15", "23:00", "1970-01-01T00:15", "1970-01-01T00:15:00Z")
   line = "{time} M6 north J1 5min"
-  at_once = parsed(line) catch _ {
+  at_once = parse(line, one_o_clock()) catch _ {
     expect not time.starts_with("1970")
     return
   }
