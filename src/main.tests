@@ -110,6 +110,15 @@ test "yesterday's file can't reopen a road by leaving out its date" {
   })
 }
 
+test "a note isn't lost in the cause or the comment on the line before" {
+  at_station(() => {
+    first = each("2027-03-01T08:00 M6 north J1 10min", "# Ann")
+    run = run_command("add -", input: "{first}\r2027-03-01T08:10 M6 north J1 clear\r")
+    expect run.exit_code == 1 and run.stderr.contains("line 1: there's a line break")
+    expect read_file("data/notebook.json") is none
+  })
+}
+
 test "a bad command line, file or time zone exits with 2" {
   at_station(() => {
     for arguments in [
