@@ -65,6 +65,15 @@ test "a note that is in doubt is refused" {
   expect complaint("00:15 M6\u{1b} north J1 5min").contains("control character")
 }
 
+test "words on two lines are never one note" {
+  words = "1970-01-01T00:15 Ring Road north J1 5min overturned lorry".words().list()
+  at = each(1..words.size)
+  line_break = each("\n", "\r", "\u{b}", "\u{c}", "\u{85}", "\u{2028}", "\u{2029}")
+  text = words[..at].join(" ") + line_break + words[at..].join(" ")
+  expect parse(text, one_o_clock()) fails InvalidNote { .. }
+  expect parse_live(text, one_o_clock()) fails InvalidNote { .. }
+}
+
 test "a damaged note is read or refused, with no panic" (position: u8, typo: Char?) {
   var chars = "00:15 M6 north J14-J16A 25min crash".char_list()
   index = Int(position) % chars.size
