@@ -22,7 +22,7 @@
 - A queue's delay is its worst part's, and not a sum. Its cause is that part's, or another part's if that has none.
 - Any name is a road, and it's shown in capitals. Case, extra spaces of any kind, invisible characters and how an accent was typed are ignored. A name that begins with a digit needs a time before it.
 - Junctions may come in either order, but must rise clockwise and fall anticlockwise, so that J30-J2 isn't taken for the whole ring.
-- A note is refused if its time is in the future, if a clock change puts its time in doubt, or if anything follows "clear".
+- A note is refused if its time is in the future, if a clock change puts its time in doubt, if it has a line break in it, or if anything follows "clear".
 - A merge keeps the oldest incident's id. In a split, the part at the lowest junctions keeps it.
 - A stretch that clears and blocks again between two sends is still the same incident.
 - A queue that's on no listed incident belongs to any that lie on the ground it has covered since it began, so it's sent as an update, a merge or a split. A queue that breaks up before it's first sent may be announced as one new incident for each part.

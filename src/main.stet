@@ -82,7 +82,7 @@ fn add_notes(file: NotebookFile, source: Path?) {
       continue
     }
 
-    if line.is_empty() or line.starts_with("#") { continue }
+    if line.is_empty() or notes.is_comment(line) { continue }
     parsed.push(notes.parse(line, clock)) catch e {
       complaints.add("\n  line {index + 1}: {e.message}")
     }

@@ -10,7 +10,7 @@ pub data InvalidNote { message: Text }
 
 // A note in a file needs its time and date, or it would pass for new however late it arrived.
 pub fn parse(line: Str, clock: StationClock) -> Note {
-  words = line.words().list()
+  words = words_of(line)
   time_word = words.first() else fail InvalidNote { message: "the note is empty" }
   at = clock.read_dated(time_word) catch problem { fail InvalidNote { message: problem.message } }
   parse_sighting(words[1..], at)
@@ -18,10 +18,27 @@ pub fn parse(line: Str, clock: StationClock) -> Note {
 
 // A note that is typed as the call comes in may leave out its date, or its time too.
 pub fn parse_live(line: Str, clock: StationClock) -> Note {
-  words = line.words().list()
+  words = words_of(line)
   if words.first()?.get(0) is not some('0'..='9') { return parse_sighting(words, clock.now) }
   at = clock.read(words[0]) catch problem { fail InvalidNote { message: problem.message } }
   parse_sighting(words[1..], at)
+}
+
+pub fn is_comment(line: Str) -> Bool { line.starts_with("#") and not has_line_break(line) }
+
+// What follows a line break is another note, and mustn't be taken for this one's cause.
+fn words_of(line: Str) -> List<Str> {
+  if has_line_break(line.trim()) {
+    fail InvalidNote {
+      message: "there's a line break in it; a file's lines must end in LF or CR LF",
+    }
+  }
+
+  line.words().list()
+}
+
+fn has_line_break(text: Str) -> Bool {
+  text.chars.any(char => char is '\n'..='\r' | '\u{85}' | '\u{2028}' | '\u{2029}')
 }
 
 fn parse_sighting(words: [Str], at: Moment) -> Note {
