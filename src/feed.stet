@@ -64,6 +64,10 @@ data Submission is Json { number: Int, notice: Notice }
 // The feed takes a notice only if its number is the next one. So one that was planned from an old
 // listing is refused, whether it's a repeat, a slow call that was given up on, or another run's.
 pub fn Feed.publish(self, number: Int, notice: Notice) {
+  // A notice is posted once, and only counts as confirmed if the feed said so.
+  claim web.Client.post.calls.size <= 1
+  claim if succeeds { web.Client.post returned _ }
+
   _ = @api.post("/notices", :json(json.encode(Submission { number, notice }))) catch e {
     if e.code is "400" | "413" | "422" { fail FeedError.rejected(e.operator_message()) }
     fail classify(e)

@@ -3,7 +3,7 @@ import io
 import json { Json }
 import settings
 import ./notes { Note }
-import ./reports { Report, is_blocked, is_cleared_since }
+import ./reports { Cause, Report, is_blocked, is_cleared_since, is_latest_cause, is_latest_delay }
 import ./roads { Carriageway }
 import ./trails { Trail }
 
@@ -69,6 +69,17 @@ pub fn Notebook.add(edit self, note: Note) {
   claim every place: Int, since: Moment {
     is_cleared_since(@page(note.carriageway), place, since)
       == is_cleared_since((old self).page(note.carriageway) + [note.report], place, since)
+  }
+
+  // It keeps its delay and cause.
+  claim every place: Int, delay: Int {
+    is_latest_delay(@page(note.carriageway), place, delay)
+      == is_latest_delay((old self).page(note.carriageway) + [note.report], place, delay)
+  }
+
+  claim every place: Int, cause: Cause? {
+    is_latest_cause(@page(note.carriageway), place, cause)
+      == is_latest_cause((old self).page(note.carriageway) + [note.report], place, cause)
   }
 
   edit page = @pages.get_or_insert(note.carriageway, [])

@@ -9,6 +9,8 @@ import ./roads { Carriageway }
 
 // Prints each notice that the feed confirms.
 pub fn catch_up(feed: Feed, file: NotebookFile) {
+  claim if succeeds { last send_due returned :finished }
+
   var retries = backoff.Backoff.new(max_attempts: 4, first_delay: 1s)
   var rejected = Set<Carriageway>()
   loop {
