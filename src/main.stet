@@ -105,7 +105,8 @@ fn send(file: NotebookFile, interval: Interval?) {
   }
 }
 
-// Runs until it's stopped. A failure is reported when it begins or changes, and not at every try.
+// Runs until it's stopped. A failure is reported when it begins or changes, and not at every try,
+// though `catch_up` names a rejected notice each time.
 fn keep_sending(public: Feed, file: NotebookFile, pause: Interval) {
   var last_problem: Text? = none
   loop {

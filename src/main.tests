@@ -484,6 +484,20 @@ test "a notice that was stuck on its way can't overwrite newer ones" {
   })
 }
 
+test "a stuck notice that lands after its road has cleared is put right by the next send" {
+  at_station(() => {
+    note("08:00 M6 north J1 30min")
+    set_peer_behavior("feed", Behavior { path: "/notices", response: :late(2m) })
+    expect run_command("send").exit_code == 4
+
+    set_peer_behavior("feed", Behavior { path: "/notices" })
+    note("08:10 M6 north J1 clear")
+    expect sent().is_empty()
+    wait(5m)
+    expect sent() == ["M6 northbound: #1 is all clear"]
+  })
+}
+
 test "with --every, it catches up by itself when the connection returns" {
   at_station(() => {
     set_peer("feed", :down)
