@@ -36,9 +36,9 @@ bulletin script
 | `send [--every 30s]` | Brings the feed at `FEED_URL` up to date. With `--every` it keeps running, and catches up when the connection returns. |
 | `script [--top 5]` | Prints the script, with the worst delays first. |
 
-Only `send` needs a connection. Notes are kept in the folder `BULLETIN_DATA`, or ./data.
+Only `send` needs a connection. Notes are kept in the folder `BULLETIN_DATA`, or ./data. Every desk that sends to a feed must use the same folder, or they'll undo each other's notices.
 
-The exit code is 1 for a bad note, 2 for a bad command line, setting or input file, 3 if the notebook can't be read or saved, and 4 if the feed may be out of date. It's always safe to run `send` again.
+The exit code is 1 for a bad note, 2 for a bad command line, setting or input file, 3 if the notebook can't be read or saved, and 4 if the feed may be out of date. Output that can't be written stops it with 101, or 141 for a closed pipe. It's always safe to run `send` again.
 
 ## Notes
 
@@ -87,6 +87,7 @@ Both calls send `FEED_TOKEN` as a bearer token.
 - Each notice that's sent is true, in that sense, by the listing and by a reading of the notebook that was made after the listing came, and after the previous notice.
 - A notice waits until the feed has confirmed those before it on its road and direction. Numbers go on from the listing's.
 - A pass through the plan counts as finished only when every road and direction has had all its notices confirmed, or has been set aside as rejected.
+- A notice only counts as confirmed if its one POST succeeded, and catching up only succeeds after a finished pass.
 - The program has no other way to publish, and writes files only when it adds notes.
 
 **The script**
@@ -105,9 +106,9 @@ Both calls send `FEED_TOKEN` as a bearer token.
 
 ### Only tested, by examples, a simple model and simulated faults
 
-- Reading notes, their times and their junctions, and which places a stretch takes in.
+- Reading notes, their times, roads and junctions, and which places a stretch takes in.
 - That the trails follow the queues from note to note, so that one that moves during a gap isn't announced again.
-- Which cause a queue gets if it has several, which id a merge or a split keeps, which road is sent first, and that all-clears come last.
+- Which cause a queue gets if it has several, which id a merge or a split keeps, which road is sent first, that a queue that has moved is sent before its parent changes, and that all-clears come last.
 - The HTTP calls and their JSON, getting past a cache, which replies count as rejections, retries, `--every` and exit codes.
 - That whole runs publish each notice once, despite gaps, lost replies, kills and several senders.
 - That the notebook reads back as it was saved, and that its notes survive kills, power cuts and two reporters at once.
