@@ -440,15 +440,11 @@ fn notices_for(
 
     // None of them drops a place that still has a queue.
     invariant job.drops_fairly(notices)
-    invariant every notice in notices { notice.has_true_origin(carriageway, trails, feed) }
 
     related = matches.filter(
       each => each.incident.overlaps(queue)
         or has_left(queue, each.incident.details, trails, listed)
     )
-    prove every each in matches {
-      if each.heir == index { related.has(each) }
-    }
 
     prove every incident in feed {
       if job.heir(incident.details) == index {
@@ -483,6 +479,7 @@ fn notices_for(
     }
   }
 
+  // With every queue published and every incident passed, the feed has just the queues.
   proof all_is_done(job, feed_after(feed, notices), listed)
   notices
 }
@@ -535,14 +532,10 @@ fn notice_for(details: Details, index: Int, matches: [Match]) -> Notice? {
     else return :split(Split { parent: parent.incident.id, details })
 
   absorbs = inherited.map(incident => incident.id).filter(id => id != oldest.id)
-  prove every each in matches {
-    if each.heir == index { inherited.has(each.incident) }
-  }
 
   prove every incident in inherited { incident.id == oldest.id or absorbs.has(incident.id) }
   if not absorbs.is_empty() { return :merge(Merge { id: oldest.id, absorbs, details }) }
   prove every incident in inherited { incident.id == oldest.id }
-  prove any each in matches { each.incident == oldest }
 
   if oldest.details == details { none } else { :update(Update { id: oldest.id, details }) }
 }

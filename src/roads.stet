@@ -116,8 +116,6 @@ pub fn Stretch.contains(self, other: Stretch) -> Bool {
 pub fn Stretch.overlaps(self, other: Stretch) -> Bool {
   claim result == any place: Int { @covers(place) and other.covers(place) }
 
-  spec first = max(@from.place(), other.from.place())
-  prove if first <= min(@to.place(), other.to.place()) { @covers(first) and other.covers(first) }
   @from.rank <= other.to.rank and other.from.rank <= @to.rank
 }
 

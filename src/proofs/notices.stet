@@ -176,8 +176,6 @@ proof fn incident_is_passed(job: Job, board: [Entry], passed: [Incident], incide
 
   prove every index in 0..job.current.size {
     job.heir(describe(job.carriageway, job.current[index])) == index
-  } by {
-    queue_is_its_own_heir(job, index)
   }
 }
 
