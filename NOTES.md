@@ -1,14 +1,8 @@
 # Notes
 
 ## Open questions
-- **What is the feed's real API?** SPEC.md names none, so README.md describes the one that is assumed. Rule 3 depends on the feed refusing a notice whose number isn't the next one.
-- **Does anyone else publish on the feed, or does a desk keep its own notebook?** It's assumed not. Wherever a note speaks, however old, it overrules the feed, so an incident that was cleared from elsewhere is announced afresh. To keep rules 2 and 3 then, the feed would have to list its all-clears and their times.
-- **Can the feed refuse a notice that arrives too late?** It's assumed not. If a call is held up on its way, and nothing else is published meanwhile, the feed may take it after the road has cleared. The next `send` puts that right. Only a deadline that the feed checks could limit this.
 - **Is there a list of the station's roads?** Without one, all the words before the direction are the road. So `M66`, `M6,`, `M6 08:15 north` and `M6 north and south` each make a road of their own, which is published. A list would let them be refused.
-- **Should a queue that breaks up before it's first sent be announced once?** Each part is announced as new, unless the connection drops between them, when the later parts go out as splits. They could always be splits.
-- **Should a blockage expire if nobody reports on it?** It doesn't. It stands until a note clears it.
-- **Which wins if a blockage and an all-clear have the same time?** The all-clear, so that entering a note twice can't reopen a road. But 08:15 means the start of that minute, so such a note loses to one that was typed with no time at 08:15:10. Should a reporter be told when a note changes nothing? Today they aren't.
-- **Do all junctions have numbers?** It's assumed that they do, in order along the road, since that's how queues are known to meet. A queue across the start of a ring road's numbering is two incidents.
+- **Should a reporter be told when a note changes nothing?** Today they aren't.
 
 ## Rules that must always hold
 1. Opposite directions of a road are never merged.
@@ -20,6 +14,9 @@
 7. A note that was accepted is never lost.
 
 ## Other rules
+- A blockage never expires. It stands until a note clears it.
+- An all-clear wins a tie with a blockage, so that entering a note twice can't reopen a road. But 08:15 means the start of that minute, so such a note loses to one that was typed with no time at 08:15:10.
+- Junctions are numbered in order along the road, which is how queues are known to meet. A queue across the start of a ring road's numbering is two incidents.
 - A stretch includes the junctions at its ends. So J1-J2 meets J2-J3 but not J3-J4, and clearing J2 alone splits J1-J3.
 - At each place, the newest note gives the delay, and the longer delay wins a tie. A cause lasts until another is given or the place clears.
 - A queue's delay is its worst part's, and not a sum. Its cause is that part's, or another part's if that has none.
@@ -27,10 +24,14 @@
 - Junctions may come in either order, but must rise clockwise and fall anticlockwise, so that J30-J2 isn't taken for the whole ring.
 - A note is refused if its time is in the future, if a clock change puts its time in doubt, if it has a line break in it, or if anything follows "clear".
 - A merge keeps the oldest incident's id. In a split, the part at the lowest junctions keeps it.
+- A queue that breaks up before it's first sent may be announced part by part, each as new.
 - A stretch that clears and blocks again between two sends is still the same incident.
 - A queue that's on no listed incident belongs to any that lie on the ground it has covered since it began, so it's sent as an update, a merge or a split.
 - The carriageway with the worst delay to announce is sent first. On each, a part is split off before its parent shrinks, and all-clears come last.
 - Where no note says anything, an incident on the feed stands, with the delay and cause that it was last given, even if those came from a part that has since cleared. The script comes from the notes alone.
+- The feed's API is as README.md gives it. Rule 3 depends on the feed refusing a notice whose number isn't the next one.
+- Notices have no deadline. If a call is held up on its way, and nothing else is published meanwhile, the feed may take it after the road has cleared. The next `send` puts that right.
+- There's one publisher and one notebook. Wherever a note speaks, however old, it overrules the feed, so an incident that was cleared from elsewhere would be announced afresh.
 - `send` gives up at its fourth failed call, or at once on a 401, 403 or 404. A rejected notice holds back only its own carriageway.
 - A listing that gives two incidents the same id counts as a failed call, and nothing is sent from it.
 - A notice counts as sent once its call has left.
