@@ -408,6 +408,24 @@ test "a tail that grows and breaks off during a gap is a split" {
   })
 }
 
+test "a crash that clears on ground that another queue has left gets its all-clear" {
+  at_station(() => {
+    note("08:00 M6 north J1-J10 30min fog")
+    expect sent() == ["M6 northbound: new incident at J1-J10, 30 min, fog"]
+    note("08:05 M6 north J1-J8 clear")
+    expect sent() == ["M6 northbound: #1 is now J8-J10, 30 min, fog"]
+    note("08:10 M6 north J2-J3 20min crash")
+    expect sent() == ["M6 northbound: new incident at J2-J3, 20 min, crash"]
+
+    (lifted, news) = each(("J8-J11", "#1 is now"), ("J10-J11", "split from #1 at"))
+    note("08:15 M6 north J10-J12 30min fog")
+    note("08:20 M6 north {lifted} clear")
+    note("08:25 M6 north J2-J3 clear")
+    expect sent()
+      == ["M6 northbound: {news} J11-J12, 30 min, fog", "M6 northbound: #3 is all clear"]
+  })
+}
+
 test "a queue that clears while its notice waits its turn is never announced" {
   at_station(() => {
     note("08:00 M6 north J1 30min")
