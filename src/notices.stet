@@ -87,8 +87,8 @@ pub fn plan(notebook: Notebook, feed: [Incident]) -> List<Batch> {
     }
   }
 
-  // **A queue that has moved isn't announced again,** and a split names an incident that the part
-  // has been on.
+  // **A queue that has moved isn't announced again,** and belongs to the nearest incident on its
+  // trail.
   claim every batch in result {
     every notice in batch.notices {
       notice.has_true_origin(batch.carriageway, notebook.trails_on(batch.carriageway), feed)
@@ -302,7 +302,8 @@ spec fn published_on(feed: [Incident], carriageway: Carriageway) -> [Published] 
 }
 
 // An all-clear is for an incident that reporters have seen clear from end to end. Any other notice
-// describes a current queue, and calls it new only if none of that queue is on the feed.
+// describes a current queue, and calls it new only if none of that queue is on the feed. **A merge
+// joins only incidents that the queue is on now.**
 pub spec fn Notice.is_true(
   self,
   carriageway: Carriageway,
@@ -320,6 +321,7 @@ pub spec fn Notice.is_true(
   any queue: Queue {
     queue.is_current(reports, published_on(feed, carriageway))
       and @details() == describe(carriageway, queue)
+      and @joins_only_those_under(queue, feed)
       and if self is :new(_) {
         every incident in feed {
           not (incident.details.is_on(carriageway) and incident.overlaps(queue))
@@ -328,8 +330,14 @@ pub spec fn Notice.is_true(
   }
 }
 
-// A new incident's queue has never been where a listed one is. A split's has been, or still is,
-// where its parent is.
+spec fn Notice.joins_only_those_under(self, queue: Queue, feed: [Incident]) -> Bool {
+  every incident in feed {
+    if self is :merge(_) and @replaces(incident.id) { incident.overlaps(queue) }
+  }
+}
+
+// A new incident's queue has never been where a listed one is. An update's or a split's belongs to
+// the incident that it names.
 spec fn Notice.has_true_origin(
   self,
   carriageway: Carriageway,
@@ -340,12 +348,30 @@ spec fn Notice.has_true_origin(
     :new(new) => every incident in feed {
       not (incident.details.is_on(carriageway) and new.details.has_been_on(incident, trails))
     }
-    :split(split) => any parent in feed {
-      parent.id == split.parent
-        and (split.details.stretch().overlaps(parent.details.stretch())
-          or split.details.has_been_on(parent, trails))
+    :update(update) => any incident in feed {
+      incident.id == update.id and update.details.belongs_to(incident, carriageway, trails, feed)
     }
-    :update(_) | :merge(_) | :all_clear(_) => true
+    :split(split) => any parent in feed {
+      parent.id == split.parent and split.details.belongs_to(parent, carriageway, trails, feed)
+    }
+    :merge(_) | :all_clear(_) => true
+  }
+}
+
+// The queue is on this incident, or else that's the nearest on its trail, and the oldest in a tie.
+spec fn Details.belongs_to(
+  self,
+  incident: Incident,
+  carriageway: Carriageway,
+  trails: [Trail],
+  feed: [Incident],
+) -> Bool {
+  if @stretch().overlaps(incident.details.stretch()) { return true }
+  @has_been_on(incident, trails) and every other in feed {
+    if other.details.is_on(carriageway) and @has_been_on(other, trails) {
+      (@stretch().distance_to(incident.details.stretch()), incident.id)
+        <= (@stretch().distance_to(other.details.stretch()), other.id)
+    }
   }
 }
 
@@ -403,6 +429,7 @@ fn notices_for(
     } else {
       any queue in current {
         notice.details() == describe(carriageway, queue)
+          and notice.joins_only_those_under(queue, feed)
           and if notice is :new(_) {
             every incident in feed {
               not (incident.is_on(carriageway) and incident.overlaps(queue))

@@ -69,6 +69,8 @@ pub type Place = Int where 0 <= it <= 2 * max_rank
 
 pub fn Junction.place(self) -> Place { 2 * @rank }
 
+fn Junction.number(self) -> Int { @rank / ranks_per_number }
+
 // The number and letter without the J, as in "10A".
 pub fn Junction.label(self) -> Text {
   var label = "{@rank / ranks_per_number}"
@@ -117,6 +119,11 @@ pub fn Stretch.overlaps(self, other: Stretch) -> Bool {
   claim result == any place: Int { @covers(place) and other.covers(place) }
 
   @from.rank <= other.to.rank and other.from.rank <= @to.rank
+}
+
+// The difference between their facing junctions' numbers, ignoring letters, or 0 if they overlap.
+pub fn Stretch.distance_to(self, other: Stretch) -> Int {
+  max(max(other.from.number() - @to.number(), @from.number() - other.to.number()), 0)
 }
 
 // Returns the shortest stretch that contains both.

@@ -31,6 +31,14 @@ test "a stretch is the same from either end" {
   expect "{Stretch.between(junction("J3"), junction("J3"))}" == "J3"
 }
 
+test "distance is between facing junction numbers, whatever their letters" {
+  one = Stretch.between(junction("J5B"), junction("J9"))
+  (from, to, distance) =
+    each(("J1", "J3Z", 2), ("J1", "J5", 0), ("J6", "J7", 0), ("J9Z", "J20", 0), ("J10", "J20", 1))
+  other = Stretch.between(junction(from), junction(to))
+  expect one.distance_to(other) == distance and other.distance_to(one) == distance
+}
+
 // A saved name is put in capitals again as it's read, and mustn't become another road's.
 test "a road's name reads back from its text, whatever letter it has" {
   for code in 0..0x20000 {
