@@ -12,6 +12,7 @@
 5. The public is never told that a stretch is clear unless a reporter said so, even between two notices.
 6. The script gives the worst delays first.
 7. A note that was accepted is never lost.
+8. A merge joins only incidents that the queue is on now.
 
 ## Other rules
 - A blockage never expires. It stands until a note clears it.
@@ -26,7 +27,7 @@
 - A merge keeps the oldest incident's id. In a split, the part at the lowest junctions keeps it.
 - A queue that breaks up before it's first sent may be announced part by part, each as new.
 - A stretch that clears and blocks again between two sends is still the same incident.
-- A queue that's on no listed incident belongs to any that lie on the ground it has covered since it began, so it's sent as an update, a merge or a split.
+- A queue that's on no listed incident belongs to just one, the nearest of those on the ground that it has covered since it began, so it's sent as an update or a split. Nearness is the difference between their facing junction numbers, ignoring letters, and the oldest wins a tie.
 - The carriageway with the worst delay to announce is sent first. On each, a part is split off before its parent shrinks, and all-clears come last.
 - Where no note says anything, an incident on the feed stands, with the delay and cause that it was last given, even if those came from a part that has since cleared. The script comes from the notes alone.
 - The feed's API is as README.md gives it. Rule 3 depends on the feed refusing a notice whose number isn't the next one.

@@ -68,6 +68,8 @@ Both calls send `FEED_TOKEN` as a bearer token.
 | `split` | `parent`, `details` | Makes part of an incident one of its own. A later notice shrinks the parent, if it still shows that part. |
 | `all_clear` | `id` | Ends one. |
 
+A queue can move right off its incident between two sends. It then belongs to the nearest listed incident on its *trail*, which is the notebook's record of where it has been. **That's a guess,** since a trail doesn't say when the queue was there, and the nearest may be one that it never met.
+
 ## What's proved, and what's only tested
 
 ### Proved, for every input
@@ -79,7 +81,8 @@ Both calls send `FEED_TOKEN` as a bearer token.
 
 **The plan of notices**
 - A notice describes and names only incidents on its own road and direction, and leaves all others alone.
-- An all-clear is for an incident that reporters have seen clear from end to end. Any other notice gives a current queue, out to the nearest junctions, with its delay and cause. It calls a queue new only if no listed incident overlaps it or its trail, which is the notebook's record of where it has been. A split names an incident that overlaps the part or its trail.
+- An all-clear is for an incident that reporters have seen clear from end to end. Any other notice gives a current queue, out to the nearest junctions, with its delay and cause. It calls a queue new only if no listed incident overlaps it or its trail.
+- A merge joins only incidents that the queue is on now. An update or a split names an incident that overlaps the junctions it gives, or else the nearest on the queue's trail, and the oldest in a tie.
 - No place drops off the feed, even between two notices, unless a reporter saw it clear and nobody has seen it blocked since.
 - Once the feed has taken the plan, each road and direction in the notebook has one incident for each queue, and no others. A second plan from the same notebook is then empty.
 
@@ -106,7 +109,7 @@ Both calls send `FEED_TOKEN` as a bearer token.
 
 ### Only tested, by examples, a simple model and simulated faults
 
-- Reading notes, their times, roads and junctions, and which places a stretch takes in.
+- Reading notes, their times, roads and junctions, which places a stretch takes in, and how far apart two stretches are.
 - That the trails follow the queues from note to note, so that one that moves during a gap isn't announced again.
 - Which cause a queue gets if it has several, which id a merge or a split keeps, which road is sent first, that a queue that has moved is sent before its parent changes, and that all-clears come last.
 - The HTTP calls and their JSON, getting past a cache, which replies count as rejections, retries, `--every` and exit codes.

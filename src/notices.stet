@@ -223,9 +223,7 @@ fn due_on(
 
   // Queues that have moved go last, and so are sent first, while the incident that they left is
   // still on their trail.
-  moved_last = current.sorted_by(
-    queue => listed.any(incident => has_left(queue, incident.details, trails, listed))
-  )
+  moved_last = current.sorted_by(queue => incident_left_by(queue, trails, listed) is not none)
   notices_for(carriageway, moved_last, trails, feed)
 }
 
@@ -275,10 +273,18 @@ fn Incident.overlaps(self, queue: Queue) -> Bool {
   queue.overlaps(@details.stretch())
 }
 
-// The queue has been where this incident is, and is now on none that's listed.
-fn has_left(queue: Queue, details: Details, trails: [Trail], listed: [Incident]) -> Bool {
-  trails.any(trail => trail.stretch == queue.stretch() and trail.ground.overlaps(details.stretch()))
-    and not listed.any(incident => incident.overlaps(queue))
+// A queue that's on no listed incident belongs to just one of those on its trail. A trail doesn't
+// say when the queue was where, so others may have begun behind it, and the nearest is a guess.
+fn incident_left_by(queue: Queue, trails: [Trail], listed: [Incident]) -> IncidentId? {
+  if listed.any(incident => incident.overlaps(queue)) { return none }
+
+  stretch = queue.stretch()
+  on_trail = listed.filter(
+    incident => trails.any(
+      trail => trail.stretch == stretch and trail.ground.overlaps(incident.details.stretch())
+    )
+  )
+  on_trail.min_by(incident => (stretch.distance_to(incident.details.stretch()), incident.id))?.id
 }
 
 spec fn is_listed(feed: [Incident], id: IncidentId, carriageway: Carriageway) -> Bool {
@@ -445,19 +451,22 @@ fn notices_for(
   claim has_just(feed_after(feed, result), carriageway, current)
   claim leaves_others_alone(feed_after(feed, result), carriageway, feed)
   claim if has_just(feed_after(feed, []), carriageway, current) { result.is_empty() }
-  spec job = Job { carriageway, current, trails, feed }
-  claim job.drops_fairly(result)
+  claim every place: Int {
+    if drops(result, feed, carriageway, place) { may_drop(place, carriageway, current, feed) }
+  }
 
   listed = feed.filter(incident => incident.is_on(carriageway))
+  left = current.map(queue => incident_left_by(queue, trails, listed))
   matches = listed.map(incident => Match {
     incident,
     heir: current.find_where(queue => incident.overlaps(queue))
-      else current.find_where(queue => has_left(queue, incident.details, trails, listed)),
+      else left.find_where(id => id == incident.id),
   })
 
   // Going backward publishes an incident's other parts before it shrinks to its heir, so a stretch
   // that's still blocked never drops off the feed, even if the connection fails partway.
   var notices = List<Notice>()
+  spec job = Job { carriageway, current, left, trails, feed }
   prove every each in matches { is_listed(feed, each.incident.id, carriageway) }
   prove job.has_matches(matches)
   spec is_quiet = has_just(feed_after(feed, []), carriageway, current)
@@ -468,17 +477,16 @@ fn notices_for(
     // None of them drops a place that still has a queue.
     invariant job.drops_fairly(notices)
 
-    related = matches.filter(
-      each => each.incident.overlaps(queue)
-        or has_left(queue, each.incident.details, trails, listed)
-    )
+    related =
+      matches.filter(each => each.incident.overlaps(queue) or left[index] == each.incident.id)
 
     prove every incident in feed {
-      if job.heir(incident.details) == index {
+      if job.heir(incident.entry()) == index {
         any each in related { each.incident == incident and each.heir == index }
       }
     }
 
+    prove job.has_related(related, index)
     proof if is_quiet { queue_has_one_match(job, matches, index) }
     prove if is_quiet { inherits_just(describe(carriageway, queue), index, related) }
     if notice_for(describe(carriageway, queue), index, related) is some(notice) {
@@ -486,7 +494,8 @@ fn notices_for(
         if notice.replaces(id) { is_listed(feed, id, carriageway) }
       }
 
-      prove notice.has_true_origin(carriageway, trails, feed)
+      proof nearest_is_found(job, listed, index)
+      proof origin_is_true(job, related, index, notice)
       proof queue_is_published(job, feed_after(feed, notices), index, notice)
       proof one_more_notice(job, notices, notice)
       notices.push(notice)
@@ -524,8 +533,8 @@ spec fn inherits_just(details: Details, index: Int, matches: [Match]) -> Bool {
   }
 }
 
-// `matches` has the incidents that this queue overlaps or has left. Returns none if the feed
-// already has the queue right.
+// `matches` has the incidents that this queue overlaps, or the one that it has left. Returns none
+// if the feed already has the queue right.
 fn notice_for(details: Details, index: Int, matches: [Match]) -> Notice? {
   claim if result is some(:merge(merge)) {
     every id in merge.absorbs {

@@ -82,9 +82,29 @@ test "a queue that has moved is sent before the incident that it left can shrink
     == ["split 2 from 1: J1-J3 20", "update 1: J7-J9 20"]
 }
 
-test "queues that meet and then move on are merged" {
+test "queues that meet and then move on belong to the nearer incident" {
   apart = [blocked(0, 5, 6, 20), blocked(0, 8, 9, 20)]
-  expect changes(apart, [blocked(1, 2, 8, 20), cleared(2, 3, 9)]) == ["merge 1+2: J2-J3 20"]
+  expect changes(apart, [blocked(1, 2, 8, 20), cleared(2, 3, 9)])
+    == ["update 2: J2-J3 20", "all_clear 1"]
+  expect changes(apart, [blocked(1, 1, 12, 20), cleared(2, 2, 11)])
+    == ["update 1: J11-J12 20", "update 2: J1-J2 20"]
+}
+
+test "a queue that's as near to two incidents belongs to the older" {
+  sides = [blocked(0, 1, 2, 20), blocked(0, 8, 9, 20)]
+  var board = Board {}
+  for notice in due(board, :north, [sides[each(0, 1)]]) { post(edit board, notice) }
+  for notice in due(board, :north, sides) { post(edit board, notice) }
+
+  later = sides[..] + [blocked(1, 2, 8, 20), cleared(2, 1, 4), cleared(2, 6, 9)]
+  for notice in due(board, :north, later) { post(edit board, notice) }
+  expect board.log[2..] == ["update 1: M6 north J4-J6 20", "all_clear 2"]
+}
+
+test "a queue doesn't belong to a nearer incident that's off its trail" {
+  apart = [blocked(0, 1, 2, 20), blocked(0, 8, 9, 20)]
+  expect changes(apart, [blocked(1, 2, 7, 20), cleared(2, 1, 6), cleared(2, 8, 9)])
+    == ["update 2: J6-J7 20", "all_clear 1"]
 }
 
 test "a blockage on ground that a published queue has left is an incident of its own" {

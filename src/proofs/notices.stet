@@ -13,39 +13,35 @@ proof fn shown_is_held_up_or_clear(carriageway: Carriageway, reports: [Report], 
 
 // ## Following the feed through a batch
 
-// What `notices_for` is given.
+// What `notices_for` is given, and the incident that each queue has left.
 spec data Job {
   carriageway: Carriageway,
   current: List<Queue>,
+  left: List<IncidentId?>,
   trails: List<Trail>,
   feed: List<Incident>,
 }
 
-spec fn Job.is_sound(self) -> Bool { are_separate(@current) and has_distinct_ids(@feed) }
+spec fn Job.is_sound(self) -> Bool {
+  are_separate(@current) and has_distinct_ids(@feed) and @left.size == @current.size
+}
 
 // The index of the queue that an incident lives on as, or -1 if there's none.
-spec fn Job.heir(self, details: Details) -> Int {
-  if not details.is_on(@carriageway) { return -1 }
+spec fn Job.heir(self, entry: Entry) -> Int {
+  if not entry.details.is_on(@carriageway) { return -1 }
+  @first_on(entry.details) else @left.find_where(id => id is not none and id == entry.id) else -1
+}
+
+spec fn Job.first_on(self, details: Details) -> Int? {
   @current.find_where(
     queue => details.from.place() <= queue.last and queue.first <= details.to.place()
   )
-    else @current.find_where(queue => @has_left(queue, details))
-    else -1
-}
-
-spec fn Job.has_left(self, queue: Queue, details: Details) -> Bool {
-  any trail in @trails {
-    trail.stretch == queue.stretch() and trail.ground.overlaps(details.stretch())
-  }
-    and every incident in @feed {
-      not (incident.is_on(@carriageway) and incident.overlaps(queue))
-    }
 }
 
 // There's a match for each incident on the carriageway, with the right heir.
 spec fn Job.has_matches(self, matches: [Match]) -> Bool {
   every each in matches {
-    @feed.has(each.incident) and (each.heir else -1) == @heir(each.incident.details)
+    @feed.has(each.incident) and (each.heir else -1) == @heir(each.incident.entry())
   }
     and every incident in @feed {
       if incident.is_on(@carriageway) {
@@ -56,7 +52,7 @@ spec fn Job.has_matches(self, matches: [Match]) -> Bool {
 
 // `passed` has the incidents that have had their turn for an all-clear.
 spec fn Job.has_ended(self, incident: Incident, passed: [Incident]) -> Bool {
-  @heir(incident.details) < 0 and passed.has(incident)
+  @heir(incident.entry()) < 0 and passed.has(incident)
 }
 
 // The board has the queues from `done` on, each once, in place of the incidents that they inherit.
@@ -64,12 +60,12 @@ spec fn Job.has_ended(self, incident: Incident, passed: [Incident]) -> Bool {
 spec fn Job.is_partway(self, board: [Entry], done: Int, passed: [Incident]) -> Bool {
   0 <= done <= @current.size
     and every incident in @feed {
-      @heir(incident.details) >= done or @has_ended(incident, passed) or board.has(incident.entry())
+      @heir(incident.entry()) >= done or @has_ended(incident, passed) or board.has(incident.entry())
     }
     and every entry in board {
-      if @heir(entry.details) >= done {
-        entry.details == describe(@carriageway, @current[@heir(entry.details)])
-          and every incident in @feed { entry.id != incident.id or @heir(incident.details) >= done }
+      if @heir(entry) >= done {
+        entry.details == describe(@carriageway, @current[@heir(entry)])
+          and every incident in @feed { entry.id != incident.id or @heir(incident.entry()) >= done }
       } else {
         any incident in @feed {
           entry == incident.entry() and not @has_ended(incident, passed)
@@ -82,17 +78,19 @@ spec fn Job.is_partway(self, board: [Entry], done: Int, passed: [Incident]) -> B
     and every j in 0..board.size {
       every i in 0..j {
         board[i].details != board[j].details
-          or (@heir(board[i].details) < done and board[i].id != board[j].id)
+          or (@heir(board[i]) < done and board[i].id != board[j].id)
       }
     }
 }
 
 // The place was listed, and has no queue now.
-spec fn Job.may_drop(self, place: Int) -> Bool {
-  not is_queued(@current, place) and any incident in @feed {
-    incident.details.is_on(@carriageway) and incident.details.covers(place)
+spec fn may_drop(place: Int, carriageway: Carriageway, current: [Queue], feed: [Incident]) -> Bool {
+  not is_queued(current, place) and any incident in feed {
+    incident.details.is_on(carriageway) and incident.details.covers(place)
   }
 }
+
+spec fn Job.may_drop(self, place: Int) -> Bool { may_drop(place, @carriageway, @current, @feed) }
 
 spec fn Job.drops_fairly(self, notices: [Notice]) -> Bool {
   every place: Int {
@@ -102,7 +100,7 @@ spec fn Job.drops_fairly(self, notices: [Notice]) -> Bool {
 
 proof fn queue_is_its_own_heir(job: Job, index: Int) {
   require are_separate(job.current), 0 <= index < job.current.size
-  claim job.heir(describe(job.carriageway, job.current[index])) == index
+  claim job.first_on(describe(job.carriageway, job.current[index])) == index
 }
 
 proof fn one_more_notice(job: Job, notices: [Notice], notice: Notice) {
@@ -127,7 +125,7 @@ proof fn queue_is_published(job: Job, board: [Entry], index: Int, notice: Notice
   require notice.details() == describe(job.carriageway, job.current[index])
   require every id: IncidentId {
     notice.replaces(id)
-      == any incident in job.feed { incident.id == id and job.heir(incident.details) == index }
+      == any incident in job.feed { incident.id == id and job.heir(incident.entry()) == index }
   }
 
   claim job.is_partway(notice.applied_to(board), index, [])
@@ -139,11 +137,11 @@ proof fn queue_is_published(job: Job, board: [Entry], index: Int, notice: Notice
 
   queue_is_its_own_heir(job, index)
   prove every entry in board {
-    (entry.id is some(id) and notice.replaces(id)) == (job.heir(entry.details) == index)
+    (entry.id is some(id) and notice.replaces(id)) == (job.heir(entry) == index)
   }
 
   prove every later in index..job.current.size {
-    job.heir(describe(job.carriageway, job.current[later])) == later
+    job.first_on(describe(job.carriageway, job.current[later])) == later
   }
 }
 
@@ -151,7 +149,7 @@ proof fn queue_was_right(job: Job, board: [Entry], index: Int) {
   require job.is_sound(), 0 <= index, job.is_partway(board, index + 1, [])
   require any only in job.feed {
     only.details == describe(job.carriageway, job.current[index]) and every incident in job.feed {
-      job.heir(incident.details) != index or incident.id == only.id
+      job.heir(incident.entry()) != index or incident.id == only.id
     }
   }
 
@@ -164,18 +162,18 @@ proof fn incident_is_passed(job: Job, board: [Entry], passed: [Incident], incide
 
   spec after = Notice.all_clear(AllClear { id: incident.id }).applied_to(board)
   claim job.is_partway(
-    if job.heir(incident.details) < 0 { after } else { board },
+    if job.heir(incident.entry()) < 0 { after } else { board },
     0,
     passed + [incident],
   )
   claim every place: Int {
-    if job.heir(incident.details) < 0 and shows(board, job.carriageway, place) {
+    if job.heir(incident.entry()) < 0 and shows(board, job.carriageway, place) {
       shows(after, job.carriageway, place) or job.may_drop(place)
     }
   }
 
   prove every index in 0..job.current.size {
-    job.heir(describe(job.carriageway, job.current[index])) == index
+    job.first_on(describe(job.carriageway, job.current[index])) == index
   }
 }
 
@@ -189,14 +187,69 @@ proof fn all_is_done(job: Job, board: [Entry], passed: [Incident]) {
   claim leaves_others_alone(board, job.carriageway, job.feed)
 }
 
+// ## Which incidents a notice names
+
+// If the queue at this index is on no incident, it has left the nearest on its trail, if any.
+spec fn Job.has_left_nearest(self, index: Int) -> Bool {
+  queue = @current.get(index) else return false
+  left = @left.get(index) else return false
+  if any incident in @feed { incident.is_on(@carriageway) and incident.overlaps(queue) } {
+    return left is none
+  }
+
+  details = describe(@carriageway, queue)
+  if left is none {
+    return every incident in @feed {
+      not (incident.is_on(@carriageway) and details.has_been_on(incident, @trails))
+    }
+  }
+
+  any incident in @feed {
+    left == incident.id
+      and incident.is_on(@carriageway)
+      and details.belongs_to(incident, @carriageway, @trails, @feed)
+  }
+}
+
+// These are the matches of the incidents that the queue at this index overlaps or has left.
+spec fn Job.has_related(self, related: [Match], index: Int) -> Bool {
+  queue = @current.get(index) else return false
+  left = @left.get(index) else return false
+  every each in related {
+    @feed.has(each.incident)
+      and each.incident.is_on(@carriageway)
+      and (each.incident.overlaps(queue) or left == each.incident.id)
+  }
+    and every incident in @feed {
+      if incident.is_on(@carriageway) and (incident.overlaps(queue) or left == incident.id) {
+        any each in related { each.incident == incident }
+      }
+    }
+}
+
+proof fn nearest_is_found(job: Job, listed: List<Incident>, index: Size) {
+  require job.is_sound(), index < job.current.size
+  require listed == job.feed.filter(incident => incident.is_on(job.carriageway))
+  require job.left[index] == incident_left_by(job.current[index], job.trails, listed)
+  claim job.has_left_nearest(index)
+}
+
+proof fn origin_is_true(job: Job, related: List<Match>, index: Size, notice: Notice) {
+  require job.is_sound(), index < job.current.size
+  require job.has_left_nearest(index), job.has_related(related, index)
+  require notice_for(describe(job.carriageway, job.current[index]), index, related) == notice
+  claim notice.has_true_origin(job.carriageway, job.trails, job.feed)
+  claim notice.joins_only_those_under(job.current[index], job.feed)
+}
+
 // ## Planning again
 
 proof fn every_incident_has_an_heir(job: Job) {
   require job.is_sound(), has_just(feed_after(job.feed, []), job.carriageway, job.current)
   claim every incident in job.feed {
     if incident.details.is_on(job.carriageway) {
-      job.heir(incident.details) >= 0
-        and incident.details == describe(job.carriageway, job.current[job.heir(incident.details)])
+      job.heir(incident.entry()) >= 0
+        and incident.details == describe(job.carriageway, job.current[job.heir(incident.entry())])
     }
   }
 }
