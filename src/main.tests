@@ -164,6 +164,23 @@ test "whatever fails, a file's notes are all saved or none are" {
   })
 }
 
+// ## The list of roads
+
+test "a slip isn't recorded as a road that the station doesn't list" {
+  at_station(() => {
+    write_file("data/roads.txt", "# Our patch\nm6\n\n  Great  North Road\n")
+    run = run_command("note 2026-06-01T08:15 M6 north and south J1 5min")
+    expect run.exit_code == 1 and run.stderr.contains("unknown road M6 NORTH AND")
+
+    input = "2026-06-01T08:16 M6 north J1-J2 40min crash\n2026-06-01T08:30 M66 north J1-J2 clear\n"
+    added = run_command("add -", input: input)
+    expect added.exit_code == 1 and added.stderr.contains("line 2: unknown road M66")
+    expect read_file("data/notebook.json") is none
+
+    note("2026-06-01T08:20 great north road east J2-J3 10min")
+  })
+}
+
 // ## The script
 
 test "the script gives the worst delays first, and keeps directions apart" {
