@@ -181,6 +181,51 @@ test "a slip isn't recorded as a road that the station doesn't list" {
   })
 }
 
+type Motorway = m1 | m6 | m66
+data Sighting { road: Motorway, is_north: Bool, is_clear: Bool }
+
+// The list is cut down to one road, and then some notes are typed, or added as a file.
+data Shift { listed: Motorway, sightings: List<Sighting> } where sightings.size <= 3
+type Shifts = List<Shift> where it.size <= 8
+
+test "only listed roads are blocked, and whatever is blocked can be cleared" (shifts: Shifts) {
+  at_station(() => {
+    var blocked = Set<(Motorway, Bool)>(), minute = 10
+    for road in Motorway.all {
+      note("08:00 {road.name} north J1 5min")
+      blocked.add((road, true))
+    }
+
+    for shift in shifts {
+      var lines = List<Text>(), after = blocked
+      for seen in shift.sightings {
+        minute += 1
+        direction = if seen.is_north { "north" } else { "south" }
+        condition = if seen.is_clear { "clear" } else { "5min" }
+        lines.push("2027-03-01T08:{minute} {seen.road.name} {direction} J1 {condition}")
+        after.retain(side => side != (seen.road, seen.is_north))
+        if not seen.is_clear { after.add((seen.road, seen.is_north)) }
+      }
+
+      is_taken = shift.sightings.all(
+        seen => seen.road == shift.listed
+          or (seen.is_clear and blocked.any(side => side.0 == seen.road))
+      )
+      write_file("data/roads.txt", shift.listed.name)
+      saved = read_file("data/notebook.json")
+      run = if lines is [only] {
+        run_command("note {only}")
+      } else {
+        run_command("add -", input: lines.join("\n"))
+      }
+
+      expect run.exit_code == if is_taken { 0 } else { 1 }
+      if is_taken { blocked = after } else { expect read_file("data/notebook.json") == saved }
+      expect run_command("script --top 6").stdout.count("delays of") == blocked.size
+    }
+  })
+}
+
 // ## The script
 
 test "the script gives the worst delays first, and keeps directions apart" {
