@@ -1,7 +1,6 @@
 # Notes
 
 ## Open questions
-- **Is there a list of the station's roads?** Without one, all the words before the direction are the road. So `M66`, `M6,`, `M6 08:15 north` and `M6 north and south` each make a road of their own, which is published. A list would let them be refused.
 - **Should a reporter be told when a note changes nothing?** Today they aren't.
 
 ## Rules that must always hold
@@ -13,6 +12,7 @@
 6. The script gives the worst delays first.
 7. A note that was accepted is never lost.
 8. A merge joins only incidents that the queue is on now.
+9. While there's a list of roads, no blockage is recorded for a road that isn't on it, and every recorded blockage can still be cleared.
 
 ## Other rules
 - A blockage never expires. It stands until a note clears it.
@@ -21,7 +21,9 @@
 - A stretch includes the junctions at its ends. So J1-J2 meets J2-J3 but not J3-J4, and clearing J2 alone splits J1-J3.
 - At each place, the newest note gives the delay, and the longer delay wins a tie. A cause lasts until another is given or the place clears.
 - A queue's delay is its worst part's, and not a sum. Its cause is that part's, or another part's if that has none.
-- Any name is a road, and it's shown in capitals. Case, extra spaces of any kind, invisible characters and how an accent was typed are ignored. A name that begins with a digit needs a time before it.
+- A road's name is shown in capitals. Case, extra spaces of any kind, invisible characters and how an accent was typed are ignored. A name that begins with a digit needs a time before it.
+- An unlisted road can be cleared anywhere, in either direction, if any place on it was blocked when the command began. `add` goes by the list as it is when its input ends.
+- roads.txt can't be read if it isn't UTF-8, is a link that leads nowhere or out of the folder, has lines that end in CR alone, or has a control character in a name. Its comments may be indented.
 - Junctions may come in either order, but must rise clockwise and fall anticlockwise, so that J30-J2 isn't taken for the whole ring.
 - A note is refused if its time is in the future, if a clock change puts its time in doubt, if it has a line break in it, or if anything follows "clear".
 - A merge keeps the oldest incident's id. In a split, the part at the lowest junctions keeps it.

@@ -38,7 +38,7 @@ bulletin script
 
 Only `send` needs a connection. Notes are kept in the folder `BULLETIN_DATA`, or ./data. Every desk that sends to a feed must use the same folder, or they'll undo each other's notices.
 
-The exit code is 1 for a bad note, 2 for a bad command line, setting or input file, 3 if the notebook can't be read or saved, and 4 if the feed may be out of date. Output that can't be written stops it with 101, or 141 for a closed pipe. It's always safe to run `send` again.
+The exit code is 1 for a bad note, 2 for a bad command line, setting, input file or list of roads, 3 if the notebook can't be read or saved, and 4 if the feed may be out of date. Output that can't be written stops it with 101, or 141 for a closed pipe. It's always safe to run `send` again.
 
 ## Notes
 
@@ -48,6 +48,18 @@ The exit code is 1 for a bad note, 2 for a bad command line, setting or input fi
 
 - **Time** is when the road was seen, in the station's zone (`TZ`): `08:15` within the last 12 hours, or `2027-03-01T08:15`, or RFC 3339. In a file, the date is required, since the file may arrive on a later day.
 - **Direction** is north, south, east, west (or northbound, nb and so on), clockwise (cw) or anticlockwise (acw).
+
+## The list of roads
+
+**Without a list, any words before the direction are a road,** so `M6 north and south J1 5min` announces the road "M6 NORTH AND", and a clear for M66 that was meant for M6 is taken in silence.
+
+To stop that, keep roads.txt in the notebook's folder, with one name on each line. Blank lines and those that begin with `#` are skipped, and names are compared as in notes, ignoring case and spacing.
+
+    # Our patch
+    M6
+    Great North Road
+
+`note` and `add` then refuse any other road as a bad note, but take a clear for one that has a blockage in the notebook when the command begins. If the list can't be read, or names no road, they record nothing. `send` and `script` ignore it.
 
 ## The feed
 
@@ -78,6 +90,9 @@ A queue can move right off its incident between two sends. It then belongs to th
 - By the notebook, a place is blocked exactly if someone saw it blocked and nobody has seen it clear since. So a late, older note never reopens it. A note never changes another road or direction.
 - A place's delay is from the newest note that still stands, and its cause from the newest of those that gives one. Dropping superseded notes changes neither.
 - The queues cover just what's blocked, and what's on the feed where no note speaks. Queues that meet are one. Each has the worst delay of its places, and one of their causes if they have any.
+
+**Recording**
+- No blockage is recorded for a road that isn't on the list that the command read. The list lets a clear through exactly if its road is listed, or is blocked somewhere in the notebook that was read.
 
 **The plan of notices**
 - A notice describes and names only incidents on its own road and direction, and leaves all others alone.
@@ -110,6 +125,7 @@ A queue can move right off its incident between two sends. It then belongs to th
 ### Only tested, by examples, a simple model and simulated faults
 
 - Reading notes, their times, roads and junctions, which places a stretch takes in, and how far apart two stretches are.
+- Finding and reading roads.txt, when it and the notebook are read, and that a clear which the list lets through is then recorded.
 - That the trails follow the queues from note to note, so that one that moves during a gap isn't announced again.
 - Which cause a queue gets if it has several, which id a merge or a split keeps, which road is sent first, that a queue that has moved is sent before its parent changes, and that all-clears come last.
 - The HTTP calls and their JSON, getting past a cache, which replies count as rejections, retries, `--every` and exit codes.

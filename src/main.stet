@@ -9,7 +9,8 @@ import zone
 import ./feed { Feed, FeedError }
 import ./note_time { StationClock }
 import ./notebook { NotebookError, NotebookFile }
-import ./notes { Note }
+import ./notes { InvalidNote, Note }
+import ./road_list { RoadListError }
 import ./script
 import ./sending
 
@@ -17,6 +18,15 @@ import ./sending
 claim never uses Feed.publish except [sending.send_due]
 claim never uses web.Http except [Feed.listing, Feed.publish]
 claim never uses files except [files.read, NotebookFile.add]
+
+// **While there's a list, no blockage is recorded for a road that isn't on it.**
+claim before NotebookFile.add(_, added) {
+  last road_list.load returned found and every note in added {
+    if found is some(list) and note.report.condition is :blocked(_) {
+      list.listed.has(note.carriageway.road)
+    }
+  }
+}
 
 // Turns reporters' road notes into public incidents and a broadcast script.
 type Command =
@@ -59,22 +69,25 @@ fn station_clock() -> StationClock {
 
 fn add_note(file: NotebookFile, line: Str) {
   clock = station_clock()
-  note = notes.parse_live(line, clock) catch e {
-    fail Failure { trouble: :bad_note, message: e.message }
-  }
-
+  known_roads = road_list.load(file)
+  note = notes.parse_live(line, clock)
+  if known_roads is some(list) { list.check(note) }
   file.add([note])
 }
 
 // One bad line refuses the whole file, since it may be the all-clear for a line that's good.
 fn add_notes(file: NotebookFile, source: Path?) {
+  // An unlisted road can be cleared if it's blocked now, even if another desk then gets in first.
+  at_start = if road_list.exists(file) { file.load() } else { none }
+
   var lines = List<List<u8>>()
   io.reader_or_stdin(source).each_line(line => lines.push(line)) catch e {
     fail Failure { trouble: :bad_setup, message: "{e}" }
   }
 
-  // The clock is read last, because someone may have been typing those lines for a while.
+  // These are read last, because someone may have been typing those lines for a while.
   clock = station_clock()
+  known_roads = road_list.load(file, at_start)
   var parsed = List<Note>(), complaints = ""
   for index, bytes in lines {
     line = bytes.trim().utf8() else {
@@ -83,7 +96,11 @@ fn add_notes(file: NotebookFile, source: Path?) {
     }
 
     if line.is_empty() or notes.is_comment(line) { continue }
-    parsed.push(notes.parse(line, clock)) catch e {
+    {
+      note = notes.parse(line, clock)
+      if known_roads is some(list) { list.check(note) }
+      parsed.push(note)
+    } catch e {
       complaints.add("\n  line {index + 1}: {e.message}")
     }
   }
@@ -136,8 +153,13 @@ fn run(command: Command) {
       :send(options) => send(file, options.every)
       :script(options) => for line in script.write(file.load(), options.top) { Console.print(line) }
     }
-  } catch NotebookError(e) {
-    fail Failure { trouble: :notebook, message: e.message }
+  } catch problem {
+    fail match problem {
+      InvalidNote(e) => Failure { trouble: :bad_note, message: e.message }
+      RoadListError(e) => Failure { trouble: :bad_setup, message: e.message }
+      NotebookError(e) => Failure { trouble: :notebook, message: e.message }
+      Failure(failure) => failure
+    }
   }
 }
 

@@ -181,6 +181,49 @@ test "a slip isn't recorded as a road that the station doesn't list" {
   })
 }
 
+test "a list that can't be read or names no road stops notes, but not the feed or the script" {
+  at_station(() => {
+    note("08:00 M6 north J1 5min")
+    saved = read_file("data/notebook.json")
+    match each(0..3) {
+      0 => write_file("data/roads.txt", "# To be filled in\n\n")
+      1 => write_file("data/roads.txt", concat(["M6\n", [0xff]]))
+      else => write_file("data/roads.txt/stray", "")
+    }
+
+    expect run_command("note 2026-06-01T08:15 M6 north J1 5min").exit_code == 2
+    expect run_command("add -", input: "2027-03-01T08:30 M6 north J1 clear").exit_code == 2
+    expect read_file("data/notebook.json") == saved
+    expect sent().size == 1 and run_command("script").stdout.contains("M6 northbound")
+  })
+}
+
+test "a road that has cleared a piece at a time has no blockage to clear" {
+  at_station(() => {
+    note("08:00 M66 north J1-J3 5min")
+    write_file("data/roads.txt", "M6")
+    note("08:10 M66 north J1-J2 clear")
+    note("08:10 M66 north J2-J3 clear")
+    expect run_command("note M66 north J1-J3 clear").exit_code == 1
+  })
+}
+
+test "slow input goes by the notebook as it began, and the list as it ends" {
+  at_station(() => {
+    note("08:00 M66 north J1 5min")
+    write_file("data/roads.txt", "M1\nM6")
+    typist = start_command("add -")
+    wait(1s)
+    note("08:10 M66 north J1 clear")
+    write_file("data/roads.txt", "M6")
+
+    (line, exit_code) = each(("M66 north J1 clear", 0), ("M1 north J1 5min", 1))
+    typist.type_text("2027-03-01T08:20 {line}\n")
+    typist.close_input()
+    expect typist.wait_for_exit(1m) == exit_code
+  })
+}
+
 type Motorway = m1 | m6 | m66
 data Sighting { road: Motorway, is_north: Bool, is_clear: Bool }
 

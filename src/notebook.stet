@@ -90,7 +90,7 @@ pub fn Notebook.add(edit self, note: Note) {
 
 pub data NotebookError { message: Text }
 
-pub type NotebookFile { folder: Path }
+pub type NotebookFile { pub readonly folder: Path }
 
 pub fn NotebookFile.configured() -> NotebookFile {
   NotebookFile { folder: settings.path("BULLETIN_DATA") else "data" }

@@ -37,7 +37,7 @@ fn words_of(line: Str) -> List<Str> {
   line.words().list()
 }
 
-fn has_line_break(text: Str) -> Bool {
+pub fn has_line_break(text: Str) -> Bool {
   text.chars.any(char => char is '\n'..='\r' | '\u{85}' | '\u{2028}' | '\u{2029}')
 }
 

@@ -36,5 +36,9 @@ expect_text err 'expected a delay'
 expect_exit 2 "$PROGRAM" add missing
 expect_text err 'no such file or folder'
 
+ln -s moved.txt data/roads.txt
+expect_exit 2 "$PROGRAM" note M6 north J1 5min
+expect_text err "can't read the list of roads"
+
 expect_exit 0 "$PROGRAM" --help
 expect_text out usage
