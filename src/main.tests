@@ -164,6 +164,21 @@ test "whatever fails, a file's notes are all saved or none are" {
   })
 }
 
+// ## Overruled notes
+
+test "a reporter is told when an all-clear loses" {
+  at_station(() => {
+    note("2026-06-01T08:15:10Z M6 north J5-J6 20min spill")
+    if each(false, true) { write_file("data/roads.txt", "Great North Road\n") }
+    expect run_command("note 2026-06-01T08:15:00Z M6 north J4-J7 clear") == CommandResult {
+      stderr: "bulletin: overruled by another note: M6 northbound is still blocked within J4-J7\n",
+    }
+
+    expect run_command("script").stdout
+      .ends_with("M6 northbound, delays of 20 minutes between junctions 5 and 6: spill.\n")
+  })
+}
+
 // ## The list of roads
 
 test "a slip isn't recorded as a road that the station doesn't list" {
