@@ -7,6 +7,7 @@ import server/scenarios {
   wait, write_file,
 }
 import ./fake_feed { Board }
+import ./samples { Call, model_strip }
 
 with scenarios
 
@@ -176,6 +177,32 @@ test "a reporter is told when an all-clear loses" {
 
     expect run_command("script").stdout
       .ends_with("M6 northbound, delays of 20 minutes between junctions 5 and 6: spill.\n")
+  })
+}
+
+type Calls = List<Call> where it.size <= 12
+
+test "a note is silent just when its whole stretch is as it said" (calls: Calls) {
+  at_station(() => {
+    var lines = List<Text>()
+    for index, call in calls {
+      to = call.from + call.length
+      is_clear = call.sight is :clear
+      (said, found) = if is_clear { ("clear", "blocked") } else { ("5min", "clear") }
+      lines.push("2027-03-01T08:0{call.minute} M6 north J{call.from}-J{to} {said}")
+      run = run_command("note {lines[index]}")
+      expect run.exit_code == 0 and run.stdout == ""
+
+      strip = model_strip(calls[..index + 1])
+      if strip[2 * call.from..=2 * to].all(cell => (cell.delay == 0) == is_clear) {
+        expect run.stderr == ""
+      } else {
+        expect run.stderr.lines().size == 1 and run.stderr.contains("overruled")
+        expect run.stderr.contains("M6 northbound is still {found}")
+      }
+    }
+
+    expect run_command("add -", input: lines.join("\n")) == CommandResult {}
   })
 }
 
