@@ -1,7 +1,7 @@
 # Notes
 
 ## Open questions
-- **Should a reporter be told when a note changes nothing?** Today they aren't.
+None.
 
 ## Rules that must always hold
 1. Opposite directions of a road are never merged.
@@ -13,6 +13,7 @@
 7. A note that was accepted is never lost.
 8. A merge joins only incidents that the queue is on now.
 9. While there's a list of roads, no blockage is recorded for a road that isn't on it, and every recorded blockage can still be cleared.
+10. When `note` succeeds in silence, its whole stretch is blocked or clear, as it said.
 
 ## Other rules
 - A blockage never expires. It stands until a note clears it.

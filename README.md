@@ -49,6 +49,10 @@ The exit code is 1 for a bad note, 2 for a bad command line, setting, input file
 - **Time** is when the road was seen, in the station's zone (`TZ`): `08:15` within the last 12 hours, or `2027-03-01T08:15`, or RFC 3339. In a file, the date is required, since the file may arrive on a later day.
 - **Direction** is north, south, east, west (or northbound, nb and so on), clockwise (cw) or anticlockwise (acw).
 
+The newest note wins at each place, and a clear wins a tie. If a clear leaves any of its stretch blocked, or a blockage leaves any of it clear, `note` still records it and exits with 0, but warns on standard error. `add` never does.
+
+    bulletin: overruled by another note: M6 northbound is still blocked within J4-J7
+
 ## The list of roads
 
 **Without a list, any words before the direction are a road,** so `M6 north and south J1 5min` announces the road "M6 NORTH AND", and a clear for M66 that was meant for M6 is taken in silence.
@@ -93,6 +97,7 @@ A queue can move right off its incident between two sends. It then belongs to th
 
 **Recording**
 - No blockage is recorded for a road that isn't on the list that the command read. The list lets a clear through exactly if its road is listed, or is blocked somewhere in the notebook that was read.
+- When `note` succeeds, it warns exactly if some of the note's stretch isn't as the note said, by the notebook that saving it gave back.
 
 **The plan of notices**
 - A notice describes and names only incidents on its own road and direction, and leaves all others alone.
@@ -126,6 +131,7 @@ A queue can move right off its incident between two sends. It then belongs to th
 
 - Reading notes, their times, roads and junctions, which places a stretch takes in, and how far apart two stretches are.
 - Finding and reading roads.txt, when it and the notebook are read, and that a clear which the list lets through is then recorded.
+- That saving a note gives back the notebook that was saved, and the warning's wording.
 - That the trails follow the queues from note to note, so that one that moves during a gap isn't announced again.
 - Which cause a queue gets if it has several, which id a merge or a split keeps, which road is sent first, that a queue that has moved is sent before its parent changes, and that all-clears come last.
 - The HTTP calls and their JSON, getting past a cache, which replies count as rejections, retries, `--every` and exit codes.

@@ -10,6 +10,7 @@ import ./feed { Feed, FeedError }
 import ./note_time { StationClock }
 import ./notebook { NotebookError, NotebookFile }
 import ./notes { InvalidNote, Note }
+import ./queues
 import ./road_list { RoadListError }
 import ./script
 import ./sending
@@ -68,11 +69,27 @@ fn station_clock() -> StationClock {
 }
 
 fn add_note(file: NotebookFile, line: Str) {
+  // **When a note succeeds in silence, its whole stretch is as it said.** Otherwise there's a
+  // warning.
+  claim if succeeds {
+    any NotebookFile.add(_, added) returned saved {
+      added is [recorded]
+        and recorded.report.holds(saved.page(recorded.carriageway)) == (io.print_error never called)
+    }
+  }
+
   clock = station_clock()
   known_roads = road_list.load(file)
   note = notes.parse_live(line, clock)
   if known_roads is some(list) { list.check(note) }
-  file.add([note])
+  saved = file.add([note])
+  if queues.is_overruled(note.report, saved.page(note.carriageway)) {
+    state = if note.report.condition is :clear { "blocked" } else { "clear" }
+    io.print_error(
+      "bulletin: overruled by another note: "
+        + "{note.carriageway} is still {state} within {note.report.stretch}"
+    )
+  }
 }
 
 // One bad line refuses the whole file, since it may be the all-clear for a line that's good.
@@ -109,7 +126,7 @@ fn add_notes(file: NotebookFile, source: Path?) {
     fail Failure { trouble: :bad_note, message: "no notes were recorded{complaints}" }
   }
 
-  file.add(parsed)
+  _ = file.add(parsed)
 }
 
 fn send(file: NotebookFile, interval: Interval?) {

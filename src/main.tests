@@ -51,6 +51,11 @@ fn at_station(scene: fn()) {
 
 fn note(line: Str) { expect run_command("note {line}") == CommandResult {} }
 
+fn overruled_note(line: Str) {
+  run = run_command("note {line}")
+  expect run.exit_code == 0 and run.stdout == "" and run.stderr.contains("overruled")
+}
+
 // ## Recording notes
 
 test "a file of notes is the same as typing each, even if it's added twice" {
@@ -177,6 +182,16 @@ test "a reporter is told when an all-clear loses" {
 
     expect run_command("script").stdout
       .ends_with("M6 northbound, delays of 20 minutes between junctions 5 and 6: spill.\n")
+  })
+}
+
+test "of several reporters at once, just those who lose are told" {
+  at_station(() => {
+    note("08:30 M6 north J1 5min")
+    lines = ["08:20 M6 north J1-J2 clear", "08:20 M6 north J3 clear", "08:40 M6 north J1 9min"]
+    runs = simulate(only: [], () => tasks.map(lines, line => run_command("note {line}")))
+    expect runs[0].exit_code == 0 and runs[0].stderr.contains("overruled")
+    expect runs[1..].all(run => run == CommandResult {})
   })
 }
 
@@ -347,7 +362,7 @@ test "a late note doesn't bring a cleared stretch back into the script" {
     expect run_command("script") == quiet
 
     note("08:30 M6 north J1-J4 clear")
-    note("08:10 m6 nb J3-J2 20min")
+    overruled_note("08:10 m6 nb J3-J2 20min")
     expect run_command("script") == quiet
   })
 }
@@ -395,7 +410,7 @@ test "a morning's queues are announced, extended, merged, split and cleared" {
     note("08:50 M6 north J11-J16 clear")
     expect sent() == ["M6 northbound: #1 is all clear", "M6 northbound: #6 is all clear"]
 
-    note("08:45 M6 north J13-J16 30min")
+    overruled_note("08:45 M6 north J13-J16 30min")
     expect sent().is_empty()
     expect Peers.board.postings.keys() == [4]
   })

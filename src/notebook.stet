@@ -107,12 +107,14 @@ pub fn NotebookFile.load(self) -> Notebook {
   decode(saved)
 }
 
-// Saves all of the notes or none of them. Runs that add at the same time take turns.
-pub fn NotebookFile.add(self, notes: [Note]) {
+// Saves all of the notes or none of them, and returns the notebook as it was saved. Runs that add
+// at the same time take turns.
+pub fn NotebookFile.add(self, notes: [Note]) -> Notebook {
+  var notebook = Notebook.new()
   {
     io.make_folders(@folder)
     io.update(@path(), contents => {
-      var notebook = if contents is some(saved) { decode(saved) } else { Notebook.new() }
+      notebook = if contents is some(saved) { decode(saved) } else { Notebook.new() }
 
       // Trails follow the notes as they're added, so a file's are put in the order of events.
       for note in notes.sorted_by(note => note.report.at) { notebook.add(note) }
@@ -121,6 +123,8 @@ pub fn NotebookFile.add(self, notes: [Note]) {
   } catch io.Error(e) {
     fail NotebookError { message: "can't save the notebook: {e}" }
   }
+
+  notebook
 }
 
 fn decode(saved: [u8]) -> Notebook {

@@ -79,6 +79,34 @@ pub fn find(reports: [Report], published: [Published] = []) -> List<Queue> {
   found
 }
 
+// Whether any of this report's stretch isn't as it says, going by all of the reports.
+pub fn is_overruled(report: Report, reports: [Report]) -> Bool {
+  claim result == not report.holds(reports)
+
+  stretch = report.stretch
+  found = find(reports.filter(other => other.stretch.overlaps(stretch)))
+  prove every place: Int {
+    if stretch.covers(place) { is_queued(found, place) == is_blocked(reports, place) }
+  }
+
+  prove every queue in found {
+    not is_queued(found, queue.last + 1)
+      and if queue.overlaps(stretch) { is_blocked(reports, max(queue.first, stretch.from.place())) }
+  }
+
+  prove is_queued(found, stretch.from.place()) == is_blocked(reports, stretch.from.place())
+  prove every queue in found {
+    if stretch.covers(queue.last + 1) { not is_blocked(reports, queue.last + 1) }
+  }
+
+  match report.condition {
+    :clear => found.any(queue => queue.overlaps(stretch))
+    :blocked(_) => not found.any(
+      queue => queue.covers(stretch.from.place()) and queue.covers(stretch.to.place())
+    )
+  }
+}
+
 // They're in order along the road, with open road between any two.
 pub spec fn are_apart(queues: [Queue]) -> Bool {
   every j in 0..queues.size {

@@ -42,6 +42,13 @@ pub spec fn is_clear(reports: [Report], place: Int) -> Bool {
     and any report in reports { report.condition is :clear and report.stretch.covers(place) }
 }
 
+// This report's whole stretch is blocked, or none of it is, as the report says.
+pub spec fn Report.holds(self, reports: [Report]) -> Bool {
+  every place: Int {
+    if @stretch.covers(place) { is_blocked(reports, place) == (@condition is :blocked(_)) }
+  }
+}
+
 // This report is of a blockage here, and nobody has seen the place clear since.
 spec fn Report.stands(self, reports: [Report], place: Int) -> Bool {
   @condition is :blocked(_) and @stretch.covers(place) and not is_cleared_since(reports, place, @at)
