@@ -125,6 +125,21 @@ test "a note isn't lost in the cause or the comment on the line before" {
   })
 }
 
+test "a cause of over 200 characters is refused" {
+  at_station(() => {
+    run = run_command("note 2026-06-01T08:21 M6 south J4 50min {"x".repeat(201)}")
+    expect run.exit_code == 1 and run.stderr.contains("too long")
+    added = run_command("add -", input: "2026-06-01T08:21 M6 south J4 50min {"x".repeat(201)}")
+    expect added.exit_code == 1 and added.stderr.contains("too long")
+    expect read_file("data/notebook.json") is none
+
+    note("2026-06-01T08:20 great north road east J2-J3 10min {"é".repeat(200)}")
+    expect run_command("script").stdout.lines()[1]
+      == "GREAT NORTH ROAD eastbound, delays of 10 minutes between junctions 2 and 3: "
+        + "{"é".repeat(200)}."
+  })
+}
+
 test "a bad command line, file or time zone exits with 2" {
   at_station(() => {
     for arguments in [
