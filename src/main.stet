@@ -29,6 +29,11 @@ claim before NotebookFile.add(_, added) {
   }
 }
 
+// No blockage is recorded with text so long that it could make the feed's listing unreadable.
+claim before NotebookFile.add(_, added) {
+  every note in added { note.is_short_enough() }
+}
+
 // Turns reporters' road notes into public incidents and a broadcast script.
 type Command =
   | note(words: Words)  // record one note: [TIME] ROAD DIRECTION JUNCTIONS (DELAY [CAUSE] | clear)

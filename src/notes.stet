@@ -8,6 +8,12 @@ import ./roads { Carriageway, Direction, Junction, Road, Stretch }
 pub data Note { carriageway: Carriageway, report: Report }
 pub data InvalidNote { message: Text }
 
+// These are the only texts that reach the feed. A clear publishes none.
+pub spec fn Note.is_short_enough(self) -> Bool {
+  :blocked(blockage) = @report.condition else return true
+  @carriageway.road.text().char_count() <= 200 and (blockage.cause else "").char_count() <= 200
+}
+
 // A note in a file needs its time and date, or it would pass for new however late it arrived.
 pub fn parse(line: Str, clock: StationClock) -> Note {
   words = words_of(line)
