@@ -1,7 +1,7 @@
 # Notes
 
 ## Open questions
-None.
+- **What should happen to a huge cause or name that was recorded before there was a limit?** It's still read out and sent until it's cleared. If it has made the feed's listing too large to read, every `send` fails until the feed's operator removes that incident.
 
 ## Rules that must always hold
 1. Opposite directions of a road are never merged.

@@ -48,6 +48,7 @@ The exit code is 1 for a bad note, 2 for a bad command line, setting, input file
 
 - **Time** is when the road was seen, in the station's zone (`TZ`): `08:15` within the last 12 hours, or `2027-03-01T08:15`, or RFC 3339. In a file, the date is required, since the file may arrive on a later day.
 - **Direction** is north, south, east, west (or northbound, nb and so on), clockwise (cw) or anticlockwise (acw).
+- **A blockage's cause and road's name** may each have up to 200 Unicode code points, as they'd be shown.
 
 The newest note wins at each place, and a clear wins a tie. If a clear leaves any of its stretch blocked, or a blockage leaves any of it clear, `note` still records it and exits with 0, but warns on standard error. `add` never does.
 
@@ -97,6 +98,7 @@ A queue can move right off its incident between two sends. It then belongs to th
 
 **Recording**
 - No blockage is recorded for a road that isn't on the list that the command read. The list lets a clear through exactly if its road is listed, or is blocked somewhere in the notebook that was read.
+- No blockage is recorded whose cause or road's name has over 200 code points.
 - When `note` succeeds, it warns exactly if some of the note's stretch isn't as the note said, by the notebook that saving it gave back.
 
 **The plan of notices**

@@ -140,6 +140,20 @@ test "a cause of over 200 characters is refused" {
   })
 }
 
+test "a notebook that already has a long name and cause opens, and can be cleared" {
+  at_station(() => {
+    note("08:00 M6 north J1 5min crash")
+    saved = read_file("data/notebook.json") else panic("the note was saved")
+    long = "X".repeat(201)
+    write_file("data/notebook.json", saved.replace("M6", long).replace("crash", long))
+    if each(false, true) { write_file("data/roads.txt", "M6") }
+    expect run_command("script").stdout.count(long) == 2
+
+    note("{long} north J1 clear")
+    expect run_command("script").stdout == "On the roads, no delays are being reported.\n"
+  })
+}
+
 test "a bad command line, file or time zone exits with 2" {
   at_station(() => {
     for arguments in [

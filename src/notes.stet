@@ -5,6 +5,8 @@ import ./note_time { StationClock }
 import ./reports { Blockage, Cause, Condition, Minutes, Report }
 import ./roads { Carriageway, Direction, Junction, Road, Stretch }
 
+const max_text_chars = 200
+
 pub data Note { carriageway: Carriageway, report: Report }
 pub data InvalidNote { message: Text }
 
@@ -48,6 +50,8 @@ pub fn has_line_break(text: Str) -> Bool {
 }
 
 fn parse_sighting(words: [Str], at: Moment) -> Note {
+  claim if succeeds { result.is_short_enough() }
+
   // A road's name may have a direction in it, as in "Great North Road", so look for one that comes
   // just before junctions.
   for i in 1..words.size - 1 {
@@ -55,13 +59,28 @@ fn parse_sighting(words: [Str], at: Moment) -> Note {
     stretch = parse_stretch(words[i + 1], direction) else continue
     road = Road.read(words[..i].join(" "))
       else fail InvalidNote { message: "the road's name has a control character in it" }
+    condition = parse_condition(words[i + 2..])
+
+    // The limit isn't in the types, since an older notebook may hold longer text, and has to open
+    // and be cleared.
+    if condition is :blocked(blockage) {
+      check_length("the road's name", road.text())
+      if blockage.cause is some(cause) { check_length("the cause", cause) }
+    }
+
     return Note {
       carriageway: Carriageway { road, direction },
-      report: Report { at, stretch, condition: parse_condition(words[i + 2..]) },
+      report: Report { at, stretch, condition },
     }
   }
 
   fail InvalidNote { message: "expected a road, a direction and junctions, as in M6 north J14-J16" }
+}
+
+fn check_length(subject: Str, shown: Str) {
+  if shown.char_count() > max_text_chars {
+    fail InvalidNote { message: "{subject} is too long; the limit is {max_text_chars} characters" }
+  }
 }
 
 // Returns none if the word isn't junctions.

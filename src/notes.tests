@@ -65,6 +65,16 @@ test "a note that is in doubt is refused" {
   expect complaint("00:15 M6\u{1b} north J1 5min").contains("control character")
 }
 
+test "a blockage's road and cause are limited by their code points as they're shown" {
+  (size, expected) = each((200, "accepted"), (201, "too long"))
+  road = each("e\u{301}\u{200b}".repeat(size), "ß".repeat(99) + "a".repeat(size - 198))
+  expect complaint("{road} north J1 5min").contains(expected)
+  expect complaint("{road} north J1 clear") == "accepted"
+
+  cause = each("🚚".repeat(size), "a    " + "b".repeat(size - 2), "e" + "\u{301}".repeat(size - 1))
+  expect complaint("M6 north J1 5min {cause}").contains(expected)
+}
+
 test "words on two lines are never one note" {
   words = "1970-01-01T00:15 Ring Road north J1 5min overturned lorry".words().list()
   at = each(1..words.size)
