@@ -31,9 +31,7 @@ fn RoadList.new(take listed: Set<Road>, notebook: Notebook) -> RoadList {
 fn has_blockage(reports: [Report]) -> Bool {
   claim result == any place: Int { is_blocked(reports, place) }
 
-  found = queues.find(reports)
-  prove if found.first() is some(queue) { is_blocked(reports, queue.first) }
-  not found.is_empty()
+  not queues.find(reports).is_empty()
 }
 
 fn RoadList.may_clear(self, road: Road) -> Bool { @listed.has(road) or @still_blocked.has(road) }

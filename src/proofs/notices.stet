@@ -116,8 +116,6 @@ proof fn one_more_notice(job: Job, notices: [Notice], notice: Notice) {
 
   claim feed_after(job.feed, notices + [notice]) == notice.applied_to(board)
   claim job.drops_fairly(notices + [notice])
-
-  prove every sent in 0..=notices.size { (notices + [notice])[..sent] == notices[..sent] }
 }
 
 proof fn queue_is_published(job: Job, board: [Entry], index: Int, notice: Notice) {
@@ -138,10 +136,6 @@ proof fn queue_is_published(job: Job, board: [Entry], index: Int, notice: Notice
   queue_is_its_own_heir(job, index)
   prove every entry in board {
     (entry.id is some(id) and notice.replaces(id)) == (job.heir(entry) == index)
-  }
-
-  prove every later in index..job.current.size {
-    job.first_on(describe(job.carriageway, job.current[later])) == later
   }
 }
 
