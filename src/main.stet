@@ -23,7 +23,7 @@ claim never uses files except [files.read, NotebookFile.add]
 // **While there's a list, no blockage is recorded for a road that isn't on it.**
 claim before NotebookFile.add(_, added) {
   last road_list.load returned found and every note in added {
-    if found is some(list) and note.report.condition is :blocked(_) {
+    if found is some(list) and note.report.condition is not :clear {
       list.listed.has(note.carriageway.road)
     }
   }

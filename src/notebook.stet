@@ -3,7 +3,10 @@ import io
 import json { Json }
 import settings
 import ./notes { Note }
-import ./reports { Cause, Report, is_blocked, is_cleared_since, is_latest_cause, is_latest_delay }
+import ./reports {
+  Cause, Report, has_only_plain_delays, is_blocked, is_cleared_since, is_closed, is_latest_cause,
+  is_latest_closure_cause, is_latest_delay, is_opened_since,
+}
 import ./roads { Carriageway }
 import ./trails { Trail }
 
@@ -80,6 +83,27 @@ pub fn Notebook.add(edit self, note: Note) {
   claim every place: Int, cause: Cause? {
     is_latest_cause(@page(note.carriageway), place, cause)
       == is_latest_cause((old self).page(note.carriageway) + [note.report], place, cause)
+  }
+
+  // It counts toward what's closed and why, and no closure or reopening is forgotten.
+  claim every place: Int {
+    is_closed(@page(note.carriageway), place)
+      == is_closed((old self).page(note.carriageway) + [note.report], place)
+  }
+
+  claim every place: Int, cause: Cause? {
+    is_latest_closure_cause(@page(note.carriageway), place, cause)
+      == is_latest_closure_cause((old self).page(note.carriageway) + [note.report], place, cause)
+  }
+
+  claim every place: Int, since: Moment {
+    is_opened_since(@page(note.carriageway), place, since)
+      == is_opened_since((old self).page(note.carriageway) + [note.report], place, since)
+  }
+
+  claim every place: Int {
+    has_only_plain_delays(@page(note.carriageway), place)
+      == has_only_plain_delays((old self).page(note.carriageway) + [note.report], place)
   }
 
   edit page = @pages.get_or_insert(note.carriageway, [])

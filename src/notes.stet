@@ -2,7 +2,7 @@
 //     08:15 M6 north J14-J16 25min overturned lorry
 //     08:40 M6 north J15-J16 clear
 import ./note_time { StationClock }
-import ./reports { Blockage, Cause, Condition, Minutes, Report }
+import ./reports { Cause, Condition, Minutes, Report, Slowdown }
 import ./roads { Carriageway, Direction, Junction, Road, Stretch }
 
 const max_text_chars = 200
@@ -12,7 +12,7 @@ pub data InvalidNote { message: Text }
 
 // These are the only texts that reach the feed. A clear publishes none.
 pub spec fn Note.is_short_enough(self) -> Bool {
-  :blocked(blockage) = @report.condition else return true
+  blockage = @report.condition.blockage() else return true
   @carriageway.road.text().char_count() <= 200 and (blockage.cause else "").char_count() <= 200
 }
 
@@ -63,7 +63,7 @@ fn parse_sighting(words: [Str], at: Moment) -> Note {
 
     // The limit isn't in the types, since an older notebook may hold longer text, and has to open
     // and be cleared.
-    if condition is :blocked(blockage) {
+    if condition.blockage() is some(blockage) {
       check_length("the road's name", road.text())
       if blockage.cause is some(cause) { check_length("the cause", cause) }
     }
@@ -119,11 +119,11 @@ fn parse_condition(words: [Str]) -> Condition {
 
   delay_minutes = parse_delay(first else "")
     else fail InvalidNote { message: "expected a delay such as 25min, or the word clear" }
-  if words.size == 1 { return :blocked(Blockage { delay_minutes }) }
+  if words.size == 1 { return :blocked(Slowdown { delay_minutes }) }
 
   cause = Cause.of(words[1..].join(" "))
     else fail InvalidNote { message: "the cause has a control character in it" }
-  :blocked(Blockage { delay_minutes, cause })
+  :blocked(Slowdown { delay_minutes, cause })
 }
 
 fn parse_delay(word: Str) -> Minutes? {

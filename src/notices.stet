@@ -20,7 +20,7 @@ pub data Details {
   direction: Direction,
   from: Junction,
   to: Junction,
-  delay_minutes: Minutes,
+  delay_minutes: Minutes?,
   cause: Cause?,
 } where from.rank <= to.rank, "must begin at its lower junction"
 
@@ -48,8 +48,10 @@ pub Notice is Json { tag = :member("type") }
 
 Details is Shown {
   fn text(self) -> Text {
-    summary = "{@stretch()}, {@delay_minutes} min"
-    if @cause is some(cause) { "{summary}, {cause}" } else { summary }
+    var summary = "{@stretch()}"
+    if @delay_minutes is some(minutes) { summary.add(", {minutes} min") }
+    if @cause is some(cause) { summary.add(", {cause}") }
+    summary
   }
 }
 

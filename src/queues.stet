@@ -101,7 +101,7 @@ pub fn is_overruled(report: Report, reports: [Report]) -> Bool {
 
   match report.condition {
     :clear => found.any(queue => queue.overlaps(stretch))
-    :blocked(_) => not found.any(
+    :blocked(_) | :closed(_) | :open(_) => not found.any(
       queue => queue.covers(stretch.from.place()) and queue.covers(stretch.to.place())
     )
   }
@@ -176,12 +176,11 @@ spec fn sums_up(
 ) -> Bool {
   every place in first..=last {
     hold_up_at(reports, published, place) is some(here)
-      and here.delay_minutes <= whole.delay_minutes
+      and here.delay() <= whole.delay()
       and (here.cause is none or whole.cause is not none)
   }
     and any place in first..=last {
-      hold_up_at(reports, published, place) is some(here)
-        and here.delay_minutes == whole.delay_minutes
+      hold_up_at(reports, published, place) is some(here) and here.delay() == whole.delay()
     }
     and any place in first..=last {
       hold_up_at(reports, published, place) is some(here) and here.cause == whole.cause
@@ -194,7 +193,7 @@ fn hold_up_at(reports: [Report], published: [Published], place: Int) -> Blockage
   // Wherever a note speaks, it overrules the feed.
   claim if result is some(blockage) {
     if is_blocked(reports, place) {
-      is_latest_delay(reports, place, blockage.delay_minutes)
+      is_latest_delay(reports, place, blockage.delay())
         and is_latest_cause(reports, place, blockage.cause)
     } else {
       any known in published { known.stretch.covers(place) and known.blockage == blockage }
@@ -239,11 +238,7 @@ fn append(edit queues: List<Queue>, piece: Queue) {
 
 // Callers in different parts of a queue describe the same hold-up, so delays aren't added together.
 fn joined(one: Blockage, other: Blockage) -> Blockage {
-  (worse, milder) = if other.delay_minutes > one.delay_minutes {
-    (other, one)
-  } else {
-    (one, other)
-  }
+  (worse, milder) = if other.delay() > one.delay() { (other, one) } else { (one, other) }
 
   Blockage { delay_minutes: worse.delay_minutes, cause: worse.cause else milder.cause }
 }

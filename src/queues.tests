@@ -2,7 +2,7 @@ import ./samples { Call, blocked, cleared, model_queues }
 
 fn described(reports: [Report]) -> List<Text> {
   find(reports).map(queue => {
-    summary = "{queue.stretch()} {queue.blockage.delay_minutes}"
+    summary = "{queue.stretch()} {queue.blockage.delay()}"
     if queue.blockage.cause is some(cause) { "{summary} {cause}" } else { summary }
   })
 }

@@ -1,5 +1,5 @@
 // Short ways to write test data, and types whose generated values often overlap and tie.
-import ./reports { Blockage, Cause, Minutes, Report }
+import ./reports { Blockage, Cause, Minutes, Report, Slowdown }
 import ./roads { Carriageway, Direction, Junction, Road, Stretch }
 
 pub fn carriageway(road: Str, direction: Direction) -> Carriageway {
@@ -16,12 +16,29 @@ pub fn blocked(minute: Int, from: Int, to: Int, delay: Minutes, cause: Cause? = 
   Report {
     at: Moment.epoch() + 1m * minute,
     stretch: stretch(from, to),
-    condition: :blocked(Blockage { delay_minutes: delay, cause }),
+    condition: :blocked(Slowdown { delay_minutes: delay, cause }),
   }
 }
 
 pub fn cleared(minute: Int, from: Int, to: Int) -> Report {
   Report { at: Moment.epoch() + 1m * minute, stretch: stretch(from, to), condition: :clear }
+}
+
+pub fn closed(
+  minute: Int,
+  from: Int,
+  to: Int,
+  delay: Minutes? = none,
+  cause: Cause? = none,
+) -> Report {
+  Report {
+    ..cleared(minute, from, to),
+    condition: :closed(Blockage { delay_minutes: delay, cause }),
+  }
+}
+
+pub fn opened(minute: Int, from: Int, to: Int, delay: Minutes, cause: Cause? = none) -> Report {
+  Report { ..cleared(minute, from, to), condition: :open(Slowdown { delay_minutes: delay, cause }) }
 }
 
 pub type Few = Int where 0 <= it <= 3

@@ -8,7 +8,7 @@ pub type ItemLimit = Int where it >= 1
 
 data Item { carriageway: Carriageway, queue: Queue }
 
-fn Item.delay(self) -> Int { @queue.blockage.delay_minutes }
+fn Item.delay(self) -> Int { @queue.blockage.delay() }
 
 pub fn write(notebook: Notebook, limit: ItemLimit) -> List<Text> {
   // **The worst delays come first.** After its opening line, the script reads out the top of a

@@ -114,11 +114,9 @@ proof fn rounding_adds_only_reported_places(
 
 // Joining this part to the whole, on either side, gives the whole.
 spec fn leads_to(part: Blockage, whole: Blockage) -> Bool {
-  part.delay_minutes <= whole.delay_minutes
+  part.delay() <= whole.delay()
     and (part.cause is none or whole.cause is not none)
-    and (part.cause is none
-      or part.delay_minutes < whole.delay_minutes
-      or part.cause == whole.cause)
+    and (part.cause is none or part.delay() < whole.delay() or part.cause == whole.cause)
 }
 
 proof fn beginning_leads_to_whole(
