@@ -238,6 +238,7 @@ fn Incident.published(self) -> Published {
   Published {
     stretch: @details.stretch(),
     blockage: Blockage { delay_minutes: @details.delay_minutes, cause: @details.cause },
+    closed: [],
   }
 }
 

@@ -1,14 +1,15 @@
 // Joins the blocked places of one carriageway into queues.
-part proofs/queues
+part closures, proofs/queues
 
 import ./reports {
-  Blockage, Report, blockage_at, is_blocked, is_latest_cause, is_latest_delay,
-  same_reports_same_blockage,
+  Blockage, Cause, Closure, Report, blockage_at, closure_at, has_only_plain_delays, is_blocked,
+  is_closed, is_latest_cause, is_latest_closure_cause, is_latest_delay, same_reports_same_blockage,
 }
 import ./roads { Place, Stretch }
 
-// An unbroken run of blocked places.
-pub data Queue { first: Place, last: Place, blockage: Blockage } where first <= last
+// An unbroken run of blocked places, some or all of which may be closed.
+pub data Queue { first: Place, last: Place, blockage: Blockage, closed: List<ClosedPart> }
+  where first <= last
 
 pub fn Queue.covers(self, place: Int) -> Bool { @first <= place <= @last }
 
@@ -18,7 +19,9 @@ pub fn Queue.overlaps(self, stretch: Stretch) -> Bool {
 
 pub fn Queue.stretch(self) -> Stretch { Stretch.around(@first, @last) }
 
-pub data Published { stretch: Stretch, blockage: Blockage }
+pub fn Queue.closed_stretches(self) -> List<Stretch> { @closed.map(part => part.stretch()) }
+
+pub data Published { stretch: Stretch, blockage: Blockage, closed: List<Stretch> }
 
 // Returns the queues in order along the road. Where no report says anything, what's already
 // `published` stands, so that a lost notebook can't turn into all-clears.
@@ -31,34 +34,66 @@ pub fn find(reports: [Report], published: [Published] = []) -> List<Queue> {
   // Queues that meet are one queue.
   claim are_apart(result)
 
-  // Each is a whole run of places, with the delay and cause that they have between them.
+  // Each is a whole run of places, with the delay, cause and closed parts that they have between
+  // them.
   claim every queue in result { queue.is_current(reports, published) }
 
   // No delay is played down or added up, and no cause is made up.
-  claim every queue in result {
-    sums_up(queue.blockage, reports, published, queue.first, queue.last)
-  } by {
+  claim every queue in result { queue.is_fair(reports, published) } by {
     joining_keeps_worst(reports, published, queue.first, queue.last)
   }
 
+  find_runs(reports, published).map(run => run.with_closures(reports, published))
+}
+
+// A queue before its closures have been looked at.
+data Run { first: Place, last: Place, blockage: Blockage } where first <= last
+
+fn Run.with_closures(self, reports: [Report], published: [Published]) -> Queue {
+  closures = closures_within(reports, published, @first, @last)
+  Queue {
+    first: @first,
+    last: @last,
+    blockage: with_closure_cause(@blockage, closures.cause),
+    closed: closures.parts,
+  }
+}
+
+// Why a road is shut matters more than why it's slow.
+fn with_closure_cause(blockage: Blockage, closure_cause: Cause?) -> Blockage {
+  Blockage { delay_minutes: blockage.delay_minutes, cause: closure_cause else blockage.cause }
+}
+
+fn find_runs(reports: [Report], published: [Published]) -> List<Run> {
+  claim every place: Int {
+    is_in_a_run(result, place) == is_held_up(reports, published, place)
+  }
+
+  claim are_runs_apart(result)
+  claim every run in result {
+    blockage_over(reports, published, run.first, run.last) == run.blockage
+      and not is_held_up(reports, published, run.first - 1)
+      and not is_held_up(reports, published, run.last + 1)
+  }
+
   stretches = reports.map(report => report.stretch) + published.map(known => known.stretch)
-  var found = List<Queue>(), start = 0
+  var found = List<Run>(), start = 0
   while next_edge(stretches, start) is some(edge) {
-    invariant every queue in found { queue.last < start }
+    invariant every run in found { run.last < start }
     invariant every place: Int {
-      is_queued(found, place) == (place < start and is_held_up(reports, published, place))
+      is_in_a_run(found, place) == (place < start and is_held_up(reports, published, place))
     }
 
-    invariant every queue in found {
-      blockage_over(reports, published, queue.first, queue.last) == queue.blockage
+    invariant every run in found {
+      blockage_over(reports, published, run.first, run.last) == run.blockage
     }
 
-    invariant every queue in found {
-      not is_held_up(reports, published, queue.first - 1)
-        and (queue.last + 1 == start or not is_held_up(reports, published, queue.last + 1))
+    invariant every run in found {
+      not is_held_up(reports, published, run.first - 1)
+        and (run.last + 1 == start or not is_held_up(reports, published, run.last + 1))
     }
 
-    invariant are_apart(found)
+    invariant are_runs_apart(found)
 
     if hold_up_at(reports, published, start) is some(blockage) {
       prove every place in start..edge { hold_up_at(reports, published, place) == blockage } by {
@@ -70,13 +105,23 @@ pub fn find(reports: [Report], published: [Published] = []) -> List<Queue> {
         level_piece(reports, published, previous.first, start, edge - 1, blockage)
       }
 
-      append(edit found, Queue { first: start, last: edge - 1, blockage })
+      append(edit found, Run { first: start, last: edge - 1, blockage })
     }
 
     start = edge
   }
 
   found
+}
+
+spec fn is_in_a_run(runs: [Run], place: Int) -> Bool {
+  any run in runs { run.first <= place <= run.last }
+}
+
+spec fn are_runs_apart(runs: [Run]) -> Bool {
+  every j in 0..runs.size {
+    every i in 0..j { runs[i].last + 1 < runs[j].first }
+  }
 }
 
 // Whether any of this report's stretch isn't as it says, going by all of the reports.
@@ -107,7 +152,7 @@ pub fn is_overruled(report: Report, reports: [Report]) -> Bool {
   }
 }
 
-// They're in order along the road, with open road between any two.
+// They're in order along the road, with clear road between any two.
 pub spec fn are_apart(queues: [Queue]) -> Bool {
   every j in 0..queues.size {
     every i in 0..j { queues[i].last + 1 < queues[j].first }
@@ -141,15 +186,39 @@ pub spec fn is_held_up(reports: [Report], published: [Published], place: Int) ->
       and every report in reports { not report.stretch.covers(place) })
 }
 
-// The queue is held up from end to end, has open road on both sides, and has the right blockage.
+// The queue is held up from end to end, has clear road on both sides, and has the right blockage
+// and closed parts.
 pub spec fn Queue.is_current(self, reports: [Report], published: [Published]) -> Bool {
   every place in @first..=@last { is_held_up(reports, published, place) }
     and not is_held_up(reports, published, @first - 1)
     and not is_held_up(reports, published, @last + 1)
-    and blockage_over(reports, published, @first, @last) == @blockage
+    and are_closed_parts(@closed, reports, published, @first, @last)
+    and blockage_over(reports, published, @first, @last) is some(whole)
+    and @has_blockage(whole, reports, published)
 }
 
-// Joins what holds up each of these places, one at a time. It's none if any of them is open.
+// The queue has this delay. It has this cause too, unless one of its closures gives a cause.
+spec fn Queue.has_blockage(
+  self,
+  whole: Blockage,
+  reports: [Report],
+  published: [Published],
+) -> Bool {
+  @blockage.delay_minutes == whole.delay_minutes
+    and if is_lowest_closure_cause(none, reports, published, @first, @last) {
+      @blockage.cause == whole.cause
+    } else {
+      is_lowest_closure_cause(@blockage.cause, reports, published, @first, @last)
+    }
+}
+
+spec fn Queue.is_fair(self, reports: [Report], published: [Published]) -> Bool {
+  any whole: Blockage {
+    sums_up(whole, reports, published, @first, @last) and @has_blockage(whole, reports, published)
+  }
+}
+
+// Joins what holds up each of these places, one at a time. It's none if any of them is clear.
 spec fn blockage_over(
   reports: [Report],
   published: [Published],
@@ -226,14 +295,14 @@ fn next_edge(stretches: [Stretch], start: Int) -> Int? {
 }
 
 // Adds a piece of queue further along the road, and joins it to the last one if they meet.
-fn append(edit queues: List<Queue>, piece: Queue) {
-  if edit queues.last() is some(previous) and previous.last + 1 == piece.first {
+fn append(edit runs: List<Run>, piece: Run) {
+  if edit runs.last() is some(previous) and previous.last + 1 == piece.first {
     previous.last = piece.last
     previous.blockage = joined(previous.blockage, piece.blockage)
     return
   }
 
-  queues.push(piece)
+  runs.push(piece)
 }
 
 // Callers in different parts of a queue describe the same hold-up, so delays aren't added together.

@@ -1,4 +1,4 @@
-import ./samples { Call, blocked, cleared, model_queues }
+import ./samples { Call, blocked, cleared, closed, model_queues, opened }
 
 fn described(reports: [Report]) -> List<Text> {
   find(reports).map(queue => {
@@ -31,6 +31,33 @@ test "a queue takes its cause from the worse part, until that clears" {
     == Blockage { delay_minutes: 45, cause: "crash" }
   expect find(reports + [cleared(1, 2, 3)])[0].blockage
     == Blockage { delay_minutes: 10, cause: "roadworks" }
+}
+
+fn closed_parts(reports: [Report]) -> List<Text> {
+  [queue] = find(reports) else panic("there's one queue")
+  queue.closed_stretches().map(part => "{part}")
+}
+
+test "closures and queues that meet are one, and closures that meet are one part" {
+  reports = [closed(0, 5, 6), closed(1, 4, 5), blocked(2, 1, 4, 20), closed(0, 2, 2)]
+  expect described(reports) == ["J1-J6 20"]
+  expect closed_parts(reports) == ["J2", "J4-J6"]
+}
+
+test "opening one junction makes two closed parts" {
+  expect closed_parts([closed(0, 14, 16), opened(1, 15, 15, 5)]) == ["J14-J15", "J15-J16"]
+}
+
+test "a queue takes its cause from its lowest closure that has one, until that's lifted" {
+  reports: List<Report> = [
+    closed(0, 1, 1),
+    closed(0, 2, 2, cause: "fire"),
+    closed(1, 3, 3, 60, "flood"),
+    blocked(2, 1, 4, 90, "onlookers"),
+  ]
+  expect described(reports) == ["J1-J4 90 fire"]
+  expect described(reports + [opened(1, 2, 2, 5)]) == ["J1-J4 90 flood"]
+  expect described(reports + [opened(1, 2, 3, 5)]) == ["J1-J4 90 onlookers"]
 }
 
 test "matches a simple model" (calls: List<Call>) {

@@ -1,0 +1,131 @@
+// Finds the parts of a queue that are closed, and why.
+part of queues
+
+// An unbroken run of closed places.
+pub data ClosedPart { first: Place, last: Place } where first <= last
+
+pub fn ClosedPart.covers(self, place: Int) -> Bool { @first <= place <= @last }
+
+pub fn ClosedPart.stretch(self) -> Stretch { Stretch.around(@first, @last) }
+
+pub fn Published.closes(self, place: Int) -> Bool {
+  @stretch.covers(place) and @closed.any(part => part.covers(place))
+}
+
+// The place is closed by the notes, or by the feed if no note says whether it is.
+pub spec fn is_shut(reports: [Report], published: [Published], place: Int) -> Bool {
+  is_closed(reports, place)
+    or (has_only_plain_delays(reports, place) and any known in published { known.closes(place) })
+}
+
+fn shut_at(reports: [Report], published: [Published], place: Int) -> Closure? {
+  claim (result is not none) == is_shut(reports, published, place)
+  claim if result is some(closure) {
+    if is_closed(reports, place) {
+      is_latest_closure_cause(reports, place, closure.cause)
+    } else {
+      any known in published {
+        known.closes(place) and known.blockage.cause == closure.cause
+      }
+    }
+  }
+
+  if reports.any(report => report.condition is not :blocked(_) and report.stretch.covers(place)) {
+    return closure_at(reports, place)
+  }
+
+  listed = try published.first_where(known => known.closes(place))
+  Closure { cause: listed.blockage.cause }
+}
+
+// These are the whole runs of closed places from `first` to `last`, lowest first.
+spec fn are_closed_parts(
+  parts: [ClosedPart],
+  reports: [Report],
+  published: [Published],
+  first: Int,
+  last: Int,
+) -> Bool {
+  are_parts_apart(parts) and every place: Int {
+    is_in_a_part(parts, place) == (first <= place <= last and is_shut(reports, published, place))
+  }
+}
+
+spec fn are_parts_apart(parts: [ClosedPart]) -> Bool {
+  every j in 0..parts.size {
+    every i in 0..j { parts[i].last + 1 < parts[j].first }
+  }
+}
+
+pub spec fn is_in_a_part(parts: [ClosedPart], place: Int) -> Bool {
+  any part in parts { part.covers(place) }
+}
+
+// It's the cause of the lowest closure from `first` to `last` that has one, or none if none has.
+spec fn is_lowest_closure_cause(
+  cause: Cause?,
+  reports: [Report],
+  published: [Published],
+  first: Int,
+  last: Int,
+) -> Bool {
+  if cause is none {
+    return every place: Place {
+      if first <= place <= last { shut_at(reports, published, place)?.cause is none }
+    }
+  }
+
+  any lowest: Place {
+    first <= lowest <= last
+      and shut_at(reports, published, lowest)?.cause == cause
+      and every place: Place {
+        if first <= place < lowest { shut_at(reports, published, place)?.cause is none }
+      }
+  }
+}
+
+data Closures { parts: List<ClosedPart> = [], cause: Cause? = none }
+
+fn closures_within(
+  reports: [Report],
+  published: [Published],
+  first: Place,
+  last: Place,
+) -> Closures {
+  claim are_closed_parts(result.parts, reports, published, first, last)
+  claim is_lowest_closure_cause(result.cause, reports, published, first, last)
+
+  // Most roads have no closure, and queues are found again for every note that's added.
+  if reports.all(report => report.condition is not :closed(_))
+      and published.all(known => known.closed.is_empty()) {
+    return Closures {}
+  }
+
+  stretches = reports.map(report => report.stretch)
+    + published.map(known => known.stretch)
+    + published.flat_map(known => known.closed)
+  var parts = List<ClosedPart>(), cause: Cause? = none, start: Int = first
+  while start <= last {
+    invariant are_closed_parts(parts, reports, published, first, start - 1)
+    invariant is_lowest_closure_cause(cause, reports, published, first, start - 1)
+
+    end = if next_edge(stretches, start) is some(edge) { min(edge - 1, last) } else { last }
+    if shut_at(reports, published, start) is some(closure) {
+      append_part(edit parts, ClosedPart { first: start, last: end })
+      if cause is none { cause = closure.cause }
+    }
+
+    start = end + 1
+  }
+
+  Closures { parts, cause }
+}
+
+fn append_part(edit parts: List<ClosedPart>, piece: ClosedPart) {
+  if edit parts.last() is some(previous) and previous.last + 1 == piece.first {
+    previous.last = piece.last
+    return
+  }
+
+  parts.push(piece)
+}
