@@ -51,7 +51,7 @@ data SendOptions is cli.Cli {
 type Interval = Duration where it > 0s, "must be more than 0s"
 
 data ScriptOptions is cli.Cli {
-  top: script.ItemLimit = 5,  // how many delays to read out
+  top: script.ItemLimit = 5,  // how many incidents to read out, though every closure is read
 }
 
 type Words = List<Text> where it.size > 0

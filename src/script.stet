@@ -1,8 +1,8 @@
 // The script that a presenter reads on air.
 import ./notebook { Notebook }
-import ./queues { Queue }
-import ./reports { is_blocked }
-import ./roads { Carriageway }
+import ./queues { Queue, is_in_a_part }
+import ./reports { is_blocked, is_closed }
+import ./roads { Carriageway, Stretch }
 
 pub type ItemLimit = Int where it >= 1
 
@@ -10,33 +10,59 @@ data Item { carriageway: Carriageway, queue: Queue }
 
 fn Item.delay(self) -> Int { @queue.blockage.delay() }
 
+fn Item.has_closure(self) -> Bool { not @queue.closed.is_empty() }
+
 pub fn write(notebook: Notebook, limit: ItemLimit) -> List<Text> {
-  // **The worst delays come first.** After its opening line, the script reads out the top of a
-  // ranking of all the notebook's queues.
-  claim any ranking: List<Item> {
+  // **Closures come first, and then the worst delays.** After its opening line, the script reads
+  // out the top of a ranking of all the notebook's queues.
+  claim any ranking: List<Item>, count: Size {
     is_ranking(ranking, notebook)
-      and result.size == 1 + min(ranking.size, limit + 1)
-      and every i in 0..min(ranking.size, limit) { result[1 + i] == ranking[i].sentence() }
+      and is_number_to_read(count, ranking, limit)
+      and result.size == 1 + min(ranking.size, count + 1)
+      and every i in 0..count { result[1 + i] == ranking[i].sentence() }
+  }
+
+  // **Every closure is read,** whatever the limit.
+  claim every carriageway: Carriageway, place: Int {
+    if is_closed(notebook.page(carriageway), place) {
+      any item: Item {
+        item.carriageway == carriageway
+          and is_in_a_part(item.queue.closed, place)
+          and result.has(item.sentence())
+      }
+    }
   }
 
   items = worst_first(all_items(notebook))
   if items.is_empty() { return ["On the roads, no delays are being reported."] }
 
+  closures = items.find_where(item => not item.has_closure()) else items.size
+  places = max(limit, closures)
   var lines: List<Text> = ["Here's the latest on the roads."]
-  for item in items.first_items(limit) { lines.push(item.sentence()) }
-  if items.size > limit {
-    others = (items.size - limit).with_noun("other delay", "other delays")
+  for item in items.first_items(places) { lines.push(item.sentence()) }
+  if items.size > places {
+    others = (items.size - places).with_noun("other delay", "other delays")
     lines.push("Elsewhere, we're following {others}.")
   }
 
   lines
 }
 
-// The items are the notebook's queues, each once, and no delay comes after a shorter one.
+// An item is read just if it has a closure or is within the limit.
+spec fn is_number_to_read(count: Int, ranking: [Item], limit: Int) -> Bool {
+  count <= ranking.size
+    and every i in 0..ranking.size { (i < count) == (i < limit or ranking[i].has_closure()) }
+}
+
+// The items are the notebook's queues, each once, and none comes after a milder one.
 spec fn is_ranking(items: [Item], notebook: Notebook) -> Bool {
   are_all_queues(items, notebook) and every j in 0..items.size {
-    every i in 0..j { items[i].delay() >= items[j].delay() }
+    every i in 0..j { items[i].is_as_bad_as(items[j]) }
   }
+}
+
+spec fn Item.is_as_bad_as(self, other: Item) -> Bool {
+  if @has_closure() == other.has_closure() { @delay() >= other.delay() } else { @has_closure() }
 }
 
 spec fn are_all_queues(items: [Item], notebook: Notebook) -> Bool {
@@ -80,21 +106,30 @@ fn all_items(notebook: Notebook) -> List<Item> {
 
 fn worst_first(items: [Item]) -> List<Item> {
   claim is_permutation(result, items)
-  claim every i in 1..result.size { result[i - 1].delay() >= result[i].delay() }
+  claim every i in 1..result.size { result[i - 1].is_as_bad_as(result[i]) }
 
-  items.sorted_by(item => -item.delay())
+  items.sorted_by(item => (not item.has_closure(), -item.delay()))
 }
 
-fn Item.sentence(self) -> Text {
-  stretch = @queue.stretch()
-  location = if stretch.from == stretch.to {
+fn location(stretch: Stretch) -> Text {
+  if stretch.from == stretch.to {
     "at junction {stretch.from.label()}"
   } else {
     "between junctions {stretch.from.label()} and {stretch.to.label()}"
   }
+}
 
-  length = @delay().with_noun("minute", "minutes")
-  var sentence = "{@carriageway}, delays of {length} {location}"
+fn Item.sentence(self) -> Text {
+  var sentence = "{@carriageway}"
+  if @has_closure() {
+    sentence.add(", closed {@queue.closed_stretches().map(location).join(" and ")}")
+  }
+
+  if @queue.blockage.delay_minutes is some(minutes) {
+    sentence.add(if @has_closure() { ", with " } else { ", " })
+    sentence.add("delays of {minutes.with_noun("minute", "minutes")} {location(@queue.stretch())}")
+  }
+
   if @queue.blockage.cause is some(cause) { sentence.add(": {cause}") }
   if sentence.bytes.last() is not some('.' | '!' | '?') { sentence.add(".") }
   sentence

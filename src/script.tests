@@ -1,7 +1,7 @@
 import ./notes { Note }
-import ./reports { Cause }
+import ./reports { Cause, Report }
 import ./roads { Direction }
-import ./samples { Call, Few, blocked, carriageway, model_runs }
+import ./samples { Call, Few, blocked, carriageway, closed, model_runs }
 
 test "equal delays are in order of road, direction and junction" {
   in_order = [
@@ -71,4 +71,36 @@ test "a cause that ends a sentence gets no second stop" {
   var notebook = Notebook.new()
   notebook.add(Note { carriageway: carriageway("M6", :north), report: blocked(0, 1, 1, 5, cause) })
   expect write(notebook, 5)[1].ends_with(": {cause}")
+}
+
+fn read_out(reports: [Report], limit: ItemLimit) -> List<Text> {
+  var notebook = Notebook.new()
+  for report in reports {
+    notebook.add(Note { carriageway: carriageway("M6", :south), report })
+  }
+
+  copy write(notebook, limit)[1..]
+}
+
+test "every closed part is named, and then any delay, with the whole incident's junctions" {
+  parts: List<Report> = [closed(0, 14, 16, cause: "fire"), closed(0, 12, 12), closed(0, 17, 17)]
+  expect read_out(parts[..1], 5) == ["M6 southbound, closed between junctions 14 and 16: fire."]
+  expect read_out(parts + [blocked(1, 12, 18, 1)], 5) == [
+    "M6 southbound, closed at junction 12 and between junctions 14 and 16 and at junction 17, "
+      + "with delays of 1 minute between junctions 12 and 18: fire.",
+  ]
+}
+
+test "closures are all read first, and other delays fill any places left" {
+  reports = [blocked(0, 1, 1, 999), blocked(0, 2, 2, 9), closed(0, 3, 3), closed(0, 4, 4, 5)]
+  closures: List<Text> = [
+    "M6 southbound, closed at junction 4, with delays of 5 minutes at junction 4.",
+    "M6 southbound, closed at junction 3.",
+  ]
+  expect read_out(reports, each(1, 2)) == closures + ["Elsewhere, we're following 2 other delays."]
+  expect read_out(reports, 3)
+    == closures + [
+      "M6 southbound, delays of 999 minutes at junction 1.",
+      "Elsewhere, we're following 1 other delay.",
+    ]
 }
