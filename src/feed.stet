@@ -31,6 +31,9 @@ Listing is Json
 
 pub fn Feed.listing(self) -> Listing {
   claim if succeeds { has_distinct_ids(result.incidents) }
+  claim if succeeds {
+    every incident in result.incidents { incident.details.is_well_formed() }
+  }
 
   call = web.Request { headers: [("cache-control", "no-cache")] }
   listing = @api.request("/incidents", call).parse_json<Listing>() catch e { fail classify(e) }
@@ -38,6 +41,13 @@ pub fn Feed.listing(self) -> Listing {
   // A notice for one of them could change or end the other.
   if repeats_an_id(listing.incidents) {
     fail FeedError.unavailable("it lists two incidents with the same id")
+  }
+
+  if listing.incidents.first_where(incident => not incident.details.is_well_formed()) is some(bad) {
+    fail FeedError.unavailable(
+      "its incident #{bad.id} is malformed: closed parts must lie inside it, "
+        + "and cover it if it has no delay"
+    )
   }
 
   listing

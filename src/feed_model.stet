@@ -37,17 +37,33 @@ spec fn Notice.entry(self) -> Entry? {
   }
 }
 
-spec fn shows(board: [Entry], carriageway: Carriageway, place: Int) -> Bool {
-  any entry in board {
-    entry.details.is_on(carriageway) and entry.details.covers(place)
+// What the feed can say of a place. One that's closed has both.
+type Mark = blocked | closed
+
+spec fn Details.marks(self, place: Int, mark: Mark) -> Bool {
+  match mark {
+    :blocked => @covers(place)
+    :closed => @closes(place)
   }
 }
 
-// The place is on the feed just before one of the notices, and isn't just after it.
-spec fn drops(notices: [Notice], feed: [Incident], carriageway: Carriageway, place: Int) -> Bool {
+spec fn shows(board: [Entry], carriageway: Carriageway, place: Int, mark: Mark) -> Bool {
+  any entry in board {
+    entry.details.is_on(carriageway) and entry.details.marks(place, mark)
+  }
+}
+
+// The place has that mark just before one of the notices, and doesn't just after it.
+spec fn drops(
+  notices: [Notice],
+  feed: [Incident],
+  carriageway: Carriageway,
+  place: Int,
+  mark: Mark,
+) -> Bool {
   any sent in 0..notices.size {
-    shows(feed_after(feed, notices[..sent]), carriageway, place)
-      and not shows(feed_after(feed, notices[..sent + 1]), carriageway, place)
+    shows(feed_after(feed, notices[..sent]), carriageway, place, mark)
+      and not shows(feed_after(feed, notices[..sent + 1]), carriageway, place, mark)
   }
 }
 

@@ -533,6 +533,32 @@ test "nothing is sent from a listing that gives two incidents the same id" {
   })
 }
 
+test "a listing's closed parts lie inside their incident, and cover one that has no delay" {
+  at_station(() => {
+    note("A1 north J1 5min")
+    (parts, delay, is_taken) = each(
+      ("2-5", "", true),
+      ("3-5 2-3 3-4", "", true),
+      ("3-3", `,"delay_minutes":5`, true),
+      ("", `,"delay_minutes":5`, true),
+      ("", "", false),
+      ("2-4", "", false),
+      ("3-5", "", false),
+      ("2-3 4-5", "", false),
+      ("2-6", "", false),
+      ("1-3", `,"delay_minutes":5`, false),
+      ("4-3", `,"delay_minutes":5`, false),
+    )
+    closed = parts.words().map(part => `{"from":"J` + part.replace("-", `","to":"J`) + `"}`)
+    body = `{"last_notice":0,"incidents":[{"id":9,"details":{"road":"M6","direction":"north",`
+      + `"from":"J2","to":"J5","closed":`
+      + "[{closed.join(",")}]{delay}\}\}]\}"
+    set_peer_behavior("feed", Behavior { path: "/incidents", body })
+    expect run_command("send").exit_code == if is_taken { 0 } else { 4 }
+    expect Peers.board.log.size == if is_taken { 1 } else { 0 }
+  })
+}
+
 // ## Gaps, faults and races
 
 test "after a gap, only what is still true is sent" {

@@ -6,8 +6,10 @@ part feed_model, proofs/notices
 
 import json { Json }
 import ./notebook { Notebook }
-import ./queues { Published, Queue, are_separate, are_the_queues, is_held_up, is_queued }
-import ./reports { Blockage, Cause, Minutes, Report, is_clear }
+import ./queues {
+  Published, Queue, are_separate, are_the_queues, is_held_up, is_in_a_part, is_queued, is_shut,
+}
+import ./reports { Blockage, Cause, Minutes, Report, is_clear, is_open }
 import ./roads { Carriageway, Direction, Junction, Road, Stretch }
 import ./trails { Trail }
 
@@ -22,9 +24,22 @@ pub data Details {
   to: Junction,
   delay_minutes: Minutes?,
   cause: Cause?,
+  closed: List<Stretch> = [],
 } where from.rank <= to.rank, "must begin at its lower junction"
 
 fn Details.stretch(self) -> Stretch { Stretch { from: @from, to: @to } }
+
+// Its closed parts are all inside it, and cover it if it has no delay.
+pub fn Details.is_well_formed(self) -> Bool {
+  claim result
+    == (every part in @closed { @stretch().contains(part) }
+      and (@delay_minutes is not none or every place: Int {
+        if @covers(place) { @closes(place) }
+      }))
+
+  @closed.all(part => @stretch().contains(part))
+    and (@delay_minutes is not none or @stretch().is_covered_by(@closed))
+}
 
 pub data Incident { id: IncidentId, details: Details }
 
@@ -42,13 +57,17 @@ pub data Merge { id: IncidentId, absorbs: List<IncidentId>, details: Details }
 pub data Split { parent: IncidentId, details: Details }
 pub data AllClear { id: IncidentId }
 
-pub Details is Json
+pub Details is Json { omits_defaults = true }
 pub Incident is Json
 pub Notice is Json { tag = :member("type") }
 
 Details is Shown {
   fn text(self) -> Text {
     var summary = "{@stretch()}"
+    if not @closed.is_empty() {
+      summary.add(", closed {@closed.map(part => "{part}").join(" and ")}")
+    }
+
     if @delay_minutes is some(minutes) { summary.add(", {minutes} min") }
     if @cause is some(cause) { summary.add(", {cause}") }
     summary
@@ -100,10 +119,25 @@ pub fn plan(notebook: Notebook, feed: [Incident]) -> List<Batch> {
   // **No place drops off the feed unless a reporter saw it clear,** even between two notices.
   claim every batch in result {
     every place: Int {
-      if drops(batch.notices, feed, batch.carriageway, place) {
+      if drops(batch.notices, feed, batch.carriageway, place, :blocked) {
         is_clear(notebook.page(batch.carriageway), place)
       }
     }
+  }
+
+  // **A closed place stays closed on the feed unless a reporter saw it open or clear,** even
+  // between two notices.
+  claim every batch in result {
+    every place: Int {
+      if drops(batch.notices, feed, batch.carriageway, place, :closed) {
+        is_open(notebook.page(batch.carriageway), place)
+      }
+    }
+  }
+
+  // Carriageways with a closure to announce go first.
+  claim every j in 0..result.size {
+    every i in 0..j { result[i].has_closure() or not result[j].has_closure() }
   }
 
   // **All that's due is planned.** A batch leaves its carriageway up to date, and one with no batch
@@ -169,7 +203,7 @@ pub fn plan(notebook: Notebook, feed: [Incident]) -> List<Batch> {
     if not notices.is_empty() { batches.push(Batch { carriageway, notices }) }
   }
 
-  batches.sorted_by(batch => -batch.worst_delay())
+  batches.sorted_by(batch => (not batch.has_closure(), -batch.worst_delay()))
 }
 
 // **Nothing is announced twice.** Once the feed has taken a plan, the next one is empty.
@@ -204,7 +238,11 @@ fn due_on(
   claim every notice in result { notice.has_true_origin(carriageway, trails, feed) }
   claim leaves_others_alone(feed_after(feed, result), carriageway, feed)
   claim every place: Int {
-    if drops(result, feed, carriageway, place) { is_clear(reports, place) }
+    if drops(result, feed, carriageway, place, :blocked) { is_clear(reports, place) }
+  }
+
+  claim every place: Int {
+    if drops(result, feed, carriageway, place, :closed) { is_open(reports, place) }
   }
 
   claim is_up_to_date(feed_after(feed, result), carriageway, reports, feed)
@@ -222,6 +260,7 @@ fn due_on(
     current,
   )
   proof shown_is_held_up_or_clear(carriageway, reports, feed)
+  proof closed_is_shut_or_open(carriageway, reports, feed)
 
   // Queues that have moved go last, and so are sent first, while the incident that they left is
   // still on their trail.
@@ -229,7 +268,11 @@ fn due_on(
   notices_for(carriageway, moved_last, trails, feed)
 }
 
-// This is 0 if the batch has only all-clears.
+fn Batch.has_closure(self) -> Bool {
+  @notices.any(notice => notice.details() is some(details) and not details.closed.is_empty())
+}
+
+// This is 0 if the batch gives no delay.
 fn Batch.worst_delay(self) -> Int {
   @notices.filter_map(notice => notice.details()?.delay_minutes).max() else 0
 }
@@ -238,7 +281,7 @@ fn Incident.published(self) -> Published {
   Published {
     stretch: @details.stretch(),
     blockage: Blockage { delay_minutes: @details.delay_minutes, cause: @details.cause },
-    closed: [],
+    closed: @details.closed,
   }
 }
 
@@ -249,6 +292,11 @@ fn describe(carriageway: Carriageway, queue: Queue) -> Details {
 
   // It reaches no further than the nearest junctions.
   claim queue.first - 1 <= result.from.place() and result.to.place() <= queue.last + 1
+
+  // It gives all that's closed as closed.
+  claim every place: Int {
+    if queue.covers(place) and is_in_a_part(queue.closed, place) { result.closes(place) }
+  }
 
   // Once it's published, the queue matches its incident, and so can't be new again.
   claim result.from.place() <= queue.first and queue.last <= result.to.place()
@@ -261,6 +309,7 @@ fn describe(carriageway: Carriageway, queue: Queue) -> Details {
     to: stretch.to,
     delay_minutes: queue.blockage.delay_minutes,
     cause: queue.blockage.cause,
+    closed: queue.closed_stretches(),
   }
 }
 
@@ -303,6 +352,10 @@ spec fn Details.is_on(self, carriageway: Carriageway) -> Bool {
 }
 
 spec fn Details.covers(self, place: Int) -> Bool { @from.place() <= place <= @to.place() }
+
+spec fn Details.closes(self, place: Int) -> Bool {
+  @covers(place) and any part in @closed { part.covers(place) }
+}
 
 spec fn published_on(feed: [Incident], carriageway: Carriageway) -> [Published] {
   claim result.size <= feed.size
@@ -450,12 +503,14 @@ fn notices_for(
 
   claim every notice in result { notice.has_true_origin(carriageway, trails, feed) }
 
-  // The feed ends up with just these queues, and loses no part of one on the way.
+  // The feed ends up with just these queues, and loses no part or closure of one on the way.
   claim has_just(feed_after(feed, result), carriageway, current)
   claim leaves_others_alone(feed_after(feed, result), carriageway, feed)
   claim if has_just(feed_after(feed, []), carriageway, current) { result.is_empty() }
-  claim every place: Int {
-    if drops(result, feed, carriageway, place) { may_drop(place, carriageway, current, feed) }
+  claim every place: Int, mark: Mark {
+    if drops(result, feed, carriageway, place, mark) {
+      may_drop(place, mark, carriageway, current, feed)
+    }
   }
 
   listed = feed.filter(incident => incident.is_on(carriageway))

@@ -2,7 +2,7 @@ import random
 import ./fake_feed { Board }
 import ./notes { Note }
 import ./reports { Report }
-import ./samples { Call, blocked, carriageway, cleared, model_queues, model_strip }
+import ./samples { Call, blocked, carriageway, cleared, closed, model_queues, model_strip, opened }
 
 fn planned(board: Board, notes: [Note]) -> List<Batch> {
   var notebook = Notebook.new()
@@ -153,6 +153,59 @@ test "the carriageway with the worst news goes first" {
     on_m6(:south, blocked(1, 4, 5, 5)),
   ]
   expect planned(board, notes).map(batch => batch.carriageway.direction) == [:south, :north, :east]
+}
+
+test "a carriageway with a closure to announce goes before any delay" {
+  var board = Board {}
+  for notice in due(board, :west, [closed(0, 1, 2)]) { post(edit board, notice) }
+  notes = [
+    on_m6(:west, closed(0, 1, 2)),
+    on_m6(:west, blocked(1, 4, 5, 10)),
+    on_m6(:north, blocked(1, 1, 2, 999)),
+    on_m6(:south, closed(1, 1, 2)),
+    on_m6(:east, closed(1, 1, 2, 5)),
+  ]
+  expect planned(board, notes).map(batch => batch.carriageway.direction)
+    == [:east, :south, :north, :west]
+}
+
+test "closing or opening part of an incident is an update" {
+  expect changes([blocked(0, 1, 5, 20)], [closed(1, 2, 4)]) == ["update 1: J1-J5 closed J2-J4 20"]
+  expect changes([blocked(0, 1, 5, 20)], [closed(1, 1, 5)]) == ["update 1: J1-J5 closed J1-J5"]
+  expect changes([closed(0, 1, 5)], [opened(1, 3, 3, 5)])
+    == ["update 1: J1-J5 closed J1-J3 closed J3-J5 5"]
+  expect changes([closed(0, 1, 5)], [opened(1, 1, 5, 5)]) == ["update 1: J1-J5 5"]
+}
+
+// Publishes the earlier reports, and returns the notices that the later ones lead to by themselves.
+fn changes_after_loss(lost: [Report], later: [Report]) -> List<Text> {
+  var board = Board {}
+  for notice in due(board, :north, lost) { post(edit board, notice) }
+  published = board.log.size
+  for notice in due(board, :north, later) { post(edit board, notice) }
+  expect due(board, :north, later).is_empty()
+  board.log[published..].map(line => line.replace("M6 north ", ""))
+}
+
+test "a lost notebook can't open a road, but a reporter can" {
+  lost = [closed(0, 2, 4, cause: "fire")]
+  slow = blocked(2, 1, 5, 45, "onlookers")
+  expect changes_after_loss(lost, [cleared(1, 8, 9)]).is_empty()
+  expect changes_after_loss(lost, [slow]) == ["update 1: J1-J5 closed J2-J4 45 fire"]
+  expect changes_after_loss(lost, [cleared(1, 2, 3)]) == ["update 1: J3-J4 closed J3-J4 fire"]
+  expect changes_after_loss(lost, [each(opened(1, 2, 4, 5), cleared(1, 2, 4)), slow])
+    == ["update 1: J1-J5 45 onlookers"]
+}
+
+test "a listed closure stands though an incident that overlaps it isn't closed" {
+  var board = Board {}
+  queue: List<Report> = [blocked(0, 1, 9, 20)]
+  for notice in due(board, :north, queue) { post(edit board, notice) }
+  post(edit board, due(board, :north, queue + [cleared(1, 3, 7), closed(1, 8, 9)])[0])
+  expect board.summaries("M6 north") == ["J1-J9 20", "J7-J9 closed J8-J9 20"]
+
+  for notice in due(board, :north, [blocked(2, 1, 1, 20)]) { post(edit board, notice) }
+  expect board.summaries("M6 north") == ["J1-J9 closed J8-J9 20"]
 }
 
 // Whether the feed shows this cell of the model's strip as blocked.

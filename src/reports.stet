@@ -81,6 +81,13 @@ pub spec fn Report.closes(self, reports: [Report], place: Int) -> Bool {
   @condition is :closed(_) and @stretch.covers(place) and not is_opened_since(reports, place, @at)
 }
 
+// Someone saw this place open or clear, and nobody has seen it closed since.
+pub spec fn is_open(reports: [Report], place: Int) -> Bool {
+  not is_closed(reports, place) and any report in reports {
+    report.condition is :open(_) | :clear and report.stretch.covers(place)
+  }
+}
+
 // Nobody has said whether this place is closed.
 pub spec fn has_only_plain_delays(reports: [Report], place: Int) -> Bool {
   every report in reports {

@@ -121,6 +121,21 @@ pub fn Stretch.overlaps(self, other: Stretch) -> Bool {
   @from.rank <= other.to.rank and other.from.rank <= @to.rank
 }
 
+pub fn Stretch.is_covered_by(self, parts: [Stretch]) -> Bool {
+  claim result == every place: Int {
+    if @covers(place) {
+      any part in parts { part.covers(place) }
+    }
+  }
+
+  var uncovered: Int = @from.place()
+  for part in parts.sorted_by(part => part.from.rank) {
+    if part.covers(uncovered) { uncovered = part.to.place() + 1 }
+  }
+
+  uncovered > @to.place()
+}
+
 // The difference between their facing junctions' numbers, ignoring letters, or 0 if they overlap.
 pub fn Stretch.distance_to(self, other: Stretch) -> Int {
   max(max(other.from.number() - @to.number(), @from.number() - other.to.number()), 0)

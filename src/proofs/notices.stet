@@ -11,6 +11,16 @@ proof fn shown_is_held_up_or_clear(carriageway: Carriageway, reports: [Report], 
   }
 }
 
+proof fn closed_is_shut_or_open(carriageway: Carriageway, reports: [Report], feed: [Incident]) {
+  claim every incident in feed {
+    every place: Int {
+      if incident.details.is_on(carriageway) and incident.details.closes(place) {
+        is_shut(reports, published_on(feed, carriageway), place) or is_open(reports, place)
+      }
+    }
+  }
+}
+
 // ## Following the feed through a batch
 
 // What `notices_for` is given, and the incident that each queue has left.
@@ -83,18 +93,29 @@ spec fn Job.is_partway(self, board: [Entry], done: Int, passed: [Incident]) -> B
     }
 }
 
-// The place was listed, and has no queue now.
-spec fn may_drop(place: Int, carriageway: Carriageway, current: [Queue], feed: [Incident]) -> Bool {
-  not is_queued(current, place) and any incident in feed {
-    incident.details.is_on(carriageway) and incident.details.covers(place)
+// The place was listed with that mark, and no queue gives it that now.
+spec fn may_drop(
+  place: Int,
+  mark: Mark,
+  carriageway: Carriageway,
+  current: [Queue],
+  feed: [Incident],
+) -> Bool {
+  every queue in current {
+    not (queue.covers(place) and (mark is :blocked or is_in_a_part(queue.closed, place)))
   }
+    and any incident in feed {
+      incident.details.is_on(carriageway) and incident.details.marks(place, mark)
+    }
 }
 
-spec fn Job.may_drop(self, place: Int) -> Bool { may_drop(place, @carriageway, @current, @feed) }
+spec fn Job.may_drop(self, place: Int, mark: Mark) -> Bool {
+  may_drop(place, mark, @carriageway, @current, @feed)
+}
 
 spec fn Job.drops_fairly(self, notices: [Notice]) -> Bool {
-  every place: Int {
-    if drops(notices, @feed, @carriageway, place) { @may_drop(place) }
+  every place: Int, mark: Mark {
+    if drops(notices, @feed, @carriageway, place, mark) { @may_drop(place, mark) }
   }
 }
 
@@ -108,9 +129,9 @@ proof fn one_more_notice(job: Job, notices: [Notice], notice: Notice) {
 
   spec board = feed_after(job.feed, notices)
 
-  require every place: Int {
-    if shows(board, job.carriageway, place) {
-      shows(notice.applied_to(board), job.carriageway, place) or job.may_drop(place)
+  require every place: Int, mark: Mark {
+    if shows(board, job.carriageway, place, mark) {
+      shows(notice.applied_to(board), job.carriageway, place, mark) or job.may_drop(place, mark)
     }
   }
 
@@ -127,9 +148,9 @@ proof fn queue_is_published(job: Job, board: [Entry], index: Int, notice: Notice
   }
 
   claim job.is_partway(notice.applied_to(board), index, [])
-  claim every place: Int {
-    if shows(board, job.carriageway, place) {
-      shows(notice.applied_to(board), job.carriageway, place) or job.may_drop(place)
+  claim every place: Int, mark: Mark {
+    if shows(board, job.carriageway, place, mark) {
+      shows(notice.applied_to(board), job.carriageway, place, mark) or job.may_drop(place, mark)
     }
   }
 
@@ -160,9 +181,9 @@ proof fn incident_is_passed(job: Job, board: [Entry], passed: [Incident], incide
     0,
     passed + [incident],
   )
-  claim every place: Int {
-    if job.heir(incident.entry()) < 0 and shows(board, job.carriageway, place) {
-      shows(after, job.carriageway, place) or job.may_drop(place)
+  claim every place: Int, mark: Mark {
+    if job.heir(incident.entry()) < 0 and shows(board, job.carriageway, place, mark) {
+      shows(after, job.carriageway, place, mark) or job.may_drop(place, mark)
     }
   }
 
