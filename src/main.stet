@@ -36,7 +36,9 @@ claim before NotebookFile.add(_, added) {
 
 // Turns reporters' road notes into public incidents and a broadcast script.
 type Command =
-  | note(words: Words)  // record one note: [TIME] ROAD DIRECTION JUNCTIONS (DELAY [CAUSE] | clear)
+  // record one note: [TIME] ROAD DIRECTION JUNCTIONS
+  // (DELAY [CAUSE] | closed [DELAY] [CAUSE] | open DELAY [CAUSE] | clear)
+  | note(words: Words)
   // record a file of notes, one on each line, each with its date and time
   | add(file: cli.FileOrDash)
   | send(SendOptions)      // bring the feed at FEED_URL up to date

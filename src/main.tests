@@ -267,6 +267,16 @@ test "a slip isn't recorded as a road that the station doesn't list" {
   })
 }
 
+test "an unlisted road can't be closed or reopened, but its closure can be cleared" {
+  at_station(() => {
+    note("2026-06-01T07:00 M66 south J1 closed")
+    write_file("data/roads.txt", "M6\n")
+    run = run_command("note 2026-06-01T08:00 M66 south J1 {each("closed", "open 5min")}")
+    expect run.exit_code == 1 and run.stdout == "" and run.stderr.contains("unknown road M66")
+    note("M66 south J1 clear")
+  })
+}
+
 test "a list that can't be read or names no road stops notes, but not the feed or the script" {
   at_station(() => {
     note("08:00 M6 north J1 5min")
@@ -442,6 +452,30 @@ test "a morning's queues are announced, extended, merged, split and cleared" {
     overruled_note("08:45 M6 north J13-J16 30min")
     expect sent().is_empty()
     expect Peers.board.postings.keys() == [4]
+  })
+}
+
+test "a closure is announced, outlasts newer delays and a lost notebook, and is lifted" {
+  at_station(() => {
+    note("08:00 M6 south J16-J14 closed")
+    expect sent() == ["M6 southbound: new incident at J14-J16, closed J14-J16"]
+    expect Peers.board.postings[1].details_json
+      == `{"road":"M6","direction":"south","from":"J14","to":"J16",`
+        + `"closed":[{"from":"J14","to":"J16"}]}`
+
+    note("08:02 M6 south J12 closed lorry fire")
+    note("08:10 M6 south J18-J12 45min heavy traffic")
+    expect sent()
+      == ["M6 southbound: #1 is now J12-J18, closed J12 and J14-J16, 45 min, lorry fire"]
+
+    write_file("data/notebook.json", `{"pages":[]}`)
+    note("08:20 M6 south J18-J12 30min heavy traffic")
+    expect sent()
+      == ["M6 southbound: #1 is now J12-J18, closed J12 and J14-J16, 30 min, lorry fire"]
+    expect not run_command("script").stdout.contains("closed")
+
+    note("08:30 M6 south J18-J12 open 15min")
+    expect sent() == ["M6 southbound: #1 is now J12-J18, 15 min, heavy traffic"]
   })
 }
 

@@ -1,8 +1,10 @@
 // Reads what reporters jot down:
 //     08:15 M6 north J14-J16 25min overturned lorry
+//     08:20 M6 north J15 closed
+//     08:30 M6 north J15 open 10min
 //     08:40 M6 north J15-J16 clear
 import ./note_time { StationClock }
-import ./reports { Cause, Condition, Minutes, Report, Slowdown }
+import ./reports { Blockage, Cause, Condition, Minutes, Report, Slowdown }
 import ./roads { Carriageway, Direction, Junction, Road, Stretch }
 
 const max_text_chars = 200
@@ -117,16 +119,51 @@ fn parse_condition(words: [Str]) -> Condition {
     return :clear
   }
 
-  delay_minutes = parse_delay(first else "")
-    else fail InvalidNote { message: "expected a delay such as 25min, or the word clear" }
-  if words.size == 1 { return :blocked(Slowdown { delay_minutes }) }
+  if first == "closed" { return :closed(parse_closure(words[1..])) }
+  if first == "open" {
+    slowdown = parse_slowdown(words[1..]) else fail InvalidNote {
+      message: "expected a delay such as 25min after the word open; if there's none, write clear",
+    }
 
-  cause = Cause.of(words[1..].join(" "))
+    return :open(slowdown)
+  }
+
+  slowdown = parse_slowdown(words)
+    else fail InvalidNote { message: "expected a delay such as 25min, or the word clear" }
+  :blocked(slowdown)
+}
+
+fn parse_closure(words: [Str]) -> Blockage {
+  if parse_slowdown(words) is some(seen) {
+    return Blockage { delay_minutes: seen.delay_minutes, cause: seen.cause }
+  }
+
+  // "0min" mustn't go out as the cause.
+  if words.first() is some(word) and looks_like_delay(word) {
+    fail InvalidNote { message: "expected a delay such as 25min, or none, after the word closed" }
+  }
+
+  Blockage { delay_minutes: none, cause: parse_cause(words) }
+}
+
+// Returns none unless the words begin with a delay.
+fn parse_slowdown(words: [Str]) -> Slowdown? {
+  delay_minutes = try parse_delay(try words.first())
+  Slowdown { delay_minutes, cause: parse_cause(words[1..]) }
+}
+
+fn parse_cause(words: [Str]) -> Cause? {
+  if words.is_empty() { return none }
+  Cause.of(words.join(" "))
     else fail InvalidNote { message: "the cause has a control character in it" }
-  :blocked(Slowdown { delay_minutes, cause })
 }
 
 fn parse_delay(word: Str) -> Minutes? {
-  digits = try word.strip_suffix("min")
+  lower = word.lower_ascii()
+  digits = try lower.strip_suffix("min")
   Minutes.of(try digits.parse_digits(10))
+}
+
+fn looks_like_delay(word: Str) -> Bool {
+  word.lower_ascii().bytes.strip_suffix("min")?.last() is some('0'..='9')
 }

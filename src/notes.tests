@@ -1,5 +1,5 @@
 import zone
-import ./samples { blocked, carriageway, cleared }
+import ./samples { blocked, carriageway, cleared, closed, opened }
 
 fn one_o_clock() -> StationClock {
   StationClock { now: Moment.epoch() + 1h, zone: zone.Zone.new_utc() }
@@ -18,6 +18,33 @@ test "a blockage and an all-clear" {
     == Note { carriageway: north, report: blocked(15, 14, 16, 25, "Overturned lorry") }
   expect parsed(" 0:40\tm6 NB j16-j15 Clear")
     == Note { carriageway: north, report: cleared(40, 15, 16) }
+}
+
+test "a closure and a reopening" {
+  for (ending, report) in [
+    ("CLOSED", closed(15, 14, 16)),
+    ("closed 20MIN", closed(15, 14, 16, 20)),
+    ("closed 20min lorry fire", closed(15, 14, 16, 20, "lorry fire")),
+    ("closed 2 lorries", closed(15, 14, 16, cause: "2 lorries")),
+    ("closed vermin", closed(15, 14, 16, cause: "vermin")),
+    ("Open 5min", opened(15, 14, 16, 5)),
+    ("open 5min debris", opened(15, 14, 16, 5, "debris")),
+    ("20min closed", blocked(15, 14, 16, 20, "closed")),
+  ] {
+    expect parsed("00:15 M6 south J16-J14 {ending}").report == report
+  }
+}
+
+test "a reopening needs a delay, and a closure's has to be a real one" {
+  for rest in ["", "0min", "debris"] {
+    expect complaint("M6 north J1 open {rest}").ends_with("write clear")
+  }
+
+  for delay in ["0min", "00MIN fire", "-5min", "99999999999999999999min"] {
+    expect complaint("M6 north J1 closed {delay}").starts_with("expected a delay")
+  }
+
+  expect complaint("M6 north J1 closed \u{1b}[2J").contains("control character")
 }
 
 test "a road's name may have a direction in it" {
@@ -68,11 +95,12 @@ test "a note that is in doubt is refused" {
 test "a blockage's road and cause are limited by their code points as they're shown" {
   (size, expected) = each((200, "accepted"), (201, "too long"))
   road = each("e\u{301}\u{200b}".repeat(size), "ß".repeat(99) + "a".repeat(size - 198))
-  expect complaint("{road} north J1 5min").contains(expected)
+  ending = each("5min", "closed", "closed 5min", "open 5min")
+  expect complaint("{road} north J1 {ending}").contains(expected)
   expect complaint("{road} north J1 clear") == "accepted"
 
   cause = each("🚚".repeat(size), "a    " + "b".repeat(size - 2), "e" + "\u{301}".repeat(size - 1))
-  expect complaint("M6 north J1 5min {cause}").contains(expected)
+  expect complaint("M6 north J1 {ending} {cause}").contains(expected)
 }
 
 test "words on two lines are never one note" {

@@ -26,6 +26,10 @@ expect_text out 'between junctions 14 and 16: overturned lorry'
 expect_exit 0 "$PROGRAM" send
 expect_text out 'new incident at J14-J16, 25 min'
 
+expect_exit 0 "$PROGRAM" note M6 north J14-J16 closed
+expect_exit 0 "$PROGRAM" send
+expect_text out '#1 is now J14-J16, closed J14-J16, overturned lorry'
+
 expect_exit 0 "$PROGRAM" note M6 north J14-J16 clear
 expect_exit 0 "$PROGRAM" send
 expect_text out '#1 is all clear'
