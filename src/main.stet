@@ -90,11 +90,10 @@ fn add_note(file: NotebookFile, line: Str) {
   note = notes.parse_live(line, clock)
   if known_roads is some(list) { list.check(note) }
   saved = file.add([note])
-  if queues.is_overruled(note.report, saved.page(note.carriageway)) {
-    state = if note.report.condition is :clear { "blocked" } else { "clear" }
+  if queues.overruling(note.report, saved.page(note.carriageway)) is some(found) {
     io.print_error(
       "bulletin: overruled by another note: "
-        + "{note.carriageway} is still {state} within {note.report.stretch}"
+        + "{note.carriageway} is {found.phrase} within {note.report.stretch}"
     )
   }
 }

@@ -214,6 +214,22 @@ test "a reporter is told when an all-clear loses" {
   })
 }
 
+test "a reporter is told how a closure or a reopening has lost" {
+  at_station(() => {
+    (newer, late, found) = each(
+      ("open 5min", "closed", "still open, not closed,"),
+      ("clear", "closed", "still clear, not closed,"),
+      ("closed", "open 5min", "still closed"),
+      ("clear", "open 5min", "still clear"),
+      ("closed", "clear", "still blocked"),
+    )
+    note("08:30 M6 north J5 {newer}")
+    expect run_command("note 08:20 M6 north J4-J7 {late}") == CommandResult {
+      stderr: "bulletin: overruled by another note: M6 northbound is {found} within J4-J7\n",
+    }
+  })
+}
+
 test "of several reporters at once, just those who lose are told" {
   at_station(() => {
     note("08:30 M6 north J1 5min")
@@ -384,6 +400,55 @@ test "the script gives the worst delays first, and keeps directions apart" {
       """
     expect run_command("script --top {each(4, Int.max_value())}").stdout
       .ends_with("M42 eastbound, delays of 1 minute at junction 1.\n")
+  })
+}
+
+test "the script follows a morning's closures, whatever order their notes come in" {
+  at_station(() => {
+    closing = """
+      2026-06-01T07:50 M6 south J16-J14 60min breakdown
+      2026-06-01T08:00 M6 south J16-J14 closed lorry fire
+      2026-06-01T08:02 M6 south J12 CLOSED
+      2026-06-01T08:10 M6 south J18-J12 45min heavy traffic
+      2026-06-01T08:05 M6 north J14-J16 90min onlookers
+      2026-06-01T07:00 A34 east J3 30min
+      2026-06-01T07:30 A34 east J3 closed flooding
+      2026-06-01T08:00 M5 north J1-J3 closed 50min crash
+      2026-06-01T08:00 M5 north J2 open 10min
+      2026-06-01T08:00 M42 south J7-J8 20min closed
+      """
+    expect run_command("add -", input: closing) == CommandResult {}
+    expect run_command("script --top 2").stdout.lines() == [
+      "Here's the latest on the roads.",
+      "M5 northbound, closed between junctions 1 and 2 and between junctions 2 and 3, "
+        + "with delays of 50 minutes between junctions 1 and 3: crash.",
+      "M6 southbound, closed at junction 12 and between junctions 14 and 16, "
+        + "with delays of 45 minutes between junctions 12 and 18: lorry fire.",
+      "A34 eastbound, closed at junction 3: flooding.",
+      "Elsewhere, we're following 2 other delays.",
+    ]
+
+    overruled_note("2026-06-01T07:59 M6 south J16-J14 open 5min")
+    run = run_command("note 2026-06-01T09:30 M5 north J1-J3 open")
+    expect run.exit_code == 1 and run.stdout == "" and run.stderr.contains("clear")
+
+    reopening = """
+      2026-06-01T09:00 M6 south J18-J12 open 15min
+      2026-06-01T08:55 M6 south J16-J14 closed
+      2026-06-01T09:00 M5 north J1-J2 clear
+      2026-06-01T08:30 M5 north J1-J2 closed
+      2026-06-01T09:00 A34 east J3 clear
+      """
+    expect run_command("add -", input: reopening) == CommandResult {}
+    overruled_note("2026-06-01T08:58 M6 south J13 closed")
+    expect run_command("script --top 4").stdout.lines() == [
+      "Here's the latest on the roads.",
+      "M5 northbound, closed between junctions 2 and 3, "
+        + "with delays of 50 minutes between junctions 2 and 3: crash.",
+      "M6 northbound, delays of 90 minutes between junctions 14 and 16: onlookers.",
+      "M42 southbound, delays of 20 minutes between junctions 7 and 8: closed.",
+      "M6 southbound, delays of 15 minutes between junctions 12 and 18: heavy traffic.",
+    ]
   })
 }
 

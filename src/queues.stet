@@ -124,9 +124,34 @@ spec fn are_runs_apart(runs: [Run]) -> Bool {
   }
 }
 
-// Whether any of this report's stretch isn't as it says, going by all of the reports.
-pub fn is_overruled(report: Report, reports: [Report]) -> Bool {
-  claim result == not report.holds(reports)
+// How some of a report's stretch differs from what it says.
+pub table Overruling | phrase: Str {
+  still_blocked      | "still blocked"
+  still_clear        | "still clear"
+  still_closed       | "still closed"
+  clear_not_closed   | "still clear, not closed,"
+  open_not_closed    | "still open, not closed,"
+}
+
+// Returns none if this report's whole stretch is as it says, going by all of the reports.
+pub fn overruling(report: Report, reports: [Report]) -> Overruling? {
+  claim (result is none) == report.holds(reports)
+
+  (first, last) = (report.stretch.from.place(), report.stretch.to.place())
+  closed = closures_within(reports, [], first, last).parts
+  differs = is_blockage_overruled(report, reports)
+  match report.condition {
+    :clear if differs => :still_blocked
+    :open(_) if not closed.is_empty() => :still_closed
+    :blocked(_) | :open(_) if differs => :still_clear
+    :closed(_) if differs => :clear_not_closed
+    :closed(_) if not closed.has(ClosedPart { first, last }) => :open_not_closed
+    else => none
+  }
+}
+
+fn is_blockage_overruled(report: Report, reports: [Report]) -> Bool {
+  claim result == not report.blockage_holds(reports)
 
   stretch = report.stretch
   found = find(reports.filter(other => other.stretch.overlaps(stretch)))

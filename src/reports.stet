@@ -95,8 +95,17 @@ pub spec fn has_only_plain_delays(reports: [Report], place: Int) -> Bool {
   }
 }
 
-// This report's whole stretch is blocked, or none of it is, as the report says.
+// This report's whole stretch is clear, blocked, closed or open, as the report says.
 pub spec fn Report.holds(self, reports: [Report]) -> Bool {
+  @blockage_holds(reports) and every place: Int {
+    if @stretch.covers(place) and @condition is :closed(_) | :open(_) {
+      is_closed(reports, place) == (@condition is :closed(_))
+    }
+  }
+}
+
+// This report's whole stretch is blocked, or none of it is, as the report says.
+pub spec fn Report.blockage_holds(self, reports: [Report]) -> Bool {
   every place: Int {
     if @stretch.covers(place) { is_blocked(reports, place) == (@condition is not :clear) }
   }
