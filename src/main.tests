@@ -12,7 +12,11 @@ import ./samples { Call, model_strip }
 with scenarios
 
 // A cache stands in front of the feed, and repeats its last listing unless it's told not to.
-shared type FakeFeed { board: Board = Board {}, cached_listing: Text? = none }
+shared type FakeFeed {
+  board: Board = Board {},
+  history: List<Board> = [],  // The board after each notice.
+  cached_listing: Text? = none,
+}
 
 FakeFeed is Peers {
   fn respond(edit self, request: PeerRequest) -> FakeResponse {
@@ -35,6 +39,7 @@ FakeFeed is Peers {
         if request.int_at("number") != last + 1 { return FakeResponse { status: 409 } }
         if request.body.contains("NOWHERE") { return FakeResponse { status: 422 } }
         @board.apply(json.parse(request.body).at("notice")) catch e { panic("a bad notice: {e}") }
+        @history.push(@board)
         FakeResponse { status: 201 }
       }
       else => FakeResponse { status: 404 }
@@ -242,23 +247,38 @@ test "of several reporters at once, just those who lose are told" {
 
 type Calls = List<Call> where it.size <= 12
 
+fn contradiction(said: Str, cells: [samples.Cell]) -> Text? {
+  if said == "clear" {
+    return if cells.any(cell => cell.is_blocked()) { "blocked" } else { none }
+  }
+
+  if said == "open 5min" and cells.any(cell => cell.is_closed) { return "closed" }
+  if not cells.all(cell => cell.is_blocked()) { return "clear" }
+  if said == "closed" and not cells.all(cell => cell.is_closed) { "open" } else { none }
+}
+
 test "a note is silent just when its whole stretch is as it said" (calls: Calls) {
   at_station(() => {
     var lines = List<Text>()
     for index, call in calls {
       to = call.from + call.length
-      is_clear = call.sight is :clear
-      (said, found) = if is_clear { ("clear", "blocked") } else { ("5min", "clear") }
+      said = match (call.sight, call.lanes) {
+        (:clear, _) => "clear"
+        (_, :unstated) => "5min"
+        (_, :closed) => "closed"
+        (_, :open) => "open 5min"
+      }
+
       lines.push("2027-03-01T08:0{call.minute} M6 north J{call.from}-J{to} {said}")
       run = run_command("note {lines[index]}")
       expect run.exit_code == 0 and run.stdout == ""
 
-      strip = model_strip(calls[..index + 1])
-      if strip[2 * call.from..=2 * to].all(cell => (cell.delay == 0) == is_clear) {
-        expect run.stderr == ""
-      } else {
+      if contradiction(said, model_strip(calls[..index + 1])[2 * call.from..=2 * to])
+          is some(found) {
         expect run.stderr.lines().size == 1 and run.stderr.contains("overruled")
         expect run.stderr.contains("M6 northbound is still {found}")
+      } else {
+        expect run.stderr == ""
       }
     }
 
@@ -933,5 +953,27 @@ test "several desks can send while the road clears and a late note comes in" {
     log = Peers.board.log
     told = log.find_where(line => line.contains("J4-J6")) else panic("the feed has it")
     expect log[told..].all(line => line.contains("J4-J6"))
+  })
+}
+
+test "a closure stays on the feed while several desks note delays, split it off and send" {
+  at_station(() => {
+    note("08:00 M6 north J5-J6 closed fire")
+    expect sent().size == 1
+
+    desks = [
+      ["note 08:10 M6 north J1-J6 40min onlookers", "send"],
+      ["note 08:30 M6 north J2-J4 clear", "send"],
+      ["note 07:50 M6 north J5-J6 open 5min", "send"],
+    ]
+    _ = simulate(only: [], () => tasks.map(desks, commands => {
+      for command in commands { expect run_command(command).exit_code == 0 }
+    }))
+
+    _ = sent()
+    expect Peers.board.summaries("M6 north") == ["J1-J2 40 onlookers", "J4-J6 closed J5-J6 40 fire"]
+    for board in Peers.history {
+      expect board.summaries("M6 north").any(line => line.contains("closed J5-J6"))
+    }
   })
 }

@@ -213,6 +213,10 @@ fn shows(board: Board, name: Str, cell: Int) -> Bool {
   board.postings.any((_, each) => each.carriageway == name and 2 * each.from <= cell <= 2 * each.to)
 }
 
+fn closes(board: Board, name: Str, cell: Int) -> Bool {
+  board.postings.any((_, each) => each.carriageway == name and each.closes(cell))
+}
+
 // Some calls come in, and then the connection lasts for a number of notices, or for all of them.
 data Round { is_north: Bool, calls: List<Call>, cut_after: samples.Few? }
 
@@ -230,7 +234,8 @@ test "however the connection is cut, the feed follows a simple model" (rounds: L
       before = board
       post(edit board, notice)
       for cell, truth in strip {
-        if truth.delay == 0 or not shows(before, name, cell) { continue }
+        if truth.is_closed and closes(before, name, cell) { expect closes(board, name, cell) }
+        if not truth.is_blocked() or not shows(before, name, cell) { continue }
 
         // A blockage that the public knows of stays on the feed, and isn't announced again.
         expect shows(board, name, cell)
@@ -254,7 +259,7 @@ fn joined_to(cells: [Int], strip: [samples.Cell]) -> List<Int> {
     .filled_by(strip.size, cell => cell)
     .filter(
       cell => cells.any(
-        other => strip[min(cell, other)..=max(cell, other)].all(between => between.delay > 0)
+        other => strip[min(cell, other)..=max(cell, other)].all(between => between.is_blocked())
       )
     )
 }
@@ -267,6 +272,7 @@ fn next_call(edit rng: random.Rng, step: Int) -> Call {
     length: rng.below(4),
     sight: if rng.below(2) == 0 { :clear } else { :queue },
     severity: 0,
+    lanes: samples.Lanes.all[rng.below(3)],
   }
 }
 
@@ -310,8 +316,19 @@ test "with a new notebook, the feed keeps what no note speaks of" (
   // These cells are the gaps, since a clear junction is shown if a queue reaches up to it.
   strip = model_strip(calls)
   for cell in 1..strip.size by 2 {
-    is_reported = calls.any(call => 2 * call.from <= cell <= 2 * (call.from + call.length))
-    expected = if is_reported { strip[cell].delay > 0 } else { shows(inherited, "M6 north", cell) }
+    is_reported = calls.any(call => call.covers(cell))
+    expected = if is_reported {
+      strip[cell].is_blocked()
+    } else {
+      shows(inherited, "M6 north", cell)
+    }
+
     expect shows(board, "M6 north", cell) == expected
+
+    if calls.all(call => call.is_plain() or not call.covers(cell)) {
+      expect closes(board, "M6 north", cell) == closes(inherited, "M6 north", cell)
+    } else {
+      expect closes(board, "M6 north", cell) == strip[cell].is_closed
+    }
   }
 }

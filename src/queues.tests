@@ -2,7 +2,9 @@ import ./samples { Call, blocked, cleared, closed, model_queues, opened }
 
 fn described(reports: [Report]) -> List<Text> {
   find(reports).map(queue => {
-    summary = "{queue.stretch()} {queue.blockage.delay()}"
+    var summary = "{queue.stretch()}"
+    for part in queue.closed_stretches() { summary.add(" closed {part}") }
+    if queue.blockage.delay_minutes is some(minutes) { summary.add(" {minutes}") }
     if queue.blockage.cause is some(cause) { "{summary} {cause}" } else { summary }
   })
 }
@@ -33,19 +35,14 @@ test "a queue takes its cause from the worse part, until that clears" {
     == Blockage { delay_minutes: 10, cause: "roadworks" }
 }
 
-fn closed_parts(reports: [Report]) -> List<Text> {
-  [queue] = find(reports) else panic("there's one queue")
-  queue.closed_stretches().map(part => "{part}")
-}
-
 test "closures and queues that meet are one, and closures that meet are one part" {
   reports = [closed(0, 5, 6), closed(1, 4, 5), blocked(2, 1, 4, 20), closed(0, 2, 2)]
-  expect described(reports) == ["J1-J6 20"]
-  expect closed_parts(reports) == ["J2", "J4-J6"]
+  expect described(reports) == ["J1-J6 closed J2 closed J4-J6 20"]
 }
 
 test "opening one junction makes two closed parts" {
-  expect closed_parts([closed(0, 14, 16), opened(1, 15, 15, 5)]) == ["J14-J15", "J15-J16"]
+  expect described([closed(0, 14, 16), opened(1, 15, 15, 5)])
+    == ["J14-J16 closed J14-J15 closed J15-J16 5"]
 }
 
 test "a queue takes its cause from its lowest closure that has one, until that's lifted" {
@@ -55,9 +52,9 @@ test "a queue takes its cause from its lowest closure that has one, until that's
     closed(1, 3, 3, 60, "flood"),
     blocked(2, 1, 4, 90, "onlookers"),
   ]
-  expect described(reports) == ["J1-J4 90 fire"]
-  expect described(reports + [opened(1, 2, 2, 5)]) == ["J1-J4 90 flood"]
-  expect described(reports + [opened(1, 2, 3, 5)]) == ["J1-J4 90 onlookers"]
+  expect described(reports) == ["J1-J4 closed J1 closed J2 closed J3 90 fire"]
+  expect described(reports + [opened(1, 2, 2, 5)]) == ["J1-J4 closed J1 closed J3 90 flood"]
+  expect described(reports + [opened(1, 2, 3, 5)]) == ["J1-J4 closed J1 90 onlookers"]
 }
 
 test "matches a simple model" (calls: List<Call>) {

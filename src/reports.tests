@@ -95,5 +95,7 @@ test "order, repeats and what's dropped make no difference" (calls: List<Call>) 
   for place in places() {
     expect blockage_at(forward, place) == blockage_at(all, place)
     expect blockage_at(backward, place) == blockage_at(all, place)
+    expect closure_at(forward, place) == closure_at(all, place)
+    expect closure_at(backward, place) == closure_at(all, place)
   }
 }

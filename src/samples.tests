@@ -44,18 +44,41 @@ pub fn opened(minute: Int, from: Int, to: Int, delay: Minutes, cause: Cause? = n
 pub type Few = Int where 0 <= it <= 3
 pub type Several = Int where 0 <= it <= 7
 pub type Sight = clear | queue | crash | flood
+pub type Lanes = unstated | closed | open
 
-// A report on junctions 0 to 10.
-pub data Call { minute: Several, from: Several, length: Few, sight: Sight, severity: Few }
+// A report on junctions 0 to 10. A clear's `lanes` are ignored.
+pub data Call {
+  minute: Several,
+  from: Several,
+  length: Few,
+  sight: Sight,
+  severity: Few,
+  lanes: Lanes,
+}
+
+// It's 0 if the call gives none.
+fn Call.delay(self) -> Int {
+  if @sight is :clear { return 0 }
+  if @lanes is :closed { 10 * @severity } else { 10 * (@severity + 1) }
+}
+
+pub fn Call.is_plain(self) -> Bool { @sight is not :clear and @lanes is :unstated }
+
+pub fn Call.covers(self, cell: Int) -> Bool { 2 * @from <= cell <= 2 * (@from + @length) }
 
 pub fn Call.report(self) -> Report {
   to = @from + @length
-  delay = 10 * (@severity + 1)
-  match @sight {
-    :clear => cleared(@minute, @from, to)
-    :queue => blocked(@minute, @from, to, delay)
-    :crash => blocked(@minute, @from, to, delay, "crash")
-    :flood => blocked(@minute, @from, to, delay, "flood")
+  cause: Cause? = match @sight {
+    :clear => return cleared(@minute, @from, to)
+    :queue => none
+    :crash => "crash"
+    :flood => "flood"
+  }
+
+  match @lanes {
+    :unstated => blocked(@minute, @from, to, @delay(), cause)
+    :closed => closed(@minute, @from, to, Minutes.of(@delay()), cause)
+    :open => opened(@minute, @from, to, @delay(), cause)
   }
 }
 
@@ -69,18 +92,25 @@ pub fn places() -> List<Int> {
   found
 }
 
-// The delay is 0 where the road is clear.
-pub data Cell { delay: Int = 0, cause: Text? = none }
+// The delay is 0 where there's none.
+pub data Cell {
+  delay: Int = 0,
+  cause: Text? = none,
+  is_closed: Bool = false,
+  closure_cause: Text? = none,
+}
+
+pub fn Cell.is_blocked(self) -> Bool { @delay > 0 or @is_closed }
 
 // A model that shares nothing with the program. It paints the calls in time order onto a strip with
 // a cell for each junction and each gap.
 pub fn model_strip(calls: [Call]) -> List<Cell> {
   var strip = List.filled(22, Cell {})
   in_order =
-    calls.sorted_by(call => (call.minute, call.sight is :clear, call.severity, call.sight.name))
+    calls.sorted_by(call => (call.minute, call.sight is :clear, call.delay(), call.sight.name))
   for call in in_order {
     for edit cell in strip[2 * call.from..=2 * (call.from + call.length)] {
-      cell.delay = if call.sight is :clear { 0 } else { 10 * (call.severity + 1) }
+      cell.delay = call.delay()
       match call.sight {
         :clear => cell.cause = none
         :queue => {}
@@ -89,36 +119,70 @@ pub fn model_strip(calls: [Call]) -> List<Cell> {
     }
   }
 
+  // Closures are a second coat, in which a call that lifts them wins a tie.
+  for call in in_order.sorted_by(call => (call.minute, call.lifts_closures())) {
+    if call.is_plain() { continue }
+    for edit cell in strip[2 * call.from..=2 * (call.from + call.length)] {
+      cell.is_closed = not call.lifts_closures()
+      if call.sight is :crash | :flood { cell.closure_cause = "{call.sight.name}" }
+      if not cell.is_closed { cell.closure_cause = none }
+    }
+  }
+
   strip
 }
 
-// A run of blocked cells, from one junction to another.
-pub data Run { from: Int, to: Int, delay: Int, cause: Text? }
+fn Call.lifts_closures(self) -> Bool { @sight is :clear or @lanes is :open }
 
-pub fn model_runs(calls: [Call]) -> List<Run> {
-  var found = List<Run>(), start = 0, worst = Cell {}
-  for index, cell in model_strip(calls) {
-    if cell.delay > 0 {
-      if worst.delay == 0 { start = index }
-      if cell.cause is not none and (cell.delay > worst.delay or worst.cause is none) {
-        worst.cause = cell.cause
-      }
-
-      worst.delay = max(worst.delay, cell.delay)
-    } else if worst.delay > 0 {
-      found.push(Run { from: start / 2, to: index / 2, delay: worst.delay, cause: worst.cause })
-      worst = Cell {}
-    }
+// The first and last cell of each unbroken run of those that pass.
+fn spans(strip: [Cell], passes: fn(Cell) -> Bool) -> List<(Int, Int)> {
+  var found = List<(Int, Int)>(), start = 0
+  for index, cell in strip {
+    if passes(cell) { continue }
+    if start < index { found.push((start, index - 1)) }
+    start = index + 1
   }
 
   found
 }
 
-// Each run, as in "J1-J3 20 crash".
+// A run of blocked cells, from one junction to another, with its closed parts' junctions.
+pub data Run { from: Int, to: Int, closed: List<(Int, Int)>, delay: Int, cause: Text? }
+
+pub fn model_runs(calls: [Call]) -> List<Run> {
+  strip = model_strip(calls)
+  spans(strip, cell => cell.is_blocked()).map(((first, last)) => {
+    var worst = Cell {}
+    for cell in strip[first..=last] {
+      if cell.cause is not none and (cell.delay > worst.delay or worst.cause is none) {
+        worst.cause = cell.cause
+      }
+
+      if worst.closure_cause is none { worst.closure_cause = cell.closure_cause }
+      worst.delay = max(worst.delay, cell.delay)
+    }
+
+    parts = spans(strip, cell => cell.is_closed).filter(part => first <= part.0 <= last)
+    Run {
+      from: first / 2,
+      to: (last + 1) / 2,
+      closed: parts.map(part => (part.0 / 2, (part.1 + 1) / 2)),
+      delay: worst.delay,
+      cause: worst.closure_cause else worst.cause,
+    }
+  })
+}
+
+fn junctions(from: Int, to: Int) -> Text {
+  if from == to { "J{from}" } else { "J{from}-J{to}" }
+}
+
+// Each run, as in "J1-J3 closed J2 20 crash".
 pub fn model_queues(calls: [Call]) -> List<Text> {
   model_runs(calls).map(run => {
-    var line = if run.from == run.to { "J{run.from}" } else { "J{run.from}-J{run.to}" }
-    line.add(" {run.delay}")
+    var line = junctions(run.from, run.to)
+    for (from, to) in run.closed { line.add(" closed {junctions(from, to)}") }
+    if run.delay > 0 { line.add(" {run.delay}") }
     if run.cause is some(cause) { line.add(" {cause}") }
     line
   })

@@ -27,18 +27,35 @@ test "equal delays are in order of road, direction and junction" {
   ]
 }
 
-// The sentences for one carriageway's queues that have this delay.
-fn model_sentences(name: Str, calls: [Call], delay: Int) -> List<Text> {
-  model_runs(calls).filter(run => run.delay == delay).map(run => {
-    location = if run.from == run.to {
-      "at junction {run.from}"
-    } else {
-      "between junctions {run.from} and {run.to}"
-    }
+fn model_location(from: Int, to: Int) -> Text {
+  if from == to { "at junction {from}" } else { "between junctions {from} and {to}" }
+}
 
-    reason = if run.cause is some(cause) { ": {cause}" } else { "" }
-    "{name}, delays of {delay} minutes {location}{reason}."
-  })
+// The sentences for one carriageway's queues that have this delay, with or without a closure.
+fn model_sentences(name: Str, calls: [Call], delay: Int, is_closed: Bool) -> List<Text> {
+  model_runs(calls)
+    .filter(run => run.delay == delay and run.closed.is_empty() != is_closed)
+    .map(run => {
+      closure = "closed " + run.closed.map(((from, to)) => model_location(from, to)).join(" and ")
+      delays = "delays of {delay} minutes {model_location(run.from, run.to)}"
+      news = if not is_closed {
+        delays
+      } else if delay == 0 {
+        closure
+      } else {
+        "{closure}, with {delays}"
+      }
+
+      reason = if run.cause is some(cause) { ": {cause}" } else { "" }
+      "{name}, {news}{reason}."
+    })
+}
+
+fn model_ranking(north: [Call], south: [Call], is_closed: Bool) -> List<Text> {
+  [40, 30, 20, 10, 0].flat_map(
+    delay => model_sentences("M6 northbound", north, delay, is_closed)
+      + model_sentences("M6 southbound", south, delay, is_closed)
+  )
 }
 
 test "matches a simple model" (north: List<Call>, south: List<Call>, extra: Few) {
@@ -49,14 +66,13 @@ test "matches a simple model" (north: List<Call>, south: List<Call>, extra: Few)
     }
   }
 
-  sentences = [40, 30, 20, 10].flat_map(
-    delay => model_sentences("M6 northbound", north, delay)
-      + model_sentences("M6 southbound", south, delay)
-  )
+  closures = model_ranking(north, south, true)
+  sentences = closures + model_ranking(north, south, false)
   limit = 1 + extra
+  places = max(limit, closures.size)
   var expected: List<Text> = ["Here's the latest on the roads."]
-  expected.extend(sentences.first_items(limit))
-  left_out = sentences.size - limit
+  expected.extend(sentences.first_items(places))
+  left_out = sentences.size - places
   if left_out == 1 { expected.push("Elsewhere, we're following 1 other delay.") }
   if left_out > 1 {
     expected.push("Elsewhere, we're following {left_out} other delays.")
