@@ -95,7 +95,7 @@ fn closures_within(
   claim are_closed_parts(result.parts, reports, published, first, last)
   claim is_lowest_closure_cause(result.cause, reports, published, first, last)
 
-  // Most roads have no closure, and queues are found again for every note that's added.
+  // Most roads have no closure, and needn't be walked a second time.
   if reports.all(report => report.condition is not :closed(_))
       and published.all(known => known.closed.is_empty()) {
     return Closures {}

@@ -47,7 +47,13 @@ pub fn find(reports: [Report], published: [Published] = []) -> List<Queue> {
 }
 
 // A queue before its closures have been looked at.
-data Run { first: Place, last: Place, blockage: Blockage } where first <= last
+pub data Run { first: Place, last: Place, blockage: Blockage } where first <= last
+
+pub fn Run.overlaps(self, stretch: Stretch) -> Bool {
+  stretch.from.place() <= @last and @first <= stretch.to.place()
+}
+
+pub fn Run.stretch(self) -> Stretch { Stretch.around(@first, @last) }
 
 fn Run.with_closures(self, reports: [Report], published: [Published]) -> Queue {
   closures = closures_within(reports, published, @first, @last)
@@ -64,7 +70,8 @@ fn with_closure_cause(blockage: Blockage, closure_cause: Cause?) -> Blockage {
   Blockage { delay_minutes: blockage.delay_minutes, cause: closure_cause else blockage.cause }
 }
 
-fn find_runs(reports: [Report], published: [Published]) -> List<Run> {
+// This is quicker than `find`, for when it only matters where the queues are.
+pub fn find_runs(reports: [Report], published: [Published] = []) -> List<Run> {
   claim every place: Int {
     is_in_a_run(result, place) == is_held_up(reports, published, place)
   }

@@ -1,7 +1,7 @@
 // Where each queue has been. A queue can move wholly off its incident between two sends, and the
 // notes that joined the two are dropped as the road clears, so this is what still connects them.
 import json { Json }
-import ./queues { Queue }
+import ./queues { Run }
 import ./reports { Report }
 import ./roads { Stretch }
 
@@ -12,7 +12,8 @@ pub Trail is Json
 
 // Trails for queues whose past isn't known.
 pub fn begin(reports: [Report]) -> List<Trail> {
-  queues.find(reports).map(queue => Trail { stretch: queue.stretch(), ground: queue.stretch() })
+  queues.find_runs(reports)
+    .map(queue => Trail { stretch: queue.stretch(), ground: queue.stretch() })
 }
 
 // Brings one carriageway's trails up to date, once a note about `noted` has been recorded.
@@ -24,14 +25,14 @@ pub fn follow(edit trails: List<Trail>, reports: [Report], noted: Stretch) {
   nearby = reports.filter(report => report.stretch.overlaps(window))
 
   trails.retain(trail => not trail.stretch.overlaps(noted))
-  for queue in queues.find(nearby) {
+  for queue in queues.find_runs(nearby) {
     if queue.overlaps(window) { trails.push(trail_of(queue, touched, noted)) }
   }
 }
 
 // A queue that this note begins starts with the note's whole stretch, since a late note may tell of
 // ground that it has already left.
-fn trail_of(queue: Queue, earlier: [Trail], noted: Stretch) -> Trail {
+fn trail_of(queue: Run, earlier: [Trail], noted: Stretch) -> Trail {
   // No ground is forgotten while any part of its queue is left.
   claim result.stretch == queue.stretch()
   claim every trail in earlier {

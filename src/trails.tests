@@ -5,7 +5,7 @@ test "following only the queues near a note is the same as following them all" (
   for call in calls {
     report = call.report()
     reports.record(edit page, report)
-    expected = queues.find(page).map(queue => trail_of(queue, trails, report.stretch))
+    expected = queues.find_runs(page).map(queue => trail_of(queue, trails, report.stretch))
     follow(edit trails, page, report.stretch)
     expect trails.sorted_by(trail => trail.stretch.from.rank) == expected
   }
