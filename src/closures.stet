@@ -106,10 +106,33 @@ fn closures_within(
     + published.flat_map(known => known.closed)
   var parts = List<ClosedPart>(), cause: Cause? = none, start: Int = first
   while start <= last {
+    invariant first <= start and (start == first or start <= last + 1)
+    invariant every part in parts { part.last < start }
     invariant are_closed_parts(parts, reports, published, first, start - 1)
     invariant is_lowest_closure_cause(cause, reports, published, first, start - 1)
 
     end = if next_edge(stretches, start) is some(edge) { min(edge - 1, last) } else { last }
+    prove every place in start..=end {
+      shut_at(reports, published, place) == shut_at(reports, published, start)
+    } by {
+      same_stretches_same_closure(reports, published, start, place)
+    }
+
+    prove every place in start..=end {
+      is_shut(reports, published, place) == is_shut(reports, published, start)
+    } by {
+      prove shut_at(reports, published, place) == shut_at(reports, published, start)
+    }
+
+    proof cause_over_level_piece(
+      cause,
+      shut_at(reports, published, start),
+      reports,
+      published,
+      first,
+      start,
+      end,
+    )
     if shut_at(reports, published, start) is some(closure) {
       append_part(edit parts, ClosedPart { first: start, last: end })
       if cause is none { cause = closure.cause }
@@ -122,10 +145,43 @@ fn closures_within(
 }
 
 fn append_part(edit parts: List<ClosedPart>, piece: ClosedPart) {
+  proved require are_parts_apart(parts), every part in parts { part.last < piece.first }
+  claim are_parts_apart(parts) and every part in parts { part.last <= piece.last }
+  claim every place: Int {
+    is_in_a_part(parts, place) == (is_in_a_part(old parts, place) or piece.covers(place))
+  }
+
   if edit parts.last() is some(previous) and previous.last + 1 == piece.first {
     previous.last = piece.last
     return
   }
 
   parts.push(piece)
+}
+
+fn is_partly_closed(stretch: Stretch, reports: [Report]) -> Bool {
+  claim result == any place: Int { stretch.covers(place) and is_closed(reports, place) }
+
+  parts = closures_within(reports, [], stretch.from.place(), stretch.to.place()).parts
+  prove every part in parts {
+    is_in_a_part(parts, part.first) and is_closed(reports, part.first)
+  }
+
+  not parts.is_empty()
+}
+
+fn is_wholly_closed(stretch: Stretch, reports: [Report]) -> Bool {
+  claim result == every place: Int {
+    if stretch.covers(place) { is_closed(reports, place) }
+  }
+
+  (first, last) = (stretch.from.place(), stretch.to.place())
+  parts = closures_within(reports, [], first, last).parts
+  prove is_in_a_part(parts, first) == is_closed(reports, first)
+  prove every part in parts { not is_in_a_part(parts, part.last + 1) }
+  prove every part in parts {
+    if stretch.covers(part.last + 1) { not is_closed(reports, part.last + 1) }
+  }
+
+  parts.any(part => part.covers(first) and part.covers(last))
 }

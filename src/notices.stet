@@ -293,7 +293,12 @@ fn describe(carriageway: Carriageway, queue: Queue) -> Details {
   // It reaches no further than the nearest junctions.
   claim queue.first - 1 <= result.from.place() and result.to.place() <= queue.last + 1
 
-  // It gives all that's closed as closed.
+  // It gives all that's closed as closed, and each part no further than the nearest junctions.
+  claim result.closed.size == queue.closed.size and every i in 0..queue.closed.size {
+    queue.closed[i].first - 1 <= result.closed[i].from.place()
+      and result.closed[i].to.place() <= queue.closed[i].last + 1
+  }
+
   claim every place: Int {
     if queue.covers(place) and is_in_a_part(queue.closed, place) { result.closes(place) }
   }

@@ -1,9 +1,10 @@
 // Joins the blocked places of one carriageway into queues.
-part closures, proofs/queues
+part closures, proofs/closures, proofs/queues
 
 import ./reports {
   Blockage, Cause, Closure, Report, blockage_at, closure_at, has_only_plain_delays, is_blocked,
   is_closed, is_latest_cause, is_latest_closure_cause, is_latest_delay, same_reports_same_blockage,
+  same_reports_same_closure,
 }
 import ./roads { Place, Stretch }
 
@@ -144,15 +145,13 @@ pub table Overruling | phrase: Str {
 pub fn overruling(report: Report, reports: [Report]) -> Overruling? {
   claim (result is none) == report.holds(reports)
 
-  (first, last) = (report.stretch.from.place(), report.stretch.to.place())
-  closed = closures_within(reports, [], first, last).parts
   differs = is_blockage_overruled(report, reports)
   match report.condition {
     :clear if differs => :still_blocked
-    :open(_) if not closed.is_empty() => :still_closed
+    :open(_) if is_partly_closed(report.stretch, reports) => :still_closed
     :blocked(_) | :open(_) if differs => :still_clear
     :closed(_) if differs => :clear_not_closed
-    :closed(_) if not closed.has(ClosedPart { first, last }) => :open_not_closed
+    :closed(_) if not is_wholly_closed(report.stretch, reports) => :open_not_closed
     else => none
   }
 }

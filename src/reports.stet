@@ -1,5 +1,7 @@
 // What reporters have said about one carriageway, and which of it still stands. That depends only
 // on when each report was made, and never on the order in which they arrived.
+part proofs/reports
+
 import json { Json }
 import ./roads { Stretch }
 
@@ -278,20 +280,28 @@ pub fn record(edit reports: List<Report>, report: Report) {
   // Nor does it change any place's delay or cause.
   claim every place: Int, delay: Int {
     is_latest_delay(reports, place, delay) == is_latest_delay(old reports + [report], place, delay)
+  } by {
+    dropping_keeps_delay(reports, old reports + [report], place, delay)
   }
 
   claim every place: Int, cause: Cause? {
     is_latest_cause(reports, place, cause) == is_latest_cause(old reports + [report], place, cause)
+  } by {
+    dropping_keeps_cause(reports, old reports + [report], place, cause)
   }
 
   // Nor what's closed and why, or where a listed closure is overruled. No reopening is forgotten.
   claim every place: Int {
     is_closed(reports, place) == is_closed(old reports + [report], place)
+  } by {
+    dropping_keeps_what_closes(reports, old reports + [report], place)
   }
 
   claim every place: Int, cause: Cause? {
     is_latest_closure_cause(reports, place, cause)
       == is_latest_closure_cause(old reports + [report], place, cause)
+  } by {
+    dropping_keeps_closure_cause(reports, old reports + [report], place, cause)
   }
 
   claim every place: Int {
@@ -330,10 +340,16 @@ pub fn record(edit reports: List<Report>, report: Report) {
   if reports.any(known => known == report or known.supersedes(report)) { return }
   reports.retain(known => not report.supersedes(known))
   reports.push(report)
+  prove loses_nothing(reports, old reports + [report])
 }
 
 // Two places that are in just the same reports have the same blockage.
 pub proof fn same_reports_same_blockage(reports: [Report], one: Int, other: Int) {
   require every report in reports { report.stretch.covers(one) == report.stretch.covers(other) }
   claim blockage_at(reports, one) == blockage_at(reports, other)
+}
+
+pub proof fn same_reports_same_closure(reports: [Report], one: Int, other: Int) {
+  require every report in reports { report.stretch.covers(one) == report.stretch.covers(other) }
+  claim closure_at(reports, one) == closure_at(reports, other)
 }

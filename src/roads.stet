@@ -129,7 +129,15 @@ pub fn Stretch.is_covered_by(self, parts: [Stretch]) -> Bool {
   }
 
   var uncovered: Int = @from.place()
-  for part in parts.sorted_by(part => part.from.rank) {
+  in_order = parts.sorted_by(part => part.from.rank)
+  for index, part in in_order {
+    invariant uncovered >= @from.place()
+    invariant every place in @from.place()..uncovered {
+      any each in parts { each.covers(place) }
+    }
+
+    invariant every done in in_order[..index] { not done.covers(uncovered) }
+
     if part.covers(uncovered) { uncovered = part.to.place() + 1 }
   }
 

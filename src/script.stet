@@ -38,6 +38,8 @@ pub fn write(notebook: Notebook, limit: ItemLimit) -> List<Text> {
 
   closures = items.find_where(item => not item.has_closure()) else items.size
   places = max(limit, closures)
+  prove is_ranking(items, notebook)
+  prove is_number_to_read(min(places, items.size), items, limit)
   var lines: List<Text> = ["Here's the latest on the roads."]
   for item in items.first_items(places) { lines.push(item.sentence()) }
   if items.size > places {

@@ -362,6 +362,17 @@ proof fn count_in_board(board: [Entry], carriageway: Carriageway, details: Detai
   }
 }
 
+proof fn listing_publishes_the_queues(
+  later: [Incident],
+  carriageway: Carriageway,
+  current: [Queue],
+) {
+  require has_just(feed_after(later, []), carriageway, current)
+  claim queues.are_published_as(current, published_on(later, carriageway))
+
+  prove every i in 0..later.size { feed_after(later, [])[i].details == later[i].details }
+}
+
 proof fn listing_is_up_to_date(
   later: [Incident],
   sent: [Notice],
@@ -371,6 +382,7 @@ proof fn listing_is_up_to_date(
 ) {
   spec board = feed_after(feed, sent)
 
+  require feed.size <= Size.max_items(), later.size <= Size.max_items()
   require lists(later, board, carriageway), is_up_to_date(board, carriageway, reports, feed)
 
   claim is_up_to_date(feed_after(later, []), carriageway, reports, later)
@@ -384,7 +396,7 @@ proof fn listing_is_up_to_date(
     }
   } by {
     listing_has_the_same_queues(later, board, carriageway, current)
-    prove every i in 0..later.size { feed_after(later, [])[i].details == later[i].details }
+    listing_publishes_the_queues(later, carriageway, current)
     queues.publishing_keeps_queues(current, reports, earlier, now)
   }
 }

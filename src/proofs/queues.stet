@@ -55,6 +55,44 @@ pub proof fn current_queue_is_found(
 ) {
   require are_the_queues(queues, reports, published), queue.is_current(reports, published)
   claim queues.has(queue)
+
+  prove is_queued(queues, queue.first)
+  prove every other in queues {
+    if other.covers(queue.first) { other == queue }
+  } by {
+    overlapping_queues_are_the_same(other, queue, reports, published)
+  }
+}
+
+proof fn overlapping_queues_are_the_same(
+  one: Queue,
+  other: Queue,
+  reports: [Report],
+  published: [Published],
+) {
+  require one.is_current(reports, published), other.is_current(reports, published)
+  require one.covers(other.first)
+  claim one == other
+
+  prove one.first == other.first and one.last == other.last
+  prove one.blockage == other.blockage
+
+  same_places_same_parts(one.closed, other.closed)
+}
+
+pub spec fn Queue.is_published_as(self, known: Published) -> Bool {
+  known.stretch == @stretch()
+    and known.blockage == @blockage
+    and known.closed == @closed_stretches()
+}
+
+pub spec fn are_published_as(queues: [Queue], published: [Published]) -> Bool {
+  every queue in queues {
+    any known in published { queue.is_published_as(known) }
+  }
+    and every known in published {
+      any queue in queues { queue.is_published_as(known) }
+    }
 }
 
 // Where no note speaks, the feed's incidents count toward the queues. Even so, publishing the
@@ -66,16 +104,7 @@ pub proof fn publishing_keeps_queues(
   later: [Published],
 ) {
   require are_the_queues(queues, reports, earlier)
-  require every queue in queues {
-    any known in later { known.stretch == queue.stretch() }
-  }
-
-  require every known in later {
-    any queue in queues {
-      known.stretch == queue.stretch() and known.blockage == queue.blockage
-    }
-  }
-
+  require are_published_as(queues, later)
   claim are_the_queues(queues, reports, later)
 
   prove every queue in queues {
@@ -90,11 +119,76 @@ pub proof fn publishing_keeps_queues(
     is_held_up(reports, later, place) == is_held_up(reports, earlier, place)
   }
 
-  prove every queue in queues {
-    blockage_over(reports, later, queue.first, queue.last) == queue.blockage
+  publishing_keeps_closures(queues, reports, earlier, later)
+  prove every queue in queues { queue.is_current(reports, later) } by {
+    only_its_own_incident_covers(queue, queues, later)
+    queue_stays_current(reports, earlier, later, queue)
+  }
+}
+
+spec fn Queue.agrees_with(self, published: [Published]) -> Bool {
+  every known in published {
+    if @overlaps(known.stretch) { known.blockage == @blockage }
+  }
+}
+
+proof fn only_its_own_incident_covers(queue: Queue, queues: [Queue], published: [Published]) {
+  require are_apart(queues), queues.has(queue), are_published_as(queues, published)
+  claim queue.agrees_with(published)
+}
+
+proof fn queue_stays_current(
+  reports: [Report],
+  earlier: [Published],
+  later: [Published],
+  queue: Queue,
+) {
+  require queue.is_current(reports, earlier), queue.agrees_with(later)
+  require every place: Int {
+    is_held_up(reports, later, place) == is_held_up(reports, earlier, place)
+  }
+
+  require every place: Int {
+    is_shut(reports, later, place) == is_shut(reports, earlier, place)
+  }
+
+  claim queue.is_current(reports, later)
+
+  prove every place in queue.first..=queue.last {
+    hold_up_at(reports, later, place) == hold_up_at(reports, earlier, place)
+      or hold_up_at(reports, later, place) == queue.blockage
   } by {
+    place_is_kept_or_replaced(reports, earlier, later, queue, place)
+  }
+
+  prove every place in queue.first..=queue.last {
+    shut_at(reports, later, place)?.cause == shut_at(reports, earlier, place)?.cause
+      or shut_at(reports, later, place)?.cause == queue.blockage.cause
+  } by {
+    place_is_kept_or_replaced(reports, earlier, later, queue, place)
+  }
+
+  cause_can_replace_closures(reports, earlier, later, queue)
+  delay_can_replace_parts(reports, earlier, later, queue, queue.last)
+  if is_lowest_closure_cause(none, reports, earlier, queue.first, queue.last) {
     whole_can_replace_parts(reports, earlier, later, queue, queue.last)
   }
+}
+
+proof fn place_is_kept_or_replaced(
+  reports: [Report],
+  earlier: [Published],
+  later: [Published],
+  queue: Queue,
+  place: Place,
+) {
+  require queue.covers(place), queue.agrees_with(later)
+  require is_held_up(reports, later, place)
+  require is_shut(reports, later, place) == is_shut(reports, earlier, place)
+  claim hold_up_at(reports, later, place) == hold_up_at(reports, earlier, place)
+    or hold_up_at(reports, later, place) == queue.blockage
+  claim shut_at(reports, later, place)?.cause == shut_at(reports, earlier, place)?.cause
+    or shut_at(reports, later, place)?.cause == queue.blockage.cause
 }
 
 spec fn is_unreported(reports: [Report], place: Int) -> Bool {
@@ -162,5 +256,33 @@ proof fn whole_can_replace_parts(
   if queue.first < last {
     whole_can_replace_parts(reports, earlier, later, queue, last - 1)
     beginning_leads_to_whole(reports, earlier, queue.first, last - 1, queue.last)
+  }
+}
+
+// The same goes for the delay alone, when the queue's cause is a closure's.
+proof fn delay_can_replace_parts(
+  reports: [Report],
+  earlier: [Published],
+  later: [Published],
+  queue: Queue,
+  last: Place,
+) {
+  require queue.first <= last <= queue.last
+  require every place in queue.first..=queue.last {
+    hold_up_at(reports, later, place) == hold_up_at(reports, earlier, place)
+      or hold_up_at(reports, later, place) == queue.blockage
+  }
+
+  claim if blockage_over(reports, earlier, queue.first, last) is some(was)
+      and was.delay() <= queue.blockage.delay() {
+    blockage_over(reports, later, queue.first, last) is some(now)
+      and (now.delay_minutes == was.delay_minutes
+        or now.delay_minutes == queue.blockage.delay_minutes)
+  }
+
+  decreases last
+
+  if queue.first < last {
+    delay_can_replace_parts(reports, earlier, later, queue, last - 1)
   }
 }

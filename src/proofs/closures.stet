@@ -1,0 +1,177 @@
+// Lemmas about closed parts and their causes.
+part of queues
+
+proof fn same_stretches_same_closure(
+  reports: [Report],
+  published: [Published],
+  one: Place,
+  other: Place,
+) {
+  require every report in reports { report.stretch.covers(one) == report.stretch.covers(other) }
+  require every known in published { known.closes(one) == known.closes(other) }
+  claim shut_at(reports, published, one) == shut_at(reports, published, other)
+
+  same_reports_same_closure(reports, one, other)
+}
+
+// Going on over places that all have the same closure, or none, keeps the lowest cause.
+proof fn cause_over_level_piece(
+  cause: Cause?,
+  closure: Closure?,
+  reports: [Report],
+  published: [Published],
+  first: Place,
+  start: Place,
+  end: Place,
+) {
+  require first <= start <= end
+  require is_lowest_closure_cause(cause, reports, published, first, start - 1)
+  require every place in start..=end { shut_at(reports, published, place) == closure }
+  claim is_lowest_closure_cause(cause else closure?.cause, reports, published, first, end)
+
+  prove shut_at(reports, published, start) == closure
+}
+
+// There's only one way to join the closed places into parts.
+proof fn same_places_same_parts(one: [ClosedPart], other: [ClosedPart]) {
+  require are_parts_apart(one), are_parts_apart(other)
+  require every place: Int { is_in_a_part(one, place) == is_in_a_part(other, place) }
+  claim one == other
+  decreases one.size
+
+  if one.size > 0 { last_part_is_a_whole_run(one) }
+  if other.size > 0 { last_part_is_a_whole_run(other) }
+  if one.size > 0 and other.size > 0 {
+    prove one[one.size - 1].last == other[other.size - 1].last
+    prove one[one.size - 1].first == other[other.size - 1].first
+    same_places_same_parts(one[..one.size - 1], other[..other.size - 1])
+  }
+}
+
+proof fn last_part_is_a_whole_run(parts: [ClosedPart]) {
+  require are_parts_apart(parts), parts.size > 0
+
+  spec highest = parts[parts.size - 1]
+  claim is_in_a_part(parts, highest.last) and not is_in_a_part(parts, highest.first - 1)
+  claim every place: Int {
+    if place >= highest.first { is_in_a_part(parts, place) == (place <= highest.last) }
+  }
+
+  claim every place: Int {
+    is_in_a_part(parts[..parts.size - 1], place)
+      == (place < highest.first and is_in_a_part(parts, place))
+  }
+}
+
+// ## Publishing a queue's closures
+
+pub proof fn shut_is_held_up(reports: [Report], published: [Published]) {
+  claim every place: Int {
+    if is_shut(reports, published, place) { is_held_up(reports, published, place) }
+  }
+}
+
+// A part is only rounded out to a junction that a reporter has seen open or clear.
+proof fn rounding_closes_nothing(queue: Queue, reports: [Report], published: [Published]) {
+  require are_closed_parts(queue.closed, reports, published, queue.first, queue.last)
+  claim every part in queue.closed {
+    every place: Int {
+      if part.stretch().covers(place) and has_only_plain_delays(reports, place) {
+        is_shut(reports, published, place)
+      }
+    }
+  } by {
+    prove is_in_a_part(queue.closed, part.first) and is_in_a_part(queue.closed, part.last)
+    closed_gap_has_known_ends(reports, published, part.first)
+    closed_gap_has_known_ends(reports, published, part.last)
+  }
+}
+
+proof fn closed_gap_has_known_ends(reports: [Report], published: [Published], gap: Place) {
+  require is_shut(reports, published, gap)
+  claim every place in gap - 1..=gap + 1 {
+    if gap % 2 == 1 and has_only_plain_delays(reports, place) { is_shut(reports, published, place) }
+  }
+}
+
+proof fn publishing_keeps_closures(
+  queues: [Queue],
+  reports: [Report],
+  earlier: [Published],
+  later: [Published],
+) {
+  require every queue in queues {
+    are_closed_parts(queue.closed, reports, earlier, queue.first, queue.last)
+  }
+
+  require every place: Int {
+    is_queued(queues, place) == is_held_up(reports, earlier, place)
+  }
+
+  require are_published_as(queues, later)
+  claim every place: Int {
+    is_shut(reports, later, place) == is_shut(reports, earlier, place)
+  }
+
+  shut_is_held_up(reports, earlier)
+  prove every queue in queues {
+    every known in later {
+      if queue.is_published_as(known) {
+        every place: Int {
+          if known.closes(place) {
+            is_shut(reports, earlier, place) or not has_only_plain_delays(reports, place)
+          } else {
+            not is_in_a_part(queue.closed, place)
+          }
+        }
+      }
+    }
+  } by {
+    rounding_closes_nothing(queue, reports, earlier)
+  }
+}
+
+// Giving some of a queue's closures its cause leaves that the lowest one, if there's any.
+proof fn cause_can_replace_closures(
+  reports: [Report],
+  earlier: [Published],
+  later: [Published],
+  queue: Queue,
+) {
+  spec cause = queue.blockage.cause
+  spec had_none = is_lowest_closure_cause(none, reports, earlier, queue.first, queue.last)
+
+  require had_none or is_lowest_closure_cause(cause, reports, earlier, queue.first, queue.last)
+  require every place in queue.first..=queue.last {
+    shut_at(reports, later, place)?.cause == shut_at(reports, earlier, place)?.cause
+      or shut_at(reports, later, place)?.cause == cause
+  }
+
+  claim if is_lowest_closure_cause(none, reports, later, queue.first, queue.last) {
+    had_none
+  } else {
+    is_lowest_closure_cause(cause, reports, later, queue.first, queue.last)
+  }
+
+  some_cause_is_lowest(reports, later, queue.first, queue.last)
+}
+
+proof fn some_cause_is_lowest(
+  reports: [Report],
+  published: [Published],
+  first: Place,
+  last: Place,
+) {
+  require first <= last
+  claim any cause: Cause? {
+    is_lowest_closure_cause(cause, reports, published, first, last)
+  }
+
+  decreases last
+
+  spec closure = shut_at(reports, published, last)
+  if first < last { some_cause_is_lowest(reports, published, first, last - 1) }
+  if is_lowest_closure_cause(none, reports, published, first, last - 1) {
+    cause_over_level_piece(none, closure, reports, published, first, last, last)
+  }
+}
