@@ -37,7 +37,7 @@
 - A queue that's on no listed incident belongs to just one, the nearest of those on the ground that it has covered since it began, so it's sent as an update or a split. Nearness is the difference between their facing junction numbers, ignoring letters, and the oldest wins a tie.
 - Carriageways with a closure to announce are sent first, and then the others, each with the worst delay to announce first. Any notice with a closed part announces a closure, even if that part is listed already. On each carriageway, a part is split off before its parent shrinks, and all-clears come last.
 - Where no note says anything, an incident on the feed stands, with the delay and cause that it was last given, even if those came from a part that has since cleared. The script comes from the notes alone.
-- A listed closure stands wherever nothing but plain delays has been noted, and its incident's cause counts as the closure's. Where listed incidents overlap, a place is closed if any of them says so.
+- A listed closure stands wherever nothing but plain delays has been noted, and its incident's cause counts as the closure's, even ahead of a noted closure at a higher place. Where listed incidents overlap, a place is closed if any of them says so.
 - A listed closed part includes the junctions at its ends, and parts may overlap or come in any order. So J14-J15 and J15-J16 close J14-J16 throughout, and become one part if the note that opened J15 is lost.
 - The limit on a cause or a name applies only as it's noted. A longer one from before the limit is read out and sent until it's cleared. If it has made the feed's listing too large to read, every `send` fails until the feed's operator removes that incident.
 - The feed's API is as README.md gives it. Rule 3 depends on the feed refusing a notice whose number isn't the next one.

@@ -1,6 +1,6 @@
 # bulletin
 
-Turns traffic reporters' overlapping road notes into one set of incidents on a public HTTP feed, and prints a script for the next broadcast. Queues are extended, merged when they meet, and split when they partly clear.
+Turns traffic reporters' overlapping road notes into one set of incidents on a public HTTP feed, and prints a script for the next broadcast. Queues are extended, merged when they meet, and split when they partly clear. A closure stands until a reporter sees the road open or clear.
 
 ## Try it
 
@@ -34,9 +34,9 @@ bulletin script
 | `note WORDS...` | Records one note. Without a time, it's taken as now. |
 | `add FILE` | Records a file of notes, or standard input for `-`. Each needs its date and time. Blank lines and those that begin with `#` are skipped. One bad line refuses them all. |
 | `send [--every 30s]` | Brings the feed at `FEED_URL` up to date. With `--every` it keeps running, and catches up when the connection returns. |
-| `script [--top 5]` | Prints the script, with the worst delays first. |
+| `script [--top 5]` | Prints the script: every closure, even beyond `--top`, and then other delays in any places left, the worst first. |
 
-Only `send` needs a connection. Notes are kept in the folder `BULLETIN_DATA`, or ./data. Every desk that sends to a feed must use the same folder, or they'll undo each other's notices.
+Only `send` needs a connection. Notes are kept in the folder `BULLETIN_DATA`, or ./data. Every desk that sends to a feed must use the same folder, or they'll undo each other's notices. A version from before closures refuses a notebook that has `closed` or `open` notes, so upgrade the desks together.
 
 The exit code is 1 for a bad note, 2 for a bad command line, setting, input file or list of roads, 3 if the notebook can't be read or saved, and 4 if the feed may be out of date. Output that can't be written stops it with 101, or 141 for a closed pipe. It's always safe to run `send` again.
 
@@ -44,15 +44,22 @@ The exit code is 1 for a bad note, 2 for a bad command line, setting, input file
 
     TIME  ROAD DIRECTION JUNCTIONS DELAY [CAUSE]
     08:15 M6   north     J14-J16   25min overturned lorry
+    08:20 M6   north     J15-J16   closed lorry fire
+    08:30 M6   north     J15-J16   open 10min
     08:40 M6   nb        J15A      clear
 
 - **Time** is when the road was seen, in the station's zone (`TZ`): `08:15` within the last 12 hours, or `2027-03-01T08:15`, or RFC 3339. In a file, the date is required, since the file may arrive on a later day.
 - **Direction** is north, south, east, west (or northbound, nb and so on), clockwise (cw) or anticlockwise (acw).
+- **`closed [DELAY] [CAUSE]` means that every lane is shut.** For anything less, give a delay and a cause, as in `20min one lane closed`. Even `20min closed` is only a delay.
+- **`open DELAY [CAUSE]`** means reopened, but still slow. With no delay, write `clear`. Both `closed` and `open` count as blockages.
 - **A blockage's cause and road's name** may each have up to 200 Unicode code points, as they'd be shown.
 
-The newest note wins at each place, and a clear wins a tie. If a clear leaves any of its stretch blocked, or a blockage leaves any of it clear, `note` still records it and exits with 0, but warns on standard error. `add` never does.
+The newest note wins at each place, and a clear wins a tie. But a plain delay never lifts a closure. That takes an `open` or a `clear` that's at least as new. Closures and queues that meet are one incident, which takes a closure's cause ahead of any other.
+
+If a clear leaves any of its stretch blocked, a blockage leaves any clear, `closed` leaves any not closed, or `open` leaves any closed, `note` still records it and exits with 0, but warns on standard error. `add` never does.
 
     bulletin: overruled by another note: M6 northbound is still blocked within J4-J7
+    bulletin: overruled by another note: M6 northbound is still open, not closed, within J15
 
 ## The list of roads
 
@@ -70,10 +77,11 @@ To stop that, keep roads.txt in the notebook's folder, with one name on each lin
 
 Both calls send `FEED_TOKEN` as a bearer token.
 
-`GET /incidents` gives the live incidents, and the number of the latest notice. The feed chooses ids, in rising order. `cause` is optional.
+`GET /incidents` gives the live incidents, and the number of the latest notice. The feed chooses ids, in rising order. `delay_minutes`, `cause` and `closed` are each left out if there's none. Closed parts must lie inside their incident, and cover it if it has no delay.
 
     {"last_notice": 7, "incidents": [{"id": 1, "details": {"road": "M6", "direction": "north",
-      "from": "J12", "to": "J16", "delay_minutes": 35, "cause": "overturned lorry"}}]}
+      "from": "J12", "to": "J16", "delay_minutes": 35, "cause": "overturned lorry",
+      "closed": [{"from": "J15", "to": "J16"}]}}]}
 
 `POST /notices` takes `{"number": 8, "notice": {"type": …}}`. **The feed must answer 409, and do nothing, unless the number is the next one.** It answers 400, 413 or 422 to a notice that it will never take.
 
@@ -94,7 +102,9 @@ A queue can move right off its incident between two sends. It then belongs to th
 **Notes and queues**
 - By the notebook, a place is blocked exactly if someone saw it blocked and nobody has seen it clear since. So a late, older note never reopens it. A note never changes another road or direction.
 - A place's delay is from the newest note that still stands, and its cause from the newest of those that gives one. Dropping superseded notes changes neither.
-- The queues cover just what's blocked, and what's on the feed where no note speaks. Queues that meet are one. Each has the worst delay of its places, and one of their causes if they have any.
+- A place is closed exactly if someone saw it closed and nobody has seen it open or clear then or since. So a plain delay never lifts a closure, and a late, older closure never closes what has since been seen open or clear. Dropping superseded notes changes neither that nor a closure's cause.
+- The queues cover just what's blocked, and what's on the feed where no note speaks. Queues that meet are one. Each has the worst delay of its places. Its cause is that of its lowest closure that has one, or else one of its places' if they have any.
+- A queue's closed parts are just its unbroken runs of closed places, lowest first. That includes a listed closure wherever nothing but plain delays has been noted.
 
 **Recording**
 - No blockage is recorded for a road that isn't on the list that the command read. The list lets a clear through exactly if its road is listed, or is blocked somewhere in the notebook that was read.
@@ -103,9 +113,12 @@ A queue can move right off its incident between two sends. It then belongs to th
 
 **The plan of notices**
 - A notice describes and names only incidents on its own road and direction, and leaves all others alone.
-- An all-clear is for an incident that reporters have seen clear from end to end. Any other notice gives a current queue, out to the nearest junctions, with its delay and cause. It calls a queue new only if no listed incident overlaps it or its trail.
+- An all-clear is for an incident that reporters have seen clear from end to end. Any other notice gives a current queue, out to the nearest junctions, with its delay, cause and closed parts. It calls a queue new only if no listed incident overlaps it or its trail.
 - A merge joins only incidents that the queue is on now. An update or a split names an incident that overlaps the junctions it gives, or else the nearest on the queue's trail, and the oldest in a tie.
 - No place drops off the feed, even between two notices, unless a reporter saw it clear and nobody has seen it blocked since.
+- No closed place stops being closed on the feed, even between two notices, unless the notebook has it as seen open or clear, and not closed since.
+- Carriageways with a closure to announce come first.
+- No notice gives a closed part outside its incident, or leaves out the delay of one that isn't closed throughout.
 - Once the feed has taken the plan, each road and direction in the notebook has one incident for each queue, and no others. A second plan from the same notebook is then empty.
 
 **Sending**
@@ -116,11 +129,12 @@ A queue can move right off its incident between two sends. It then belongs to th
 - The program has no other way to publish, and writes files only when it adds notes.
 
 **The script**
-- It reads out the notebook's queues with the worst delays first, each once, up to `--top`. None that's left out is worse than one that's read.
+- It reads out every queue in the notebook that has a closed part, and then others up to `--top` in all, each once. Both kinds have their worst delays first, and no delay that's left out is worse than one that's read without a closure.
 
 ### Where the proofs stop
 
 - They're about a model of the feed, src/feed_model.stet, which follows the table above. They assume that the real feed does too, that it never reuses an id, and that it refuses a notice whose number isn't the next. That's what stops a repeat after a lost reply, or from a second desk.
+- The feed gives no times. So if a closure's note is lost with the notebook, any `open` or `clear` there lifts it, even an older one.
 - A note that comes in just after `send` has read the notebook can't stop the one notice that's then sent.
 - They don't rule out a panic, or a `send` that never ends because the notes keep changing.
 
@@ -133,9 +147,9 @@ A queue can move right off its incident between two sends. It then belongs to th
 
 - Reading notes, their times, roads and junctions, which places a stretch takes in, and how far apart two stretches are.
 - Finding and reading roads.txt, when it and the notebook are read, and that a clear which the list lets through is then recorded.
-- That saving a note gives back the notebook that was saved, and the warning's wording.
+- That saving a note gives back the notebook that was saved, and which warning is given, in what words.
 - That the trails follow the queues from note to note, so that one that moves during a gap isn't announced again.
-- Which cause a queue gets if it has several, which id a merge or a split keeps, which road is sent first, that a queue that has moved is sent before its parent changes, and that all-clears come last.
+- Which cause a queue gets if it has several and none is a closure's, which id a merge or a split keeps, that worse delays are sent first, that a queue that has moved is sent before its parent changes, and that all-clears come last.
 - The HTTP calls and their JSON, getting past a cache, which replies count as rejections, retries, `--every` and exit codes.
 - That whole runs publish each notice once, despite gaps, lost replies, kills and several senders.
 - That the notebook reads back as it was saved, and that its notes survive kills, power cuts and two reporters at once.

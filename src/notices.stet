@@ -30,12 +30,15 @@ pub data Details {
 fn Details.stretch(self) -> Stretch { Stretch { from: @from, to: @to } }
 
 // Its closed parts are all inside it, and cover it if it has no delay.
+spec fn Details.is_consistent(self) -> Bool {
+  every part in @closed { @stretch().contains(part) }
+    and (@delay_minutes is not none or every place: Int {
+      if @covers(place) { @closes(place) }
+    })
+}
+
 pub fn Details.is_well_formed(self) -> Bool {
-  claim result
-    == (every part in @closed { @stretch().contains(part) }
-      and (@delay_minutes is not none or every place: Int {
-        if @covers(place) { @closes(place) }
-      }))
+  claim result == @is_consistent()
 
   @closed.all(part => @stretch().contains(part))
     and (@delay_minutes is not none or @stretch().is_covered_by(@closed))
@@ -223,6 +226,28 @@ pub proof fn second_plan_is_empty(notebook: Notebook, feed: [Incident], later: [
     if lists(later, board, carriageway) {
       listing_is_up_to_date(later, sent, carriageway, notebook.page(carriageway), feed)
     }
+  }
+}
+
+// No notice makes the listing malformed, which would stop every later `send`.
+pub proof fn true_notice_is_well_formed(
+  notice: Notice,
+  carriageway: Carriageway,
+  reports: [Report],
+  feed: [Incident],
+) {
+  require feed.size <= Size.max_items(), reports.size <= Size.max_items()
+  require every incident in feed { incident.details.is_consistent() }
+  require notice.is_true(carriageway, reports, feed)
+  claim if notice.details() is some(details) { details.is_consistent() }
+
+  spec published = published_on(feed, carriageway)
+  prove every known in published { known.has_delay_or_is_closed() }
+  prove every queue: Queue {
+    if queue.is_current(reports, published) { describe(carriageway, queue).is_consistent() }
+  } by {
+    queues.queue_has_delay_or_is_closed(queue, reports, published)
+    rounding_keeps_consistency(carriageway, queue)
   }
 }
 

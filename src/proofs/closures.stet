@@ -175,3 +175,29 @@ proof fn some_cause_is_lowest(
     cause_over_level_piece(none, closure, reports, published, first, last, last)
   }
 }
+
+// ## Queues with no delay
+
+pub spec fn Published.has_delay_or_is_closed(self) -> Bool {
+  @blockage.delay_minutes is not none or every place: Int {
+    if @stretch.covers(place) { @closes(place) }
+  }
+}
+
+pub proof fn queue_has_delay_or_is_closed(queue: Queue, reports: [Report], published: [Published]) {
+  require queue.is_current(reports, published)
+  require every known in published { known.has_delay_or_is_closed() }
+  claim every place in queue.first..=queue.last {
+    queue.blockage.delay_minutes is not none or is_in_a_part(queue.closed, place)
+  } by {
+    joining_keeps_worst(reports, published, queue.first, queue.last)
+    place_has_delay_or_is_closed(reports, published, place)
+  }
+}
+
+proof fn place_has_delay_or_is_closed(reports: [Report], published: [Published], place: Place) {
+  require every known in published { known.has_delay_or_is_closed() }
+  claim if hold_up_at(reports, published, place) is some(here) {
+    here.delay() > 0 or is_shut(reports, published, place)
+  }
+}

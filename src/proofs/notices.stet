@@ -21,6 +21,26 @@ proof fn closed_is_shut_or_open(carriageway: Carriageway, reports: [Report], fee
   }
 }
 
+proof fn rounding_keeps_consistency(carriageway: Carriageway, queue: Queue) {
+  require every place: Int {
+    if is_in_a_part(queue.closed, place) {
+      queue.covers(place)
+    } else {
+      queue.blockage.delay_minutes is not none or not queue.covers(place)
+    }
+  }
+
+  claim describe(carriageway, queue).is_consistent()
+
+  prove every part in queue.closed {
+    is_in_a_part(queue.closed, part.first) and is_in_a_part(queue.closed, part.last)
+  }
+
+  prove if queue.blockage.delay_minutes is none {
+    is_in_a_part(queue.closed, queue.first) and is_in_a_part(queue.closed, queue.last)
+  }
+}
+
 // ## Following the feed through a batch
 
 // What `notices_for` is given, and the incident that each queue has left.
