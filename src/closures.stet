@@ -107,9 +107,10 @@ fn closures_within(
   var parts = List<ClosedPart>(), cause: Cause? = none, start: Int = first
   while start <= last {
     invariant first <= start and (start == first or start <= last + 1)
-    invariant every part in parts { part.last < start }
+
+    // The parts and the cause are right for the places before `start`.
     invariant are_closed_parts(parts, reports, published, first, start - 1)
-    invariant is_lowest_closure_cause(cause, reports, published, first, start - 1)
+      and is_lowest_closure_cause(cause, reports, published, first, start - 1)
 
     end = if next_edge(stretches, start) is some(edge) { min(edge - 1, last) } else { last }
     prove every place in start..=end {
@@ -120,19 +121,8 @@ fn closures_within(
 
     prove every place in start..=end {
       is_shut(reports, published, place) == is_shut(reports, published, start)
-    } by {
-      prove shut_at(reports, published, place) == shut_at(reports, published, start)
     }
 
-    proof cause_over_level_piece(
-      cause,
-      shut_at(reports, published, start),
-      reports,
-      published,
-      first,
-      start,
-      end,
-    )
     if shut_at(reports, published, start) is some(closure) {
       append_part(edit parts, ClosedPart { first: start, last: end })
       if cause is none { cause = closure.cause }
@@ -179,9 +169,6 @@ fn is_wholly_closed(stretch: Stretch, reports: [Report]) -> Bool {
   parts = closures_within(reports, [], first, last).parts
   prove is_in_a_part(parts, first) == is_closed(reports, first)
   prove every part in parts { not is_in_a_part(parts, part.last + 1) }
-  prove every part in parts {
-    if stretch.covers(part.last + 1) { not is_closed(reports, part.last + 1) }
-  }
 
   parts.any(part => part.covers(first) and part.covers(last))
 }

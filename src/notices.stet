@@ -242,7 +242,6 @@ pub proof fn true_notice_is_well_formed(
   claim if notice.details() is some(details) { details.is_consistent() }
 
   spec published = published_on(feed, carriageway)
-  prove every known in published { known.has_delay_or_is_closed() }
   prove every queue: Queue {
     if queue.is_current(reports, published) { describe(carriageway, queue).is_consistent() }
   } by {

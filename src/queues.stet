@@ -4,7 +4,6 @@ part closures, proofs/closures, proofs/queues
 import ./reports {
   Blockage, Cause, Closure, Report, blockage_at, closure_at, has_only_plain_delays, is_blocked,
   is_closed, is_latest_cause, is_latest_closure_cause, is_latest_delay, same_reports_same_blockage,
-  same_reports_same_closure,
 }
 import ./roads { Place, Stretch }
 

@@ -348,8 +348,3 @@ pub proof fn same_reports_same_blockage(reports: [Report], one: Int, other: Int)
   require every report in reports { report.stretch.covers(one) == report.stretch.covers(other) }
   claim blockage_at(reports, one) == blockage_at(reports, other)
 }
-
-pub proof fn same_reports_same_closure(reports: [Report], one: Int, other: Int) {
-  require every report in reports { report.stretch.covers(one) == report.stretch.covers(other) }
-  claim closure_at(reports, one) == closure_at(reports, other)
-}

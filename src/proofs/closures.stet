@@ -10,8 +10,6 @@ proof fn same_stretches_same_closure(
   require every report in reports { report.stretch.covers(one) == report.stretch.covers(other) }
   require every known in published { known.closes(one) == known.closes(other) }
   claim shut_at(reports, published, one) == shut_at(reports, published, other)
-
-  same_reports_same_closure(reports, one, other)
 }
 
 // Going on over places that all have the same closure, or none, keeps the lowest cause.
@@ -28,8 +26,6 @@ proof fn cause_over_level_piece(
   require is_lowest_closure_cause(cause, reports, published, first, start - 1)
   require every place in start..=end { shut_at(reports, published, place) == closure }
   claim is_lowest_closure_cause(cause else closure?.cause, reports, published, first, end)
-
-  prove shut_at(reports, published, start) == closure
 }
 
 // There's only one way to join the closed places into parts.
@@ -42,8 +38,6 @@ proof fn same_places_same_parts(one: [ClosedPart], other: [ClosedPart]) {
   if one.size > 0 { last_part_is_a_whole_run(one) }
   if other.size > 0 { last_part_is_a_whole_run(other) }
   if one.size > 0 and other.size > 0 {
-    prove one[one.size - 1].last == other[other.size - 1].last
-    prove one[one.size - 1].first == other[other.size - 1].first
     same_places_same_parts(one[..one.size - 1], other[..other.size - 1])
   }
 }
@@ -65,12 +59,6 @@ proof fn last_part_is_a_whole_run(parts: [ClosedPart]) {
 
 // ## Publishing a queue's closures
 
-pub proof fn shut_is_held_up(reports: [Report], published: [Published]) {
-  claim every place: Int {
-    if is_shut(reports, published, place) { is_held_up(reports, published, place) }
-  }
-}
-
 // A part is only rounded out to a junction that a reporter has seen open or clear.
 proof fn rounding_closes_nothing(queue: Queue, reports: [Report], published: [Published]) {
   require are_closed_parts(queue.closed, reports, published, queue.first, queue.last)
@@ -82,15 +70,6 @@ proof fn rounding_closes_nothing(queue: Queue, reports: [Report], published: [Pu
     }
   } by {
     prove is_in_a_part(queue.closed, part.first) and is_in_a_part(queue.closed, part.last)
-    closed_gap_has_known_ends(reports, published, part.first)
-    closed_gap_has_known_ends(reports, published, part.last)
-  }
-}
-
-proof fn closed_gap_has_known_ends(reports: [Report], published: [Published], gap: Place) {
-  require is_shut(reports, published, gap)
-  claim every place in gap - 1..=gap + 1 {
-    if gap % 2 == 1 and has_only_plain_delays(reports, place) { is_shut(reports, published, place) }
   }
 }
 
@@ -113,7 +92,6 @@ proof fn publishing_keeps_closures(
     is_shut(reports, later, place) == is_shut(reports, earlier, place)
   }
 
-  shut_is_held_up(reports, earlier)
   prove every queue in queues {
     every known in later {
       if queue.is_published_as(known) {

@@ -56,7 +56,6 @@ pub proof fn current_queue_is_found(
   require are_the_queues(queues, reports, published), queue.is_current(reports, published)
   claim queues.has(queue)
 
-  prove is_queued(queues, queue.first)
   prove every other in queues {
     if other.covers(queue.first) { other == queue }
   } by {
@@ -73,9 +72,6 @@ proof fn overlapping_queues_are_the_same(
   require one.is_current(reports, published), other.is_current(reports, published)
   require one.covers(other.first)
   claim one == other
-
-  prove one.first == other.first and one.last == other.last
-  prove one.blockage == other.blockage
 
   same_places_same_parts(one.closed, other.closed)
 }
@@ -115,13 +111,8 @@ pub proof fn publishing_keeps_queues(
     rounding_adds_only_reported_places(queue, reports, earlier)
   }
 
-  prove every place: Int {
-    is_held_up(reports, later, place) == is_held_up(reports, earlier, place)
-  }
-
   publishing_keeps_closures(queues, reports, earlier, later)
   prove every queue in queues { queue.is_current(reports, later) } by {
-    only_its_own_incident_covers(queue, queues, later)
     queue_stays_current(reports, earlier, later, queue)
   }
 }
@@ -130,11 +121,6 @@ spec fn Queue.agrees_with(self, published: [Published]) -> Bool {
   every known in published {
     if @overlaps(known.stretch) { known.blockage == @blockage }
   }
-}
-
-proof fn only_its_own_incident_covers(queue: Queue, queues: [Queue], published: [Published]) {
-  require are_apart(queues), queues.has(queue), are_published_as(queues, published)
-  claim queue.agrees_with(published)
 }
 
 proof fn queue_stays_current(
@@ -154,41 +140,11 @@ proof fn queue_stays_current(
 
   claim queue.is_current(reports, later)
 
-  prove every place in queue.first..=queue.last {
-    hold_up_at(reports, later, place) == hold_up_at(reports, earlier, place)
-      or hold_up_at(reports, later, place) == queue.blockage
-  } by {
-    place_is_kept_or_replaced(reports, earlier, later, queue, place)
-  }
-
-  prove every place in queue.first..=queue.last {
-    shut_at(reports, later, place)?.cause == shut_at(reports, earlier, place)?.cause
-      or shut_at(reports, later, place)?.cause == queue.blockage.cause
-  } by {
-    place_is_kept_or_replaced(reports, earlier, later, queue, place)
-  }
-
   cause_can_replace_closures(reports, earlier, later, queue)
   delay_can_replace_parts(reports, earlier, later, queue, queue.last)
   if is_lowest_closure_cause(none, reports, earlier, queue.first, queue.last) {
     whole_can_replace_parts(reports, earlier, later, queue, queue.last)
   }
-}
-
-proof fn place_is_kept_or_replaced(
-  reports: [Report],
-  earlier: [Published],
-  later: [Published],
-  queue: Queue,
-  place: Place,
-) {
-  require queue.covers(place), queue.agrees_with(later)
-  require is_held_up(reports, later, place)
-  require is_shut(reports, later, place) == is_shut(reports, earlier, place)
-  claim hold_up_at(reports, later, place) == hold_up_at(reports, earlier, place)
-    or hold_up_at(reports, later, place) == queue.blockage
-  claim shut_at(reports, later, place)?.cause == shut_at(reports, earlier, place)?.cause
-    or shut_at(reports, later, place)?.cause == queue.blockage.cause
 }
 
 spec fn is_unreported(reports: [Report], place: Int) -> Bool {

@@ -11,36 +11,16 @@ spec fn loses_nothing(kept: [Report], all: [Report]) -> Bool {
 proof fn dropping_keeps_delay(kept: [Report], all: [Report], place: Int, delay: Int) {
   require loses_nothing(kept, all)
   claim is_latest_delay(kept, place, delay) == is_latest_delay(all, place, delay)
-
-  dropping_keeps_what_stands(kept, all, place)
 }
 
 proof fn dropping_keeps_cause(kept: [Report], all: [Report], place: Int, cause: Cause?) {
   require loses_nothing(kept, all)
   claim is_latest_cause(kept, place, cause) == is_latest_cause(all, place, cause)
-
-  dropping_keeps_what_stands(kept, all, place)
-}
-
-proof fn dropping_keeps_what_stands(kept: [Report], all: [Report], place: Int) {
-  require loses_nothing(kept, all)
-  claim every report in all { report.stands(kept, place) == report.stands(all, place) }
-  claim every report in all {
-    if report.stands(all, place) and not kept.has(report) {
-      any newer in kept {
-        newer.stands(kept, place)
-          and newer.at > report.at
-          and (newer.cause() is not none or report.cause() is none)
-      }
-    }
-  }
 }
 
 proof fn dropping_keeps_closure_cause(kept: [Report], all: [Report], place: Int, cause: Cause?) {
   require loses_nothing(kept, all)
   claim is_latest_closure_cause(kept, place, cause) == is_latest_closure_cause(all, place, cause)
-
-  dropping_keeps_what_closes(kept, all, place)
 }
 
 proof fn dropping_keeps_what_closes(kept: [Report], all: [Report], place: Int) {
