@@ -1,7 +1,7 @@
 # Notes
 
 ## Open questions
-- **After a lost notebook, should an old `open` or `clear` lift a closure that's only on the feed?** It does, even if it's older than the closure, because the feed gives no times to compare. So a late note, or one in a restored backup, can open that road until the closure is noted again.
+- **Should `script --since` read a closure that was noted before that time, and still stands?** It does. The ticket passes over every older note, but rule 11 has every script read a standing closure, and the ticket doesn't name that rule. Its minutes are left out, by rule 13. Its cause is kept, or the closure would be blamed on whatever queue is beside it.
 
 ## Rules that must always hold
 1. Opposite directions of a road are never merged.
@@ -14,8 +14,10 @@
 8. A merge joins only incidents that the queue is on now.
 9. While there's a list of roads, no blockage is recorded for a road that isn't on it, and every recorded blockage can still be cleared.
 10. When `note` succeeds in silence, its whole stretch is blocked, clear, closed or open, as it said.
-11. A noted closure is lifted only by a reporter's `open` or `clear` that's at least as new. Until then every script reads it, and once published it stays closed on the feed, even between two notices.
+11. A noted closure is lifted only by a reporter's `open` or `clear` that's at least as new. Until then every script reads it, even with `--since`, and once published it stays closed on the feed, even between two notices.
 12. A late, older closure never closes a place that has since been seen open or clear.
+13. With `--since`, no number of minutes that was noted before that time is read out.
+14. `--since` affects only the script that it prints. The notebook, the feed and later scripts are as they would be without it.
 
 ## Other rules
 - A blockage never expires. It stands until a note clears it. `closed` and `open` are blockages too.
@@ -39,6 +41,7 @@
 - Where no note says anything, an incident on the feed stands, with the delay and cause that it was last given, even if those came from a part that has since cleared. The script comes from the notes alone.
 - A listed closure stands wherever nothing but plain delays has been noted, and its incident's cause counts as the closure's, even ahead of a noted closure at a higher place. Where listed incidents overlap, a place is closed if any of them says so.
 - A listed closed part includes the junctions at its ends, and parts may overlap or come in any order. So J14-J15 and J15-J16 close J14-J16 throughout, and become one part if the note that opened J15 is lost.
+- A limit: the feed gives no times. So after a lost notebook, any `open` or `clear` lifts a closure that's only on the feed, even if it's older than the closure. A late note, or one in a restored backup, can open that road until the closure is noted again.
 - The limit on a cause or a name applies only as it's noted. A longer one from before the limit is read out and sent until it's cleared. If it has made the feed's listing too large to read, every `send` fails until the feed's operator removes that incident.
 - The feed's API is as README.md gives it. Rule 3 depends on the feed refusing a notice whose number isn't the next one.
 - Notices have no deadline. If a call is held up on its way, and nothing else is published meanwhile, the feed may take it after the road has cleared. The next `send` puts that right.
@@ -48,3 +51,5 @@
 - A notice counts as sent once its call has left.
 - `send` prints only the notices that the feed confirmed, so not one whose reply was lost.
 - In the script, equal delays are in order of road, direction and junction.
+- With `--since`, an older closure counts only at the places where it still stands and no recent note says `closed`. So once it's lifted or noted again, its cause is passed over like any other old one.
+- With `--since`, an older closure's cause is left out if it has the word min, mins, minute or minutes, as in `closed 20mins`, since that may be an old delay.
