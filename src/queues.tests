@@ -1,4 +1,5 @@
-import ./samples { Call, blocked, cleared, closed, model_queues, opened }
+import ./reports { recent, record }
+import ./samples { Call, Several, at_minute, blocked, cleared, closed, model_queues, opened }
 
 fn described(reports: [Report]) -> List<Text> {
   find(reports).map(queue => {
@@ -59,4 +60,57 @@ test "a queue takes its cause from its lowest closure that has one, until that's
 
 test "matches a simple model" (calls: List<Call>) {
   expect described(calls.map(call => call.report())) == model_queues(calls)
+}
+
+// ## Passing over stale reports
+
+fn described_since(minute: Int, arrivals: [Report]) -> List<Text> {
+  var reports = List<Report>()
+  for report in arrivals { record(edit reports, report) }
+  described(recent(reports, at_minute(minute)))
+}
+
+test "without its stale reports, a queue may break up, shrink, lose its cause or go" {
+  reports = [blocked(3, 5, 6, 5), blocked(2, 1, 2, 20), blocked(1, 1, 6, 90, "crash")]
+  expect described_since(1, reports) == ["J1-J6 90 crash"]
+  expect described_since(2, reports) == ["J1-J2 20", "J5-J6 5"]
+  expect described_since(3, reports) == ["J5-J6 5"]
+  expect described_since(4, reports).is_empty()
+}
+
+test "an old closure stands with its cause, but only a recent report gives a delay" {
+  reports: List<Report> = [closed(0, 2, 3, 50, "fire"), blocked(1, 1, 6, 90)]
+  expect described_since(2, reports) == ["J2-J3 closed J2-J3 fire"]
+  expect described_since(2, reports + [blocked(2, 3, 4, 5, "onlookers")])
+    == ["J2-J4 closed J2-J3 5 fire"]
+}
+
+test "a stale open or clear still lifts an old closure, unless it's older still" {
+  minute = each(0, 1, 2)
+  reports = [closed(1, 1, 4), each(opened(minute, 2, 3, 5), cleared(minute, 2, 3))]
+  expect described_since(3, reports)
+    == if minute == 0 {
+      ["J1-J4 closed J1-J4"]
+    } else {
+      ["J1-J2 closed J1-J2", "J3-J4 closed J3-J4"]
+    }
+}
+
+test "an old closure's cause goes once it's lifted or noted again" {
+  fire = closed(0, 1, 2, 50, "fire")
+  expect described_since(2, [fire, opened(2, 1, 2, 5)]) == ["J1-J2 5"]
+  expect described_since(2, [fire, opened(1, 1, 2, 9), blocked(2, 1, 2, 5)]) == ["J1-J2 5"]
+  expect described_since(2, [fire, closed(2, 1, 2)]) == ["J1-J2 closed J1-J2"]
+}
+
+test "an old closure's cause is left out if it speaks of minutes" {
+  cause: Cause = each("20mins", "fire, 90MIN delays", "a 20-minute wait", "for ten minutes.")
+  expect described_since(1, [closed(0, 1, 1, cause: cause)]) == ["J1 closed J1"]
+  expect described_since(0, [closed(0, 1, 1, cause: cause)]) == ["J1 closed J1 {cause}"]
+  expect described_since(1, [closed(0, 1, 1, cause: "2 minibuses near Axminster")])
+    == ["J1 closed J1 2 minibuses near Axminster"]
+}
+
+test "recent queues match a simple model" (calls: List<Call>, since: Several) {
+  expect described_since(since, calls.map(call => call.report())) == model_queues(calls, since)
 }

@@ -12,16 +12,18 @@ pub fn junction(number: Int) -> Junction {
 
 pub fn stretch(from: Int, to: Int) -> Stretch { Stretch.between(junction(from), junction(to)) }
 
+pub fn at_minute(minute: Int) -> Moment { Moment.epoch() + 1m * minute }
+
 pub fn blocked(minute: Int, from: Int, to: Int, delay: Minutes, cause: Cause? = none) -> Report {
   Report {
-    at: Moment.epoch() + 1m * minute,
+    at: at_minute(minute),
     stretch: stretch(from, to),
     condition: :blocked(Slowdown { delay_minutes: delay, cause }),
   }
 }
 
 pub fn cleared(minute: Int, from: Int, to: Int) -> Report {
-  Report { at: Moment.epoch() + 1m * minute, stretch: stretch(from, to), condition: :clear }
+  Report { at: at_minute(minute), stretch: stretch(from, to), condition: :clear }
 }
 
 pub fn closed(
@@ -132,6 +134,20 @@ pub fn model_strip(calls: [Call]) -> List<Cell> {
   strip
 }
 
+// The strip of the calls from that minute on. Where they leave a cell without a closure that all of
+// the calls give it, it's closed too, and its delay is still theirs.
+fn model_recent_strip(calls: [Call], since: Int) -> List<Cell> {
+  var strip = model_strip(calls.filter(call => call.minute >= since))
+  for index, cell in model_strip(calls) {
+    if cell.is_closed and not strip[index].is_closed {
+      strip[index].is_closed = true
+      strip[index].closure_cause = cell.closure_cause
+    }
+  }
+
+  strip
+}
+
 fn Call.lifts_closures(self) -> Bool { @sight is :clear or @lanes is :open }
 
 // The first and last cell of each unbroken run of those that pass.
@@ -149,8 +165,8 @@ fn spans(strip: [Cell], passes: fn(Cell) -> Bool) -> List<(Int, Int)> {
 // A run of blocked cells, from one junction to another, with its closed parts' junctions.
 pub data Run { from: Int, to: Int, closed: List<(Int, Int)>, delay: Int, cause: Text? }
 
-pub fn model_runs(calls: [Call]) -> List<Run> {
-  strip = model_strip(calls)
+pub fn model_runs(calls: [Call], since: Int? = none) -> List<Run> {
+  strip = if since is some(minute) { model_recent_strip(calls, minute) } else { model_strip(calls) }
   spans(strip, cell => cell.is_blocked()).map(((first, last)) => {
     var worst = Cell {}
     for cell in strip[first..=last] {
@@ -178,8 +194,8 @@ fn junctions(from: Int, to: Int) -> Text {
 }
 
 // Each run, as in "J1-J3 closed J2 20 crash".
-pub fn model_queues(calls: [Call]) -> List<Text> {
-  model_runs(calls).map(run => {
+pub fn model_queues(calls: [Call], since: Int? = none) -> List<Text> {
+  model_runs(calls, since).map(run => {
     var line = junctions(run.from, run.to)
     for (from, to) in run.closed { line.add(" closed {junctions(from, to)}") }
     if run.delay > 0 { line.add(" {run.delay}") }
