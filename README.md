@@ -34,7 +34,7 @@ bulletin script
 | `note WORDS...` | Records one note. Without a time, it's taken as now. |
 | `add FILE` | Records a file of notes, or standard input for `-`. Each needs its date and time. Blank lines and those that begin with `#` are skipped. One bad line refuses them all. |
 | `send [--every 30s]` | Brings the feed at `FEED_URL` up to date. With `--every` it keeps running, and catches up when the connection returns. |
-| `script [--top 5]` | Prints the script: every closure, even beyond `--top`, and then other delays in any places left, the worst first. |
+| `script [--since TIME] [--top 5]` | Prints the script: every closure, even beyond `--top`, and then other delays in any places left, the worst first. With `--since`, it leaves out stale reports. |
 
 Only `send` needs a connection. Notes are kept in the folder `BULLETIN_DATA`, or ./data. Every desk that sends to a feed must use the same folder, or they'll undo each other's notices. A version from before closures refuses a notebook that has `closed` or `open` notes, so upgrade the desks together.
 
@@ -60,6 +60,12 @@ If a clear leaves any of its stretch blocked, a blockage leaves any clear, `clos
 
     bulletin: overruled by another note: M6 northbound is still blocked within J4-J7
     bulletin: overruled by another note: M6 northbound is still open, not closed, within J15
+
+## Leaving out stale reports
+
+Callers seldom ring back to say that a queue has gone. `script --since 06:00` passes over notes of what was seen before 06:00, and makes the script from the rest. So an incident may shrink, break into several, lose its cause or go. The time is written as for `note`, and one that `note` would refuse exits with 2. The notebook and the feed aren't changed.
+
+**A closure is still read until it's lifted, however old it is.** It keeps its cause, unless that speaks of minutes, but any delay that's read with it is from a recent note.
 
 ## The list of roads
 
@@ -134,7 +140,7 @@ A queue can move right off its incident between two sends. It then belongs to th
 ### Where the proofs stop
 
 - They're about a model of the feed, src/feed_model.stet, which follows the table above. They assume that the real feed does too, that it never reuses an id, and that it refuses a notice whose number isn't the next. That's what stops a repeat after a lost reply, or from a second desk.
-- The feed gives no times. So if a closure's note is lost with the notebook, any `open` or `clear` there lifts it, even an older one.
+- The feed gives no times. So if a closure's note is lost with the notebook, any `open` or `clear` there lifts it, even an older one, until the closure is noted again. That's a known limit.
 - A note that comes in just after `send` has read the notebook can't stop the one notice that's then sent.
 - They don't rule out a panic, or a `send` that never ends because the notes keep changing.
 
@@ -155,4 +161,4 @@ A queue can move right off its incident between two sends. It then belongs to th
 - That the notebook reads back as it was saved, and that its notes survive kills, power cuts and two reporters at once.
 - The script's wording and printing, and its order for equal delays.
 
-NOTES.md has the open questions and the finer rules.
+NOTES.md has the open question and the finer rules.

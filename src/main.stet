@@ -52,9 +52,13 @@ data SendOptions is cli.Cli {
 
 type Interval = Duration where it > 0s, "must be more than 0s"
 
-data ScriptOptions is cli.Cli {
+data ScriptOptions {
   top: script.ItemLimit = 5,  // how many incidents to read out, though every closure is read
+  // pass over notes from before this time, as in 06:00, though every closure is read
+  since: Text?,
 }
+
+ScriptOptions is cli.Cli { since as "--since TIME" }
 
 type Words = List<Text> where it.size > 0
 
@@ -167,6 +171,21 @@ fn keep_sending(public: Feed, file: NotebookFile, pause: Interval) {
   }
 }
 
+fn print_script(file: NotebookFile, options: ScriptOptions) {
+  lines = if options.since is some(word) {
+    clock = station_clock()
+    since = clock.read(word.trim()) catch problem {
+      fail Failure { trouble: :bad_setup, message: problem.message }
+    }
+
+    script.write_recent(file.load(), options.top, since)
+  } else {
+    script.write(file.load(), options.top)
+  }
+
+  for line in lines { Console.print(line) }
+}
+
 fn run(command: Command) {
   file = NotebookFile.configured() catch e { fail Failure { trouble: :bad_setup, message: "{e}" } }
   {
@@ -174,7 +193,7 @@ fn run(command: Command) {
       :note(words) => add_note(file, words.join(" "))
       :add(source) => add_notes(file, source.path())
       :send(options) => send(file, options.every)
-      :script(options) => for line in script.write(file.load(), options.top) { Console.print(line) }
+      :script(options) => print_script(file, options)
     }
   } catch problem {
     fail match problem {

@@ -18,6 +18,9 @@ pub fn StationClock.read(self, word: Str) -> Moment {
   // A note from the future would overrule every true one until then.
   claim if succeeds { result <= @now }
 
+  // RFC 3339 allows a space for the T, but in a note that would be two words.
+  if word.has(' ') { fail TimeProblem.malformed }
+
   at = time.parse(word) else @resolve(@wall_time(word) else fail TimeProblem.malformed)
   if at > @now { fail TimeProblem.future }
   at

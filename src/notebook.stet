@@ -57,6 +57,13 @@ pub fn Notebook.trails_on(self, carriageway: Carriageway) -> [Trail] {
   if @trails.get(carriageway) is some(known) { known } else { [] }
 }
 
+// A copy to make a script from, without the stale reports.
+pub fn Notebook.recent(self, since: Moment) -> Notebook {
+  var pages = Map<Carriageway, List<Report>>()
+  for carriageway, page in @pages { pages[carriageway] = reports.recent(page, since) }
+  Notebook { pages }
+}
+
 pub fn Notebook.add(edit self, note: Note) {
   // A note never touches another road, or the other direction of its own.
   claim every other: Carriageway {

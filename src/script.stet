@@ -12,7 +12,15 @@ fn Item.delay(self) -> Int { @queue.blockage.delay() }
 
 fn Item.has_closure(self) -> Bool { not @queue.closed.is_empty() }
 
-pub fn write(notebook: Notebook, limit: ItemLimit) -> List<Text> {
+pub fn write_recent(notebook: Notebook, limit: ItemLimit, since: Moment) -> List<Text> {
+  write(notebook.recent(since), limit, "On the roads, we have no recent reports of delays.")
+}
+
+pub fn write(
+  notebook: Notebook,
+  limit: ItemLimit,
+  quiet_line: Str = "On the roads, no delays are being reported.",
+) -> List<Text> {
   // **Closures come first, and then the worst delays.** After its opening line, the script reads
   // out the top of a ranking of all the notebook's queues.
   claim any ranking: List<Item>, count: Size {
@@ -34,7 +42,7 @@ pub fn write(notebook: Notebook, limit: ItemLimit) -> List<Text> {
   }
 
   items = worst_first(all_items(notebook))
-  if items.is_empty() { return ["On the roads, no delays are being reported."] }
+  if items.is_empty() { return [quiet_line] }
 
   closures = items.find_where(item => not item.has_closure()) else items.size
   places = max(limit, closures)

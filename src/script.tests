@@ -1,7 +1,7 @@
 import ./notes { Note }
 import ./reports { Cause, Report }
 import ./roads { Direction }
-import ./samples { Call, Few, blocked, carriageway, closed, model_runs }
+import ./samples { Call, Few, Run, Several, at_minute, blocked, carriageway, closed, model_runs }
 
 test "equal delays are in order of road, direction and junction" {
   in_order = [
@@ -32,33 +32,32 @@ fn model_location(from: Int, to: Int) -> Text {
 }
 
 // The sentences for one carriageway's queues that have this delay, with or without a closure.
-fn model_sentences(name: Str, calls: [Call], delay: Int, is_closed: Bool) -> List<Text> {
-  model_runs(calls)
-    .filter(run => run.delay == delay and run.closed.is_empty() != is_closed)
-    .map(run => {
-      closure = "closed " + run.closed.map(((from, to)) => model_location(from, to)).join(" and ")
-      delays = "delays of {delay} minutes {model_location(run.from, run.to)}"
-      news = if not is_closed {
-        delays
-      } else if delay == 0 {
-        closure
-      } else {
-        "{closure}, with {delays}"
-      }
+fn model_sentences(name: Str, runs: [Run], delay: Int, is_closed: Bool) -> List<Text> {
+  runs.filter(run => run.delay == delay and run.closed.is_empty() != is_closed).map(run => {
+    closure = "closed " + run.closed.map(((from, to)) => model_location(from, to)).join(" and ")
+    delays = "delays of {delay} minutes {model_location(run.from, run.to)}"
+    news = if not is_closed {
+      delays
+    } else if delay == 0 {
+      closure
+    } else {
+      "{closure}, with {delays}"
+    }
 
-      reason = if run.cause is some(cause) { ": {cause}" } else { "" }
-      "{name}, {news}{reason}."
-    })
+    reason = if run.cause is some(cause) { ": {cause}" } else { "" }
+    "{name}, {news}{reason}."
+  })
 }
 
-fn model_ranking(north: [Call], south: [Call], is_closed: Bool) -> List<Text> {
+fn model_ranking(north: [Run], south: [Run], is_closed: Bool) -> List<Text> {
   [40, 30, 20, 10, 0].flat_map(
     delay => model_sentences("M6 northbound", north, delay, is_closed)
       + model_sentences("M6 southbound", south, delay, is_closed)
   )
 }
 
-test "matches a simple model" (north: List<Call>, south: List<Call>, extra: Few) {
+test "matches a simple model" (north: List<Call>, south: List<Call>, extra: Few, cutoff: Several) {
+  since: Int? = each(none, cutoff)
   var notebook = Notebook.new()
   for (direction, calls) in [(Direction.south, south), (Direction.north, north)] {
     for call in calls {
@@ -66,8 +65,9 @@ test "matches a simple model" (north: List<Call>, south: List<Call>, extra: Few)
     }
   }
 
-  closures = model_ranking(north, south, true)
-  sentences = closures + model_ranking(north, south, false)
+  (north_runs, south_runs) = (model_runs(north, since), model_runs(south, since))
+  closures = model_ranking(north_runs, south_runs, true)
+  sentences = closures + model_ranking(north_runs, south_runs, false)
   limit = 1 + extra
   places = max(limit, closures.size)
   var expected: List<Text> = ["Here's the latest on the roads."]
@@ -78,8 +78,16 @@ test "matches a simple model" (north: List<Call>, south: List<Call>, extra: Few)
     expected.push("Elsewhere, we're following {left_out} other delays.")
   }
 
-  if sentences.is_empty() { expected = ["On the roads, no delays are being reported."] }
-  expect write(notebook, limit) == expected
+  if since is some(minute) {
+    if sentences.is_empty() {
+      expected = ["On the roads, we have no recent reports of delays."]
+    }
+
+    expect write_recent(notebook, limit, at_minute(minute)) == expected
+  } else {
+    if sentences.is_empty() { expected = ["On the roads, no delays are being reported."] }
+    expect write(notebook, limit) == expected
+  }
 }
 
 test "a cause that ends a sentence gets no second stop" {
