@@ -136,6 +136,9 @@ A queue can move right off its incident between two sends. It then belongs to th
 
 **The script**
 - It reads out every queue in the notebook that has a closed part, and then others up to `--top` in all, each once. Both kinds have their worst delays first, and no delay that's left out is worse than one that's read without a closure.
+- With `--since`, the same goes for the queues that remain. Just the same places are closed, so every closure is still read. Any other place is blocked exactly if the recent notes have it so.
+- With `--since`, each delay that's read was noted for a place in its queue at that time or later. Each place has the delay that the recent notes give it, and their cause too, unless only an older closure has it closed.
+- Printing a script writes no file and uses no network.
 
 ### Where the proofs stop
 
@@ -160,5 +163,6 @@ A queue can move right off its incident between two sends. It then belongs to th
 - That whole runs publish each notice once, despite gaps, lost replies, kills and several senders.
 - That the notebook reads back as it was saved, and that its notes survive kills, power cuts and two reporters at once.
 - The script's wording and printing, and its order for equal delays.
+- That `--since` is read as a note's time and handed to the script, and which cause an older closure keeps. Minutes in such a cause are found by their English words, so "2 hours" or "90m" would be read out.
 
 NOTES.md has the open question and the finer rules.

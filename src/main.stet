@@ -172,6 +172,10 @@ fn keep_sending(public: Feed, file: NotebookFile, pause: Interval) {
 }
 
 fn print_script(file: NotebookFile, options: ScriptOptions) {
+  // **Printing a script changes nothing,** with `--since` or without.
+  claim never uses files except [files.read]
+  claim never uses network
+
   lines = if options.since is some(word) {
     clock = station_clock()
     since = clock.read(word.trim()) catch problem {

@@ -59,8 +59,27 @@ pub fn Notebook.trails_on(self, carriageway: Carriageway) -> [Trail] {
 
 // A copy to make a script from, without the stale reports.
 pub fn Notebook.recent(self, since: Moment) -> Notebook {
+  claim every carriageway: Carriageway {
+    result.page(carriageway) == reports.recent(@page(carriageway), since)
+  }
+
+  claim every carriageway: Carriageway, place: Int {
+    is_closed(result.page(carriageway), place) == is_closed(@page(carriageway), place)
+  }
+
   var pages = Map<Carriageway, List<Report>>()
-  for carriageway, page in @pages { pages[carriageway] = reports.recent(page, since) }
+  for carriageway, page in @pages {
+    invariant every each: Carriageway {
+      if @pages.has(each) and not _rest.has(each) {
+        pages.get(each) == reports.recent(@page(each), since)
+      } else {
+        not pages.has(each)
+      }
+    }
+
+    pages[carriageway] = reports.recent(page, since)
+  }
+
   Notebook { pages }
 }
 

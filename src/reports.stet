@@ -1,6 +1,6 @@
 // What reporters have said about one carriageway, and which of it still stands. That depends only
 // on when each report was made, and never on the order in which they arrived.
-part recent, proofs/reports
+part recent, proofs/recent, proofs/reports
 
 import json { Json }
 import ./roads { Stretch }

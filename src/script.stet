@@ -1,7 +1,7 @@
 // The script that a presenter reads on air.
 import ./notebook { Notebook }
 import ./queues { Queue, is_in_a_part }
-import ./reports { is_blocked, is_closed }
+import ./reports { is_blocked, is_closed, is_delay_noted_since }
 import ./roads { Carriageway, Stretch }
 
 pub type ItemLimit = Int where it >= 1
@@ -13,7 +13,45 @@ fn Item.delay(self) -> Int { @queue.blockage.delay() }
 fn Item.has_closure(self) -> Bool { not @queue.closed.is_empty() }
 
 pub fn write_recent(notebook: Notebook, limit: ItemLimit, since: Moment) -> List<Text> {
-  write(notebook.recent(since), limit, "On the roads, we have no recent reports of delays.")
+  // The script is ranked and cut as usual, from what remains.
+  claim any ranking: List<Item>, count: Size {
+    is_ranking(ranking, notebook.recent(since))
+      and is_number_to_read(count, ranking, limit)
+      and result.size == 1 + min(ranking.size, count + 1)
+      and every i in 0..count { result[1 + i] == ranking[i].sentence() }
+  }
+
+  // **No delay that was noted before `since` is read out.** This covers all but the opening line
+  // and the one that counts the rest.
+  claim any ranking: List<Item>, count: Size {
+    is_number_to_read(count, ranking, limit)
+      and result.size == 1 + min(ranking.size, count + 1)
+      and every i in 0..count {
+        result[1 + i] == ranking[i].sentence() and ranking[i].has_no_stale_delay(notebook, since)
+      }
+  }
+
+  // **Every closure is read,** however old it is.
+  claim every carriageway: Carriageway, place: Int {
+    if is_closed(notebook.page(carriageway), place) {
+      any item: Item {
+        item.carriageway == carriageway
+          and is_in_a_part(item.queue.closed, place)
+          and result.has(item.sentence())
+      }
+    }
+  }
+
+  remaining = notebook.recent(since)
+  prove every item: Item {
+    if item.queue.is_current(remaining.page(item.carriageway), []) {
+      item.has_no_stale_delay(notebook, since)
+    }
+  } by {
+    queues.delay_is_a_places(item.queue, remaining.page(item.carriageway))
+  }
+
+  write(remaining, limit, "On the roads, we have no recent reports of delays.")
 }
 
 pub fn write(
@@ -56,6 +94,13 @@ pub fn write(
   }
 
   lines
+}
+
+spec fn Item.has_no_stale_delay(self, notebook: Notebook, since: Moment) -> Bool {
+  minutes = @queue.blockage.delay_minutes else return true
+  any place in @queue.first..=@queue.last {
+    is_delay_noted_since(notebook.page(@carriageway), place, minutes, since)
+  }
 }
 
 // An item is read just if it has a closure or is within the limit.

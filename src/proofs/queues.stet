@@ -46,6 +46,15 @@ proof fn joining_keeps_worst(reports: [Report], published: [Published], first: P
   if first < last { joining_keeps_worst(reports, published, first, last - 1) }
 }
 
+pub proof fn delay_is_a_places(queue: Queue, reports: [Report]) {
+  require queue.is_current(reports, [])
+  claim any place in queue.first..=queue.last {
+    is_latest_delay(reports, place, queue.blockage.delay())
+  }
+
+  joining_keeps_worst(reports, [], queue.first, queue.last)
+}
+
 // There's only one way to join the places into queues.
 pub proof fn current_queue_is_found(
   queues: [Queue],
