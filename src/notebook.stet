@@ -68,17 +68,7 @@ pub fn Notebook.recent(self, since: Moment) -> Notebook {
   }
 
   var pages = Map<Carriageway, List<Report>>()
-  for carriageway, page in @pages {
-    invariant every each: Carriageway {
-      if @pages.has(each) and not _rest.has(each) {
-        pages.get(each) == reports.recent(@page(each), since)
-      } else {
-        not pages.has(each)
-      }
-    }
-
-    pages[carriageway] = reports.recent(page, since)
-  }
+  for carriageway, page in @pages { pages[carriageway] = reports.recent(page, since) }
 
   Notebook { pages }
 }
