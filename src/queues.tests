@@ -103,6 +103,13 @@ test "an old closure's cause goes once it's lifted or noted again" {
   expect described_since(2, [fire, closed(2, 1, 2)]) == ["J1-J2 closed J1-J2"]
 }
 
+test "of two old closures at the same time, the longer delay still gives the cause" {
+  expect described_since(2, [
+    closed(1, 0, 0, 10, "crash"),
+    closed(1, 0, each(0, 1), cause: "flood"),
+  ])[0].ends_with(" crash")
+}
+
 test "an old closure's cause is left out if it speaks of minutes" {
   cause: Cause = each("20mins", "fire, 90MIN delays", "a 20-minute wait", "for ten minutes.")
   expect described_since(1, [closed(0, 1, 1, cause: cause)]) == ["J1 closed J1"]

@@ -44,21 +44,20 @@ pub fn recent(reports: [Report], since: Moment) -> List<Report> {
   }
 
   fresh = reports.filter(report => report.at >= since)
-  old_closures = reports.filter_map(report => report.as_old_closure(since))
-  latest = old_closures.map(closure => closure.at).max() else return fresh
+  if not reports.any(report => report.is_old_closure(since)) { return fresh }
 
-  // Where an old closure has been lifted or noted again, nothing of it may be left, not even its
-  // cause. A clear does that, and is dated too early to touch any fresh report.
-  endings = reports.filter(report => report.can_end_old_closure(since)).map(report => Report {
-    at: min(report.at, latest),
-    stretch: report.stretch,
-    condition: :clear,
+  // The old closures, and what ends them, are dated afresh just before `since`. That keeps their
+  // order where minutes settled a tie, and keeps the endings from touching any fresh report.
+  history = closure_history(reports, since)
+  replayed = List.filled_by(history.size, index => Report {
+    at: Moment.checked_from_micros(since.micros() - history.size + index)
+      else panic("a time that a note can have is far from the earliest"),
+    stretch: history[index].stretch,
+    condition: history[index].replayed_condition(since),
   })
 
-  kept = fresh + old_closures + endings
-  prove every report in kept { report.comes_from(reports, since) }
-  prove every report in reports { report.is_kept_in(kept, since) }
-  kept
+  proof replay_is_recent_part(fresh, replayed, history, reports, since)
+  fresh + replayed
 }
 
 spec fn made_since(reports: [Report], since: Moment) -> [Report] {
@@ -72,13 +71,35 @@ pub spec fn is_delay_noted_since(reports: [Report], place: Int, delay: Int, sinc
   }
 }
 
-// Returns none unless this is a closure from before `since`.
-fn Report.as_old_closure(self, since: Moment) -> Report? {
-  :closed(seen) = @condition else return none
-  if @at >= since { return none }
-  cause = if seen.cause is some(text) and mentions_minutes(text) { none } else { seen.cause }
-  Report { ..self, condition: :closed(Blockage { delay_minutes: none, cause }) }
+// The old closures and the reports that can end them, each after those that it overrules.
+fn closure_history(reports: [Report], since: Moment) -> List<Report> {
+  claim is_history(result, reports, since)
+
+  reports
+    .filter(report => report.is_old_closure(since) or report.can_end_old_closure(since))
+    .sorted_by(report => {
+      seen = report.condition.blockage()
+      (
+        report.at,
+        report.can_end_old_closure(since),
+        seen?.delay_minutes else 0,
+        seen?.cause else "",
+      )
+    })
 }
+
+// Where an old closure has been lifted or noted again, nothing of it may be left, not even its
+// cause. So whatever ends it counts as a clear.
+fn Report.replayed_condition(self, since: Moment) -> Condition {
+  if @condition is :closed(seen) and @at < since {
+    cause = if seen.cause is some(text) and mentions_minutes(text) { none } else { seen.cause }
+    return :closed(Blockage { delay_minutes: none, cause })
+  }
+
+  :clear
+}
+
+fn Report.is_old_closure(self, since: Moment) -> Bool { @condition is :closed(_) and @at < since }
 
 fn Report.can_end_old_closure(self, since: Moment) -> Bool {
   match @condition {

@@ -1,38 +1,115 @@
 // Lemmas for the claims in recent.stet.
 part of reports
 
-// `kept` has the fresh reports, the old closures and the clears that end those, and nothing else.
+// `kept` has the fresh reports. Its others give no delay, and stand just where they're needed.
 spec fn is_recent_part(kept: [Report], all: [Report], since: Moment) -> Bool {
-  every report in kept { report.comes_from(all, since) }
-    and every report in all { report.is_kept_in(kept, since) }
+  every report in kept {
+    if report.at >= since {
+      all.has(report)
+    } else {
+      report.delay() == 0 and report.condition is :clear | :closed(_)
+    }
+  }
+    and every report in all { report.at < since or kept.has(report) }
+    and every place: Int {
+      has_old_blockage(kept, since, place) == needs_old_closure(all, since, place)
+    }
 }
 
-spec fn Report.comes_from(self, all: [Report], since: Moment) -> Bool {
-  if @at >= since { return all.has(self) }
-  @delay() == 0 and any source in all {
-    source.stretch == @stretch and match @condition {
-      :closed(_) => source.condition is :closed(_) and source.at == @at
-      :clear => source.can_end_old_closure(since) and source.at >= @at
-      :blocked(_) | :open(_) => false
+spec fn has_old_blockage(reports: [Report], since: Moment, place: Int) -> Bool {
+  any report in reports { report.at < since and report.stands(reports, place) }
+}
+
+spec fn needs_old_closure(reports: [Report], since: Moment, place: Int) -> Bool {
+  any closure in reports {
+    closure.is_old_closure(since) and closure.stretch.covers(place) and every other in reports {
+      not (other.can_end_old_closure(since) and other.stretch.covers(place))
+        or other.at < closure.at
     }
   }
 }
 
-spec fn Report.is_kept_in(self, kept: [Report], since: Moment) -> Bool {
-  (@at < since or kept.has(self))
-    and (@condition is not :closed(_) or any closure in kept {
-      closure.condition is :closed(_) and closure.at == @at and closure.stretch == @stretch
-    })
-    and every closure in kept {
-      if @can_end_old_closure(since)
-          and closure.condition is :closed(_)
-          and closure.at < since
-          and closure.at <= @at {
-        any ending in kept {
-          ending.condition is :clear and ending.stretch == @stretch and ending.at >= closure.at
+spec fn is_history(history: [Report], all: [Report], since: Moment) -> Bool {
+  every report in history {
+    all.has(report) and (report.is_old_closure(since) or report.can_end_old_closure(since))
+  }
+    and every report in all {
+      if report.is_old_closure(since) or report.can_end_old_closure(since) { history.has(report) }
+    }
+    and every i in 0..history.size {
+      every j in 0..history.size {
+        if history[i].is_old_closure(since) and history[j].can_end_old_closure(since) {
+          (i < j) == (history[i].at <= history[j].at)
         }
       }
     }
+}
+
+spec fn is_replay(replayed: [Report], history: [Report], since: Moment) -> Bool {
+  replayed.size == history.size and every i in 0..history.size {
+    replayed[i].at.micros() == since.micros() - history.size + i
+      and replayed[i].stretch == history[i].stretch
+      and replayed[i].delay() == 0
+      and if history[i].is_old_closure(since) {
+        replayed[i].condition is :closed(_)
+      } else {
+        replayed[i].condition is :clear
+      }
+  }
+}
+
+proof fn replay_keeps_what_stands(
+  replayed: [Report],
+  history: [Report],
+  all: [Report],
+  since: Moment,
+  place: Int,
+) {
+  require is_history(history, all, since), is_replay(replayed, history, since)
+  claim is_blocked(replayed, place) == needs_old_closure(all, since, place)
+
+  prove every i in 0..history.size {
+    replayed[i].stands(replayed, place)
+      == (history[i].is_old_closure(since)
+        and history[i].stretch.covers(place)
+        and every other in history {
+          not (other.can_end_old_closure(since) and other.stretch.covers(place))
+            or other.at < history[i].at
+        })
+  }
+}
+
+proof fn replay_is_recent_part(
+  fresh: [Report],
+  replayed: [Report],
+  history: [Report],
+  all: [Report],
+  since: Moment,
+) {
+  require fresh == made_since(all, since)
+  require is_history(history, all, since), is_replay(replayed, history, since)
+  claim is_recent_part(fresh + replayed, all, since)
+
+  prove every report in replayed { report.at < since }
+  prove every report in fresh {
+    if report.condition is :clear {
+      any ending in replayed {
+        ending.condition is :clear
+          and ending.stretch == report.stretch
+          and every closure in replayed { closure.condition is :clear or closure.at <= ending.at }
+      }
+    }
+  }
+
+  prove every place: Int {
+    has_old_blockage(fresh + replayed, since, place) == is_blocked(replayed, place)
+  }
+
+  prove every place: Int {
+    is_blocked(replayed, place) == needs_old_closure(all, since, place)
+  } by {
+    replay_keeps_what_stands(replayed, history, all, since, place)
+  }
 }
 
 // Nothing older can overrule a fresh report.
