@@ -15,8 +15,6 @@ pub fn recent(reports: [Report], since: Moment) -> List<Report> {
   claim every place: Int {
     is_blocked(result, place)
       == (is_closed(reports, place) or is_blocked(made_since(reports, since), place))
-  } by {
-    recent_keeps_closures(result, reports, since, place)
   }
 
   // Every delay is a recent report's, and is the one that they'd give by themselves.

@@ -67,16 +67,6 @@ proof fn replay_keeps_what_stands(
 ) {
   require is_history(history, all, since), is_replay(replayed, history, since)
   claim is_blocked(replayed, place) == needs_old_closure(all, since, place)
-
-  prove every i in 0..history.size {
-    replayed[i].stands(replayed, place)
-      == (history[i].is_old_closure(since)
-        and history[i].stretch.covers(place)
-        and every other in history {
-          not (other.can_end_old_closure(since) and other.stretch.covers(place))
-            or other.at < history[i].at
-        })
-  }
 }
 
 proof fn replay_is_recent_part(
@@ -89,21 +79,6 @@ proof fn replay_is_recent_part(
   require fresh == made_since(all, since)
   require is_history(history, all, since), is_replay(replayed, history, since)
   claim is_recent_part(fresh + replayed, all, since)
-
-  prove every report in replayed { report.at < since }
-  prove every report in fresh {
-    if report.condition is :clear {
-      any ending in replayed {
-        ending.condition is :clear
-          and ending.stretch == report.stretch
-          and every closure in replayed { closure.condition is :clear or closure.at <= ending.at }
-      }
-    }
-  }
-
-  prove every place: Int {
-    has_old_blockage(fresh + replayed, since, place) == is_blocked(replayed, place)
-  }
 
   prove every place: Int {
     is_blocked(replayed, place) == needs_old_closure(all, since, place)
