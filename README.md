@@ -65,7 +65,7 @@ If a clear leaves any of its stretch blocked, a blockage leaves any clear, `clos
 
 Callers seldom ring back to say that a queue has gone. `script --since 06:00` passes over notes of what was seen before 06:00, and makes the script from the rest. So an incident may shrink, break into several, lose its cause or go. The time is written as for `note`, and one that `note` would refuse exits with 2. The notebook and the feed aren't changed.
 
-**A closure is still read until it's lifted, however old it is.** It keeps its cause, unless that speaks of minutes, but any delay that's read with it is from a recent note.
+**A closure is still read until it's lifted, however old it is.** Its old delay is left out. Its cause is kept, unless that has the word min, mins, minute or minutes. So an old delay that was typed into the cause some other way, as in `closed 90m` or `closed 2 hours`, is still read out.
 
 ## The list of roads
 
@@ -103,12 +103,17 @@ A queue can move right off its incident between two sends. It then belongs to th
 
 ## What's proved, and what's only tested
 
+A *place* is a junction, or the road between two. A *queue* is an unbroken run of blocked places. The *listing* is the feed's list of incidents, and the *plan* is the notices that would bring it up to date.
+
+**An incident should be announced as new at most once.** What's proved is that a queue isn't called new while it, or its trail, overlaps a listed incident. Keeping the trail is only tested, and a late note can leave it short, so a queue that moves between two sends can be announced twice. See bug 1 in REVIEWS.md.
+
 ### Proved, for every input
 
 **Notes and queues**
 - By the notebook, a place is blocked exactly if someone saw it blocked and nobody has seen it clear since. So a late, older note never reopens it. A note never changes another road or direction.
-- A place's delay is from the newest note that still stands, and its cause from the newest of those that gives one. Dropping superseded notes changes neither.
-- A place is closed exactly if someone saw it closed and nobody has seen it open or clear then or since. So a plain delay never lifts a closure, and a late, older closure never closes what has since been seen open or clear. Dropping superseded notes changes neither that nor a closure's cause.
+- A place's delay is from the newest note that still stands, and its cause from the newest of those that gives one.
+- A place is closed exactly if someone saw it closed and nobody has seen it open or clear then or since. So a plain delay never lifts a closure, and a late, older closure never closes what has since been seen open or clear.
+- The notebook drops notes that newer ones have replaced. That never changes whether a place is blocked or closed, its delay or its cause.
 - The queues cover just what's blocked, and what's on the feed where no note speaks. Queues that meet are one. Each has the worst delay of its places. Its cause is that of its lowest closure that has one, or else one of its places' if they have any.
 - A queue's closed parts are just its unbroken runs of closed places, lowest first. That includes a listed closure wherever nothing but plain delays has been noted.
 
@@ -123,21 +128,23 @@ A queue can move right off its incident between two sends. It then belongs to th
 - A merge joins only incidents that the queue is on now. An update or a split names an incident that overlaps the junctions it gives, or else the nearest on the queue's trail, and the oldest in a tie.
 - No place drops off the feed, even between two notices, unless a reporter saw it clear and nobody has seen it blocked since.
 - No closed place stops being closed on the feed, even between two notices, unless the notebook has it as seen open or clear, and not closed since.
-- Carriageways with a closure to announce come first.
+- Roads and directions with a closure to announce come first in the plan. Picking them out, and sending them in that order, are only tested.
 - No notice gives a closed part outside its incident, or leaves out the delay of one that isn't closed throughout.
 - Once the feed has taken the plan, each road and direction in the notebook has one incident for each queue, and no others. A second plan from the same notebook is then empty.
 
 **Sending**
-- Each notice that's sent is true, in that sense, by the listing and by a reading of the notebook that was made after the listing came, and after the previous notice.
+- Each notice that's sent gives a current queue, or an all-clear that reporters have seen. That goes by the listing and by the notebook, which is read again after the listing comes and between notices.
 - A notice waits until the feed has confirmed those before it on its road and direction. Numbers go on from the listing's.
-- A pass through the plan counts as finished only when every road and direction has had all its notices confirmed, or has been set aside as rejected.
-- A notice only counts as confirmed if its one POST succeeded, and catching up only succeeds after a finished pass.
+- Catching up succeeds only once each road and direction in the plan has had all its notices confirmed, or has been set aside as rejected. A notice counts as confirmed only if its one POST succeeded.
 - The program has no other way to publish, and writes files only when it adds notes.
 
 **The script**
-- It reads out every queue in the notebook that has a closed part, and then others up to `--top` in all, each once. Both kinds have their worst delays first, and no delay that's left out is worse than one that's read without a closure.
-- With `--since`, the same goes for the queues that remain. Just the same places are closed, so every closure is still read. Any other place is blocked exactly if the recent notes have it so.
-- With `--since`, each delay that's read was noted for a place in its queue at that time or later. Each place has the delay that the recent notes give it, and their cause too, unless only an older closure has it closed.
+
+These are about which queues get a line. Putting a queue's junctions, delay and cause into words is only tested.
+- Every queue in the notebook that has a closed part gets a line, and then the worst of the others, up to `--top` in all. Each comes once, and both kinds have their worst delays first.
+- With `--since`, the same goes for the queues that remain. Every closure remains, however old. Any other place is blocked exactly if the recent notes say so.
+- With `--since`, a queue's delay was noted for one of its places at that time or later. This doesn't cover minutes that were typed into a cause.
+- With `--since`, each place has the delay that the recent notes give it. It has their cause too, unless it's closed only by an older note.
 - Printing a script writes no file and uses no network.
 
 ### Where the proofs stop
@@ -156,13 +163,13 @@ A queue can move right off its incident between two sends. It then belongs to th
 
 - Reading notes, their times, roads and junctions, which places a stretch takes in, and how far apart two stretches are.
 - Finding and reading roads.txt, when it and the notebook are read, and that a clear which the list lets through is then recorded.
-- That saving a note gives back the notebook that was saved, and which warning is given, in what words.
-- That the trails follow the queues from note to note, so that one that moves during a gap isn't announced again.
+- That `note` and `add` save every note that they accept, that saving gives back the notebook that was saved, and which warning is given, in what words.
+- That the trails follow the queues from note to note.
 - Which cause a queue gets if it has several and none is a closure's, which id a merge or a split keeps, that worse delays are sent first, that a queue that has moved is sent before its parent changes, and that all-clears come last.
 - The HTTP calls and their JSON, getting past a cache, which replies count as rejections, retries, `--every` and exit codes.
 - That whole runs publish each notice once, despite gaps, lost replies, kills and several senders.
-- That the notebook reads back as it was saved, and that its notes survive kills, power cuts and two reporters at once.
-- The script's wording and printing, and its order for equal delays.
-- That `--since` is read as a note's time and handed to the script, and which cause an older closure keeps. Minutes in such a cause are found by their English words, so "2 hours" or "90m" would be read out.
+- That the notebook reads back as it was saved, and that its notes survive kills, power cuts and two reporters at once. A notebook that can't be found counts as empty, so the script then reports no delays. See bug 2 in REVIEWS.md.
+- Printing the script, its order for equal delays, and its last line's count of the others.
+- Reading `--top` and `--since` and handing them to the script, which cause an older closure keeps, and spotting minutes in it.
 
-NOTES.md has the open question and the finer rules.
+NOTES.md has the open question and the finer rules, and REVIEWS.md has the known bugs.
