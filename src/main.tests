@@ -130,6 +130,28 @@ test "a note isn't lost in the cause or the comment on the line before" {
   })
 }
 
+test "a mistyped delay isn't read out as a closure's cause" {
+  at_station(() => {
+    run = run_command("note 2026-06-01T08:00 M6 north J1 closed 20mins crash")
+    expect run.exit_code == 1 and run.stdout == "" and run.stderr.contains("25min")
+
+    slip = "2026-06-01T08:00 M5 south J4 10min\n2026-06-01T08:01 M6 north J3 closed 20 min crash\n"
+    added = run_command("add -", input: slip)
+    expect added.exit_code == 1 and added.stdout == "" and added.stderr.contains("25min")
+
+    input = """
+      2026-06-01T08:02 M6 north J5 closed 20min 2 lorries
+      2026-06-01T08:03 M6 north J7 closed two lorries in lane 1
+      """
+    expect run_command("add -", input: input) == CommandResult {}
+    expect script_lines("") == [
+      "Here's the latest on the roads.",
+      "M6 northbound, closed at junction 5, with delays of 20 minutes at junction 5: 2 lorries.",
+      "M6 northbound, closed at junction 7: two lorries in lane 1.",
+    ]
+  })
+}
+
 test "a cause of over 200 characters is refused" {
   at_station(() => {
     run = run_command("note 2026-06-01T08:21 M6 south J4 50min {"x".repeat(201)}")
