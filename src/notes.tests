@@ -47,6 +47,18 @@ test "a reopening needs a delay, and a closure's has to be a real one" {
   expect complaint("M6 north J1 closed \u{1b}[2J").contains("control character")
 }
 
+test "a number after closed is the delay, or else the note is refused" (number: u16, typo: Text) {
+  unit = each("min", "MIN", "", "m", "mins", "min,", " min", " hours", ".5min", "-30min", typo[..])
+  if has_line_break(unit) { return }  // That's refused before any word is read.
+
+  line = "M6 north J1 closed {number}{unit} crash"
+  if number > 0 and "{unit} ".lower_ascii().starts_with("min ") {
+    expect parsed(line).report.condition.blockage()?.delay_minutes == Int(number)
+  } else {
+    expect complaint(line).ends_with("write a delay such as 25min, or spell the number out")
+  }
+}
+
 test "a road's name may have a direction in it" {
   expect parsed("00:15 Great North Road south J2 5min")
     == Note { carriageway: carriageway("Great North Road", :south), report: blocked(15, 2, 2, 5) }
