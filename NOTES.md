@@ -26,7 +26,7 @@
 - A stretch includes the junctions at its ends. So J1-J2 meets J2-J3 but not J3-J4, and clearing J2 alone splits J1-J3.
 - At each place, the newest note gives the delay, and the longer delay wins a tie. No delay counts as shorter than any. A cause lasts until another is given or the place clears, so a lifted closure's cause carries on as an ordinary one.
 - A queue's delay is its worst part's, and not a sum. Its cause is that part's, or another part's if that has none. But a standing closure's cause comes first: that of the newest closure that gives one, at the lowest place that has one.
-- After `closed`, a word that ends in a digit and "min" has to be a valid delay, so `0min` and `-5min` are refused. Any other word begins the cause, even `20` or `20mins`.
+- After `closed`, a word that begins with a digit, or ends in a digit and "min", has to be a valid delay, so `0min` and `-5min` are refused too. Any other word begins the cause. That applies only as it's noted, so a cause that's already recorded is still read.
 - If `open` leaves some of its stretch closed and some clear, the warning says that it's still closed.
 - A road's name is shown in capitals. Case, extra spaces of any kind, invisible characters and how an accent was typed are ignored. A name that begins with a digit needs a time before it.
 - An unlisted road can be cleared anywhere, in either direction, if any place on it was blocked when the command began. `add` goes by the list as it is when its input ends.

@@ -51,6 +51,7 @@ The exit code is 1 for a bad note, 2 for a bad command line, setting, input file
 - **Time** is when the road was seen, in the station's zone (`TZ`): `08:15` within the last 12 hours, or `2027-03-01T08:15`, or RFC 3339. In a file, the date is required, since the file may arrive on a later day.
 - **Direction** is north, south, east, west (or northbound, nb and so on), clockwise (cw) or anticlockwise (acw).
 - **`closed [DELAY] [CAUSE]` means that every lane is shut.** For anything less, give a delay and a cause, as in `20min one lane closed`. Even `20min closed` is only a delay.
+- **A number straight after `closed` has to be a delay.** So `closed 20mins`, `closed 20 min` and `closed 2 lorries` are bad notes. Write `closed two lorries`, or `closed 20min 2 lorries`.
 - **`open DELAY [CAUSE]`** means reopened, but still slow. With no delay, write `clear`. Both `closed` and `open` count as blockages.
 - **A blockage's cause and road's name** may each have up to 200 Unicode code points, as they'd be shown.
 
@@ -65,7 +66,7 @@ If a clear leaves any of its stretch blocked, a blockage leaves any clear, `clos
 
 Callers seldom ring back to say that a queue has gone. `script --since 06:00` passes over notes of what was seen before 06:00, and makes the script from the rest. So an incident may shrink, break into several, lose its cause or go. The time is written as for `note`, and one that `note` would refuse exits with 2. The notebook and the feed aren't changed.
 
-**A closure is still read until it's lifted, however old it is.** Its old delay is left out. Its cause is kept, unless that has the word min, mins, minute or minutes. So an old delay that was typed into the cause some other way, as in `closed 90m` or `closed 2 hours`, is still read out.
+**A closure is still read until it's lifted, however old it is.** Its old delay is left out. Its cause is kept, unless that has the word min, mins, minute or minutes. So an old delay that was typed into the cause some other way, as in `closed for 2 hours`, or in a `closed 90m` that an older version took, is still read out.
 
 ## The list of roads
 

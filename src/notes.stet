@@ -138,9 +138,12 @@ fn parse_closure(words: [Str]) -> Blockage {
     return Blockage { delay_minutes: seen.delay_minutes, cause: seen.cause }
   }
 
-  // "0min" mustn't go out as the cause.
+  // "20mins" or "0min" mustn't go out as the cause.
   if words.first() is some(word) and looks_like_delay(word) {
-    fail InvalidNote { message: "expected a delay such as 25min, or none, after the word closed" }
+    fail InvalidNote {
+      message: "expected a delay or a cause after the word closed; "
+        + "write a delay such as 25min, or spell the number out",
+    }
   }
 
   Blockage { delay_minutes: none, cause: parse_cause(words) }
@@ -165,5 +168,6 @@ fn parse_delay(word: Str) -> Minutes? {
 }
 
 fn looks_like_delay(word: Str) -> Bool {
-  word.lower_ascii().bytes.strip_suffix("min")?.last() is some('0'..='9')
+  word.get(0) is some('0'..='9')
+    or word.lower_ascii().bytes.strip_suffix("min")?.last() is some('0'..='9')
 }

@@ -25,7 +25,7 @@ test "a closure and a reopening" {
     ("CLOSED", closed(15, 14, 16)),
     ("closed 20MIN", closed(15, 14, 16, 20)),
     ("closed 20min lorry fire", closed(15, 14, 16, 20, "lorry fire")),
-    ("closed 2 lorries", closed(15, 14, 16, cause: "2 lorries")),
+    ("closed 20min 2 lorries", closed(15, 14, 16, 20, "2 lorries")),
     ("closed vermin", closed(15, 14, 16, cause: "vermin")),
     ("Open 5min", opened(15, 14, 16, 5)),
     ("open 5min debris", opened(15, 14, 16, 5, "debris")),
@@ -40,7 +40,7 @@ test "a reopening needs a delay, and a closure's has to be a real one" {
     expect complaint("M6 north J1 open {rest}").ends_with("write clear")
   }
 
-  for delay in ["0min", "00MIN fire", "-5min", "99999999999999999999min"] {
+  for delay in ["0min", "00MIN fire", "-5min", "99999999999999999999min", "2 lorries"] {
     expect complaint("M6 north J1 closed {delay}").starts_with("expected a delay")
   }
 
