@@ -598,6 +598,64 @@ test "with --since, a closure is still read until it's lifted, but not its old d
   })
 }
 
+test "with --since, a closure that's confirmed isn't blamed on something else" {
+  at_station(() => {
+    input = """
+      2026-06-01T05:00 M6 north J14-J16 closed 90min lorry fire
+      2026-06-01T07:00 M6 north J14-J16 closed
+      2026-06-01T07:00 M6 north J12-J14 10min broken-down van
+      2026-06-01T05:00 M5 south J2-J1 closed flooding
+      2026-06-01T05:30 M5 south J2-J1 open 10min
+      2026-06-01T07:00 M5 south J2-J1 closed 30min
+      2026-06-01T05:00 A34 east J3 closed crash
+      2026-06-01T07:00 A34 east J3 closed barrier repairs
+      2026-06-01T05:30 M42 south J8 closed diesel spill
+      2026-06-01T05:00 M42 south J8 closed crash
+      2026-06-01T07:00 M42 south J8 closed
+      2026-06-01T07:10 M42 south J8 5min heavy traffic
+      """
+    expect run_command("add -", input: input) == CommandResult {}
+    expect script_lines("--since 2026-06-01T06:00") == [
+      "Here's the latest on the roads.",
+      "M5 southbound, closed between junctions 1 and 2, "
+        + "with delays of 30 minutes between junctions 1 and 2.",
+      "M6 northbound, closed between junctions 14 and 16, "
+        + "with delays of 10 minutes between junctions 12 and 16: lorry fire.",
+      "M42 southbound, closed at junction 8, with delays of 5 minutes at junction 8: diesel spill.",
+      "A34 eastbound, closed at junction 3: barrier repairs.",
+    ]
+  })
+}
+
+test "a confirmed closure keeps a cause that an older version took, unless it has minutes" {
+  at_station(() => {
+    saved = `{"stet_version":2,"pages":[[{"road":"M6","direction":"north"},[`
+      + `{"at":"2026-06-01T05:00:00.000Z","stretch":{"from":"J1","to":"J1"},`
+      + `"condition":{"closed":{"cause":"20mins crash"}}},`
+      + `{"at":"2026-06-01T05:00:00.000Z","stretch":{"from":"J5","to":"J6"},`
+      + `"condition":{"closed":{"cause":"2 lorries"}}},`
+      + `{"at":"2026-06-01T07:00:00.000Z","stretch":{"from":"J1","to":"J1"},`
+      + `"condition":{"closed":{}}},`
+      + `{"at":"2026-06-01T07:00:00.000Z","stretch":{"from":"J5","to":"J6"},`
+      + `"condition":{"closed":{}}}]]],`
+      + `"trails":[[{"road":"M6","direction":"north"},[`
+      + `{"stretch":{"from":"J1","to":"J1"},"ground":{"from":"J1","to":"J1"}},`
+      + `{"stretch":{"from":"J5","to":"J6"},"ground":{"from":"J5","to":"J6"}}]]]}`
+    write_file("data/notebook.json", saved)
+    expect script_lines("") == [
+      "Here's the latest on the roads.",
+      "M6 northbound, closed at junction 1: 20mins crash.",
+      "M6 northbound, closed between junctions 5 and 6: 2 lorries.",
+    ]
+
+    expect script_lines("--since 2026-06-01T06:00") == [
+      "Here's the latest on the roads.",
+      "M6 northbound, closed at junction 1.",
+      "M6 northbound, closed between junctions 5 and 6: 2 lorries.",
+    ]
+  })
+}
+
 test "--since takes a time as a note does, in the station's zone" {
   at_station(() => {
     note("2027-03-01T05:59:59Z M6 north J1 90min")
