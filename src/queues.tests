@@ -121,3 +121,20 @@ test "an old closure's cause is left out if it speaks of minutes" {
 test "recent queues match a simple model" (calls: List<Call>, since: Several) {
   expect described_since(since, calls.map(call => call.report())) == model_queues(calls, since)
 }
+
+test "confirming a closure never changes its cause" (
+  calls: List<Call>,
+  again: Call,
+  since: Several,
+) {
+  var before = List<Report>()
+  for call in calls { record(edit before, call.report()) }
+  var after = copy before
+  record(edit after, closed(again.minute, again.from, again.from + again.length))
+
+  recent_after = recent(after, at_minute(since))
+  for place in samples.places() {
+    closure = closure_at(before, place) else continue
+    expect closure_at(after, place) == closure and closure_at(recent_after, place) == closure
+  }
+}

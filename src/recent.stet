@@ -41,6 +41,14 @@ pub fn recent(reports: [Report], since: Moment) -> List<Report> {
     recent_keeps_cause(result, reports, since, place, cause)
   }
 
+  // **A closure keeps its cause,** however old that is and whoever has confirmed the closure since,
+  // unless it mentions minutes. One that has no cause gets none, not even a lifted closure's.
+  claim every place: Int, cause: Cause? {
+    if is_latest_closure_cause(reports, place, cause) and not mentions_minutes(cause else "") {
+      is_latest_closure_cause(result, place, cause)
+    }
+  }
+
   fresh = reports.filter(report => report.at >= since)
   if not reports.any(report => report.is_old_closure(since)) { return fresh }
 

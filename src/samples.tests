@@ -134,12 +134,12 @@ pub fn model_strip(calls: [Call]) -> List<Cell> {
   strip
 }
 
-// The strip of the calls from that minute on. Where they leave a cell without a closure that all of
-// the calls give it, it's closed too, and its delay is still theirs.
+// The strip of the calls from that minute on. A cell that all of the calls leave closed is closed
+// here too, for the same cause, though its delay is the recent calls'.
 fn model_recent_strip(calls: [Call], since: Int) -> List<Cell> {
   var strip = model_strip(calls.filter(call => call.minute >= since))
   for index, cell in model_strip(calls) {
-    if cell.is_closed and not strip[index].is_closed {
+    if cell.is_closed {
       strip[index].is_closed = true
       strip[index].closure_cause = cell.closure_cause
     }
