@@ -1,7 +1,7 @@
 # Notes
 
 ## Open questions
-- **Should `script --since` read a closure that was noted before that time, and still stands?** It does. The ticket passes over every older note, but rule 11 has every script read a standing closure, and the ticket doesn't name that rule. Its minutes are left out, by rule 13. Its cause is kept, or the closure would be blamed on whatever queue is beside it.
+None.
 
 ## Rules that must always hold
 1. Opposite directions of a road are never merged.
@@ -18,6 +18,7 @@
 12. A late, older closure never closes a place that has since been seen open or clear.
 13. With `--since`, no number of minutes that was noted before that time is read out.
 14. `--since` affects only the script that it prints. The notebook, the feed and later scripts are as they would be without it.
+15. Confirming a noted closure without giving a cause never costs it its cause.
 
 ## Other rules
 - A blockage never expires. It stands until a note clears it. `closed` and `open` are blockages too.
@@ -51,5 +52,4 @@
 - A notice counts as sent once its call has left.
 - `send` prints only the notices that the feed confirmed, so not one whose reply was lost.
 - In the script, equal delays are in order of road, direction and junction.
-- With `--since`, an older closure counts only at the places where it still stands and no recent note says `closed`. So once it's lifted or noted again, its cause is passed over like any other old one.
-- With `--since`, an older closure's cause is left out if it has the word min, mins, minute or minutes, as in `closed 20mins`, since that may be an old delay.
+- With `--since`, a closed place's cause is that of the newest closure that still stands there and gives one, however old. A lifted closure's old cause is passed over, and so is an old one that has the word min, mins, minute or minutes, since that may be an old delay.

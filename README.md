@@ -66,7 +66,7 @@ If a clear leaves any of its stretch blocked, a blockage leaves any clear, `clos
 
 Callers seldom ring back to say that a queue has gone. `script --since 06:00` passes over notes of what was seen before 06:00, and makes the script from the rest. So an incident may shrink, break into several, lose its cause or go. The time is written as for `note`, and one that `note` would refuse exits with 2. The notebook and the feed aren't changed.
 
-**A closure is still read until it's lifted, however old it is.** Its old delay is left out. Its cause is kept, unless that has the word min, mins, minute or minutes. So an old delay that was typed into the cause some other way, as in `closed for 2 hours`, or in a `closed 90m` that an older version took, is still read out.
+**A closure is still read until it's lifted, however old it is.** Its old delay is left out. Its cause is kept, even if a later `closed` gives none, unless that cause has the word min, mins, minute or minutes. So an old delay that was typed into the cause some other way, as in `closed for 2 hours`, or in a `closed 90m` that an older version took, is still read out.
 
 ## The list of roads
 
@@ -145,7 +145,8 @@ These are about which queues get a line. Putting a queue's junctions, delay and 
 - Every queue in the notebook that has a closed part gets a line, and then the worst of the others, up to `--top` in all. Each comes once, and both kinds have their worst delays first.
 - With `--since`, the same goes for the queues that remain. Every closure remains, however old. Any other place is blocked exactly if the recent notes say so.
 - With `--since`, a queue's delay was noted for one of its places at that time or later. This doesn't cover minutes that were typed into a cause.
-- With `--since`, each place has the delay that the recent notes give it. It has their cause too, unless it's closed only by an older note.
+- With `--since`, each place has the delay that the recent notes give it. It has their cause too, unless only an older closure says why it's closed.
+- With `--since`, each closed place's closure has the cause that it has without, or none if it has none, unless that cause mentions minutes.
 - Printing a script writes no file and uses no network.
 
 ### Where the proofs stop
@@ -171,6 +172,6 @@ These are about which queues get a line. Putting a queue's junctions, delay and 
 - That whole runs publish each notice once, despite gaps, lost replies, kills and several senders.
 - That the notebook reads back as it was saved, and that its notes survive kills, power cuts and two reporters at once. A notebook that can't be found counts as empty, so the script then reports no delays. See bug 2 in REVIEWS.md.
 - Printing the script, its order for equal delays, and its last line's count of the others.
-- Reading `--top` and `--since` and handing them to the script, which cause an older closure keeps, and spotting minutes in it.
+- Reading `--top` and `--since` and handing them to the script, spotting minutes in an older closure's cause, and which cause it then gets.
 
 NOTES.md has the open question and the finer rules, and REVIEWS.md has the known bugs.

@@ -96,11 +96,11 @@ test "a stale open or clear still lifts an old closure, unless it's older still"
     }
 }
 
-test "an old closure's cause goes once it's lifted or noted again" {
+test "an old closure's cause goes once it's lifted, but not when it's noted again" {
   fire = closed(0, 1, 2, 50, "fire")
   expect described_since(2, [fire, opened(2, 1, 2, 5)]) == ["J1-J2 5"]
   expect described_since(2, [fire, opened(1, 1, 2, 9), blocked(2, 1, 2, 5)]) == ["J1-J2 5"]
-  expect described_since(2, [fire, closed(2, 1, 2)]) == ["J1-J2 closed J1-J2"]
+  expect described_since(2, [fire, closed(2, 1, 2)]) == ["J1-J2 closed J1-J2 fire"]
 }
 
 test "of two old closures at the same time, the longer delay still gives the cause" {

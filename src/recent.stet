@@ -2,7 +2,7 @@
 part of reports
 
 // Returns the reports from `since` on. A closure has to be read until it's lifted, so older ones
-// are there too, without their minutes, and count just where the road wouldn't otherwise be closed.
+// are there too, without their minutes, and count just where they still stand.
 pub fn recent(reports: [Report], since: Moment) -> List<Report> {
   claim if reports.is_empty() { result.is_empty() }
 
@@ -29,9 +29,9 @@ pub fn recent(reports: [Report], since: Moment) -> List<Report> {
     recent_keeps_delay(result, reports, since, place, delay)
   }
 
-  // So is every cause, except where only an old closure has the road closed.
+  // So is every cause, except where only an old closure says why the road is closed.
   claim every place: Int, cause: Cause? {
-    if is_closed(reports, place) == is_closed(made_since(reports, since), place) {
+    if has_closure_cause(reports, place) == has_closure_cause(made_since(reports, since), place) {
       is_latest_cause(result, place, cause)
           == is_latest_cause(made_since(reports, since), place, cause)
         and is_latest_closure_cause(result, place, cause)
@@ -50,7 +50,15 @@ pub fn recent(reports: [Report], since: Moment) -> List<Report> {
   }
 
   fresh = reports.filter(report => report.at >= since)
-  if not reports.any(report => report.is_old_closure(since)) { return fresh }
+  if not reports.any(report => report.is_old_closure(since)) {
+    prove every place: Int, cause: Cause? {
+      is_latest_closure_cause(fresh, place, cause) == is_latest_closure_cause(reports, place, cause)
+    } by {
+      fresh_closures_give_cause(reports, fresh, since, place, cause)
+    }
+
+    return fresh
+  }
 
   // The old closures, and what ends them, are dated afresh just before `since`. That keeps their
   // order where minutes settled a tie, and keeps the endings from touching any fresh report.
@@ -63,11 +71,23 @@ pub fn recent(reports: [Report], since: Moment) -> List<Report> {
   })
 
   proof replay_is_recent_part(fresh, replayed, history, reports, since)
+  prove every place: Int, cause: Cause? {
+    if is_latest_closure_cause(reports, place, cause) and not mentions_minutes(cause else "") {
+      is_latest_closure_cause(fresh + replayed, place, cause)
+    }
+  } by {
+    replay_keeps_closure_cause(fresh, replayed, history, reports, since, place, cause)
+  }
+
   fresh + replayed
 }
 
 spec fn made_since(reports: [Report], since: Moment) -> [Report] {
   reports.filter(report => report.at >= since)
+}
+
+spec fn has_closure_cause(reports: [Report], place: Int) -> Bool {
+  any report in reports { report.closes(reports, place) and report.cause() is not none }
 }
 
 // Someone noted this many minutes for this place, at that time or later.
@@ -80,22 +100,18 @@ pub spec fn is_delay_noted_since(reports: [Report], place: Int, delay: Int, sinc
 // The old closures and the reports that can end them, each after those that it overrules.
 fn closure_history(reports: [Report], since: Moment) -> List<Report> {
   claim is_history(result, reports, since)
+  claim has_causes_in_order(result, since)
 
   reports
-    .filter(report => report.is_old_closure(since) or report.can_end_old_closure(since))
+    .filter(report => report.is_old_closure(since) or report.lifts_closures())
     .sorted_by(report => {
       seen = report.condition.blockage()
-      (
-        report.at,
-        report.can_end_old_closure(since),
-        seen?.delay_minutes else 0,
-        seen?.cause else "",
-      )
+      (report.at, report.lifts_closures(), seen?.delay_minutes else 0, seen?.cause else "")
     })
 }
 
-// Where an old closure has been lifted or noted again, nothing of it may be left, not even its
-// cause. So whatever ends it counts as a clear.
+// Where an old closure has been lifted, nothing of it may be left, not even its cause. So whatever
+// lifts it counts as a clear.
 fn Report.replayed_condition(self, since: Moment) -> Condition {
   if @condition is :closed(seen) and @at < since {
     cause = if seen.cause is some(text) and mentions_minutes(text) { none } else { seen.cause }
@@ -107,18 +123,20 @@ fn Report.replayed_condition(self, since: Moment) -> Condition {
 
 fn Report.is_old_closure(self, since: Moment) -> Bool { @condition is :closed(_) and @at < since }
 
-fn Report.can_end_old_closure(self, since: Moment) -> Bool {
-  match @condition {
-    :clear | :open(_) => true
-    :closed(_) => @at >= since
-    :blocked(_) => false
+fn Report.lifts_closures(self) -> Bool { @condition is :clear | :open(_) }
+
+// A delay that's misspelled or out of place, as in "closed for 20mins", is taken for a cause.
+fn mentions_minutes(cause: Str) -> Bool {
+  var start = 0
+  for index, byte in cause.bytes {
+    if byte.is_letter() { continue }
+    if means_minutes(cause.bytes[start..index]) { return true }
+    start = index + 1
   }
+
+  means_minutes(cause.bytes[start..])
 }
 
-// A delay that's misspelled or out of place, as in "closed 20mins", is taken for a cause.
-fn mentions_minutes(cause: Str) -> Bool {
-  lower = cause.lower_ascii()
-  lower.bytes
-    .split_where(byte => not byte.is_letter())
-    .any(word => word == "min" or word == "mins" or word == "minute" or word == "minutes")
+fn means_minutes(word: [u8]) -> Bool {
+  ["min", "mins", "minute", "minutes"].any(unit => word.equals_no_case_ascii(unit))
 }

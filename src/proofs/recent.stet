@@ -1,7 +1,7 @@
 // Lemmas for the claims in recent.stet.
 part of reports
 
-// `kept` has the fresh reports. Its others give no delay, and stand just where they're needed.
+// `kept` has the fresh reports. Its others give no delay, and stand just where an old closure does.
 spec fn is_recent_part(kept: [Report], all: [Report], since: Moment) -> Bool {
   every report in kept {
     if report.at >= since {
@@ -12,7 +12,14 @@ spec fn is_recent_part(kept: [Report], all: [Report], since: Moment) -> Bool {
   }
     and every report in all { report.at < since or kept.has(report) }
     and every place: Int {
-      has_old_blockage(kept, since, place) == needs_old_closure(all, since, place)
+      has_old_blockage(kept, since, place) == has_old_closure(all, since, place)
+    }
+    and every report in kept {
+      every place: Int {
+        if report.at < since and report.stands(kept, place) and report.cause() is not none {
+          has_closure_cause(all, place)
+        }
+      }
     }
 }
 
@@ -20,29 +27,40 @@ spec fn has_old_blockage(reports: [Report], since: Moment, place: Int) -> Bool {
   any report in reports { report.at < since and report.stands(reports, place) }
 }
 
-spec fn needs_old_closure(reports: [Report], since: Moment, place: Int) -> Bool {
+spec fn has_old_closure(reports: [Report], since: Moment, place: Int) -> Bool {
   any closure in reports {
     closure.is_old_closure(since) and closure.stretch.covers(place) and every other in reports {
-      not (other.can_end_old_closure(since) and other.stretch.covers(place))
-        or other.at < closure.at
+      not (other.lifts_closures() and other.stretch.covers(place)) or other.at < closure.at
     }
   }
 }
 
 spec fn is_history(history: [Report], all: [Report], since: Moment) -> Bool {
   every report in history {
-    all.has(report) and (report.is_old_closure(since) or report.can_end_old_closure(since))
+    all.has(report) and (report.is_old_closure(since) or report.lifts_closures())
   }
     and every report in all {
-      if report.is_old_closure(since) or report.can_end_old_closure(since) { history.has(report) }
+      if report.is_old_closure(since) or report.lifts_closures() { history.has(report) }
     }
     and every i in 0..history.size {
       every j in 0..history.size {
-        if history[i].is_old_closure(since) and history[j].can_end_old_closure(since) {
+        if history[i].is_old_closure(since) and history[j].lifts_closures() {
           (i < j) == (history[i].at <= history[j].at)
         }
       }
     }
+}
+
+// Of two old closures, the later in the list has the better right to give the cause.
+spec fn has_causes_in_order(history: [Report], since: Moment) -> Bool {
+  every j in 0..history.size {
+    every i in 0..j {
+      if history[i].is_old_closure(since) and history[j].is_old_closure(since) {
+        (history[i].at, history[i].delay(), history[i].cause() else "")
+          <= (history[j].at, history[j].delay(), history[j].cause() else "")
+      }
+    }
+  }
 }
 
 spec fn is_replay(replayed: [Report], history: [Report], since: Moment) -> Bool {
@@ -52,6 +70,11 @@ spec fn is_replay(replayed: [Report], history: [Report], since: Moment) -> Bool 
       and replayed[i].delay() == 0
       and if history[i].is_old_closure(since) {
         replayed[i].condition is :closed(_)
+          and if mentions_minutes(history[i].cause() else "") {
+            replayed[i].cause() is none
+          } else {
+            replayed[i].cause() == history[i].cause()
+          }
       } else {
         replayed[i].condition is :clear
       }
@@ -66,7 +89,25 @@ proof fn replay_keeps_what_stands(
   place: Int,
 ) {
   require is_history(history, all, since), is_replay(replayed, history, since)
-  claim is_blocked(replayed, place) == needs_old_closure(all, since, place)
+  claim is_blocked(replayed, place) == has_old_closure(all, since, place)
+}
+
+// A replayed report stands just where the closure that it came from does.
+proof fn replayed_closures_stand(
+  fresh: [Report],
+  replayed: [Report],
+  history: [Report],
+  all: [Report],
+  since: Moment,
+) {
+  require fresh == made_since(all, since)
+  require is_history(history, all, since), is_replay(replayed, history, since)
+  claim every i in 0..history.size {
+    every place: Int {
+      replayed[i].closes(fresh + replayed, place) == history[i].closes(all, place)
+        and replayed[i].stands(fresh + replayed, place) == history[i].closes(all, place)
+    }
+  }
 }
 
 proof fn replay_is_recent_part(
@@ -80,10 +121,37 @@ proof fn replay_is_recent_part(
   require is_history(history, all, since), is_replay(replayed, history, since)
   claim is_recent_part(fresh + replayed, all, since)
 
+  replayed_closures_stand(fresh, replayed, history, all, since)
   prove every place: Int {
-    is_blocked(replayed, place) == needs_old_closure(all, since, place)
+    is_blocked(replayed, place) == has_old_closure(all, since, place)
   } by {
     replay_keeps_what_stands(replayed, history, all, since, place)
+  }
+}
+
+proof fn replay_keeps_closure_cause(
+  fresh: [Report],
+  replayed: [Report],
+  history: [Report],
+  all: [Report],
+  since: Moment,
+  place: Int,
+  cause: Cause?,
+) {
+  spec kept = fresh + replayed
+
+  require fresh == made_since(all, since), has_causes_in_order(history, since)
+  require is_history(history, all, since), is_replay(replayed, history, since)
+  require is_latest_closure_cause(all, place, cause), not mentions_minutes(cause else "")
+
+  claim is_latest_closure_cause(kept, place, cause)
+
+  replayed_closures_stand(fresh, replayed, history, all, since)
+  fresh_reports_stand_alone(kept, fresh, since, place)
+  fresh_reports_stand_alone(all, fresh, since, place)
+  if cause is not none and not has_closure_cause(fresh, place) {
+    last = history.find_last_where(each => each.closes(all, place) and each.cause() is not none)
+    prove last is some(i) and history[i].cause() == cause and replayed[i].cause() == cause
   }
 }
 
@@ -97,14 +165,25 @@ proof fn fresh_reports_stand_alone(reports: [Report], fresh: [Report], since: Mo
   }
 }
 
-// An old report is left standing just where it takes an old closure to close the road.
-proof fn only_needed_closures_stand(kept: [Report], all: [Report], since: Moment, place: Int) {
+proof fn fresh_closures_give_cause(
+  all: [Report],
+  fresh: [Report],
+  since: Moment,
+  place: Int,
+  cause: Cause?,
+) {
+  require fresh == made_since(all, since), every report in all { not report.is_old_closure(since) }
+  claim is_latest_closure_cause(fresh, place, cause) == is_latest_closure_cause(all, place, cause)
+
+  fresh_reports_stand_alone(all, fresh, since, place)
+}
+
+// An old report is left standing just where an old closure has the road closed.
+proof fn only_old_closures_stand(kept: [Report], all: [Report], since: Moment, place: Int) {
   require is_recent_part(kept, all, since)
   claim every report in kept {
     if report.at < since and report.stands(kept, place) {
-      report.closes(kept, place)
-        and is_closed(all, place)
-        and not is_closed(made_since(all, since), place)
+      report.closes(kept, place) and is_closed(all, place)
     }
   }
 }
@@ -117,7 +196,7 @@ proof fn recent_keeps_closures(kept: [Report], all: [Report], since: Moment, pla
 
   fresh_reports_stand_alone(kept, made_since(all, since), since, place)
   fresh_reports_stand_alone(all, made_since(all, since), since, place)
-  only_needed_closures_stand(kept, all, since, place)
+  only_old_closures_stand(kept, all, since, place)
 }
 
 proof fn recent_keeps_delay(
@@ -142,11 +221,12 @@ proof fn recent_keeps_cause(
 ) {
   spec fresh = made_since(all, since)
 
-  require is_recent_part(kept, all, since), is_closed(all, place) == is_closed(fresh, place)
+  require is_recent_part(kept, all, since)
+  require has_closure_cause(all, place) == has_closure_cause(fresh, place)
 
   claim is_latest_cause(kept, place, cause) == is_latest_cause(fresh, place, cause)
   claim is_latest_closure_cause(kept, place, cause) == is_latest_closure_cause(fresh, place, cause)
 
   fresh_reports_stand_alone(kept, fresh, since, place)
-  only_needed_closures_stand(kept, all, since, place)
+  only_old_closures_stand(kept, all, since, place)
 }
