@@ -118,6 +118,13 @@ test "an old closure's cause is left out if it speaks of minutes" {
     == ["J1 closed J1 2 minibuses near Axminster"]
 }
 
+test "an old cause that speaks of minutes gives way to that of an older closure that stands" {
+  reports = [closed(0, 1, each(1, 2), cause: "fire"), closed(1, 1, 1, cause: "for 20 minutes")]
+  in_any_order = each(copy reports[..], reports.reversed())
+  expect described_since(2, in_any_order)[0].ends_with(" fire")
+  expect described_since(1, in_any_order)[0].ends_with(" for 20 minutes")
+}
+
 test "recent queues match a simple model" (calls: List<Call>, since: Several) {
   expect described_since(since, calls.map(call => call.report())) == model_queues(calls, since)
 }

@@ -114,7 +114,7 @@ fn closure_history(reports: [Report], since: Moment) -> List<Report> {
 // lifts it counts as a clear.
 fn Report.replayed_condition(self, since: Moment) -> Condition {
   if @condition is :closed(seen) and @at < since {
-    cause = if seen.cause is some(text) and mentions_minutes(text) { none } else { seen.cause }
+    cause = if seen.has_lasting_cause() { seen.cause } else { none }
     return :closed(Blockage { delay_minutes: none, cause })
   }
 
@@ -124,6 +124,9 @@ fn Report.replayed_condition(self, since: Moment) -> Condition {
 fn Report.is_old_closure(self, since: Moment) -> Bool { @condition is :closed(_) and @at < since }
 
 fn Report.lifts_closures(self) -> Bool { @condition is :clear | :open(_) }
+
+// It has a cause that can be read out however old it is.
+fn Blockage.has_lasting_cause(self) -> Bool { @cause is some(text) and not mentions_minutes(text) }
 
 // A delay that's misspelled or out of place, as in "closed for 20mins", is taken for a cause.
 fn mentions_minutes(cause: Str) -> Bool {

@@ -258,6 +258,10 @@ fn Report.supersedes(self, other: Report) -> Bool {
     // A clear or a reopening has to stay, to overrule older notes that come in late.
     (_, :clear) | (:blocked(_) | :closed(_), :open(_)) => false
     (:blocked(_), :closed(_)) => false
+
+    // `recent` passes over a cause that mentions minutes, and then needs the one before.
+    (:closed(newer), :closed(older)) if older.has_lasting_cause() =>
+      @at > other.at and newer.has_lasting_cause()
     else => @at > other.at and (@condition.has_cause() or not other.condition.has_cause())
   }
 }
