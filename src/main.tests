@@ -1,4 +1,6 @@
 // These tests run the real main on a simulated machine. Each begins on 2027-03-01 at 09:00 UTC.
+import file_details
+import io
 import json
 import tasks
 import server/scenarios {
@@ -223,6 +225,41 @@ test "whatever fails, a file's notes are all saved or none are" {
       "add -",
       input: "2027-03-01T08:00 M6 north J1 clear\n2027-03-01T08:00 A1 south J2 5min\n",
     )
+  })
+}
+
+// ## A notebook that's out of reach
+
+// The simulated machine begins with an empty ./data, which a link can take the place of.
+fn link(name: Path, target: Path) {
+  io.remove(name)
+  file_details.make_symlink(target, name)
+}
+
+test "a closure behind a broken link isn't read as no delays" {
+  at_station(() => {
+    io.make_folders("share")
+    link("data", "share")
+    note("08:00 M6 north J1-J2 closed lorry fire")
+    io.rename("share", "away")
+
+    run = run_command(each("script", "send"))
+    expect run.exit_code == 3 and run.stdout == "" and run.stderr.contains("leads nowhere")
+  })
+}
+
+test "with --every, it reports a broken link once, and carries on when that's mended" {
+  at_station(() => {
+    expect run_command("BULLETIN_DATA=away note 08:00 M6 north J1 30min") == CommandResult {}
+    link("data", "share")
+    sender = start_command("send --every 30s")
+    wait(2m)
+    expect sender.stderr().count("leads nowhere") == 1
+
+    io.rename("away", "share")
+    wait(1m)
+    expect Peers.board.log == ["new 1: M6 north J1 30"]
+    sender.signal(:kill)
   })
 }
 
