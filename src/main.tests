@@ -248,6 +248,69 @@ test "a closure behind a broken link isn't read as no delays" {
   })
 }
 
+const every_command = [
+  "script",
+  "script --since 06:00",
+  "send",
+  "note 08:10 M6 north J5 5min",
+  "add -",
+]
+
+test "wherever a link on the way is broken, every command stops until it's mended" {
+  at_station(() => {
+    (setting, hidden, target): (Str, Path, Path) = each(
+      ("", "data", "real"),
+      ("", "data/notebook.json", "data/real"),
+      ("BULLETIN_DATA=mount/desk", "mount", "real"),
+      ("BULLETIN_DATA=mount/desk", "mount/desk", "mount/real"),
+      ("BULLETIN_DATA=mount/desk/", "mount/desk", "mount/real"),
+      ("BULLETIN_DATA=mount/desk", "mount/desk/notebook.json", "mount/desk/real"),
+    )
+    expect run_command("{setting} note 08:00 M6 north J1 closed") == CommandResult {}
+    io.rename(hidden, "away")
+    link(hidden, "real")
+
+    // That it's the notebook's trouble doesn't depend on the feed.
+    set_peer("feed", each(:ok, :down))
+    command = "{setting} {each(every_command)}"
+    input = "2027-03-01T08:10 M6 north J5 5min"
+    run = run_command(command, input: input)
+    expect run.exit_code == 3 and run.stdout == "" and run.stderr.contains("leads nowhere")
+    expect Peers.board.log.is_empty()
+
+    set_peer("feed", :ok)
+    io.rename_new("away", target)
+    expect run_command("{setting} script").stdout.lines()[1..]
+      == ["M6 northbound, closed at junction 1."]
+    expect run_command(command, input: input).exit_code == 0
+  })
+}
+
+test "a mistyped folder stops script and send, but note and add create it" {
+  at_station(() => {
+    io.remove("data")
+    setting = "BULLETIN_DATA={each("dtaa", "data", "mount/desk")}"
+    reader = "{setting} {each("script", "script --since 06:00", "send")}"
+    run = run_command(reader)
+    expect run.exit_code == 3 and run.stdout == "" and run.stderr.contains("isn't there")
+
+    expect run_command("{setting} {each("note M6 north J1 5min", "add -")}") == CommandResult {}
+    expect run_command(reader).exit_code == 0
+  })
+}
+
+test "a folder with no notebook counts as empty, and so does no ./data and no setting" {
+  at_station(() => {
+    if each(true, false) { io.remove("data") }
+    io.make_folders("desk")
+    link("shortcut", "desk")
+    setting = each("", "BULLETIN_DATA=desk", "BULLETIN_DATA=shortcut")
+    expect run_command("{setting} script")
+      == CommandResult { stdout: "On the roads, no delays are being reported.\n" }
+    expect run_command("{setting} send") == CommandResult {}
+  })
+}
+
 test "with --every, it reports a broken link once, and carries on when that's mended" {
   at_station(() => {
     expect run_command("BULLETIN_DATA=away note 08:00 M6 north J1 30min") == CommandResult {}
