@@ -19,6 +19,7 @@ None.
 13. With `--since`, no number of minutes that was noted before that time is read out.
 14. `--since` affects only the script that it prints. The notebook, the feed and later scripts are as they would be without it.
 15. Confirming a noted closure without giving a cause never costs it its cause.
+16. A notebook behind a broken link is never taken for an empty one.
 
 ## Other rules
 - A blockage never expires. It stands until a note clears it. `closed` and `open` are blockages too.

@@ -38,7 +38,9 @@ bulletin script
 
 Only `send` needs a connection. Notes are kept in the folder `BULLETIN_DATA`, or ./data. Every desk that sends to a feed must use the same folder, or they'll undo each other's notices. A version from before closures refuses a notebook that has `closed` or `open` notes, so upgrade the desks together.
 
-The exit code is 1 for a bad note, 2 for a bad command line, setting, input file or list of roads, 3 if the notebook can't be read or saved, and 4 if the feed may be out of date. Output that can't be written stops it with 101, or 141 for a closed pipe. It's always safe to run `send` again.
+If a link on the way to the notebook leads nowhere, every command says so and does nothing. So do `script` and `send` if `BULLETIN_DATA` names a folder that isn't there, though `note` and `add` create it. `send --every` reports it and keeps trying. A folder with no notebook yet counts as empty, as does having no ./data and no setting.
+
+The exit code is 1 for a bad note, 2 for a bad command line, setting, input file or list of roads, 3 if the notebook can't be reached, read or saved, and 4 if the feed may be out of date. Output that can't be written stops it with 101, or 141 for a closed pipe. It's always safe to run `send` again.
 
 ## Notes
 
@@ -170,7 +172,8 @@ These are about which queues get a line. Putting a queue's junctions, delay and 
 - Which cause a queue gets if it has several and none is a closure's, which id a merge or a split keeps, that worse delays are sent first, that a queue that has moved is sent before its parent changes, and that all-clears come last.
 - The HTTP calls and their JSON, getting past a cache, which replies count as rejections, retries, `--every` and exit codes.
 - That whole runs publish each notice once, despite gaps, lost replies, kills and several senders.
-- That the notebook reads back as it was saved, and that its notes survive kills, power cuts and two reporters at once. A notebook that can't be found counts as empty, so the script then reports no delays. See bug 2 in REVIEWS.md.
+- That the notebook reads back as it was saved, and that its notes survive kills, power cuts and two reporters at once.
+- That a notebook behind a broken link, or in a named folder that isn't there, is never taken for an empty one.
 - Printing the script, its order for equal delays, and its last line's count of the others.
 - Reading `--top` and `--since` and handing them to the script, spotting minutes in an older closure's cause, and which cause it then gets.
 

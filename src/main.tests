@@ -271,7 +271,7 @@ test "wherever a link on the way is broken, every command stops until it's mende
     link(hidden, "real")
 
     // That it's the notebook's trouble doesn't depend on the feed.
-    set_peer("feed", each(:ok, :down))
+    set_peer("feed", each(:ok, :down), optional: true)
     command = "{setting} {each(every_command)}"
     input = "2027-03-01T08:10 M6 north J5 5min"
     run = run_command(command, input: input)

@@ -130,17 +130,48 @@ pub fn Notebook.add(edit self, note: Note) {
 
 pub data NotebookError { message: Text }
 
-pub type NotebookFile { pub readonly folder: Path }
+// `is_named` says that BULLETIN_DATA gave the folder.
+pub type NotebookFile { pub readonly folder: Path, is_named: Bool }
 
 pub fn NotebookFile.configured() -> NotebookFile {
-  NotebookFile { folder: settings.path("BULLETIN_DATA") else "data" }
+  named = settings.path("BULLETIN_DATA")
+  NotebookFile { is_named: named is not none, folder: named else "data" }
 }
 
 fn NotebookFile.path(self) -> Path { "{@folder}/notebook.json" }
 
+// Returns false only if no notebook has been begun, and fails if one may be out of reach.
+pub fn NotebookFile.exists(self) -> Bool {
+  {
+    if io.stat(@path()) is not none { return true }
+    if not @is_named and not io.exists(@folder) { return false }
+
+    // The open folder is asked, since its path could break at any moment.
+    folder = io.Folder.open_to_read(@folder) catch io.Error { reason: :missing, .. } {
+      fail out_of_reach(@folder)
+    }
+
+    if not folder.exists("notebook.json") { return false }
+    if io.stat(@path()) is none { fail out_of_reach(@path()) }
+    true
+  } catch io.Error(e) {
+    fail NotebookError { message: "can't read the notebook: {e}" }
+  }
+}
+
+fn out_of_reach(path: Path) -> NotebookError {
+  reason = if io.exists(path) {
+    "is a link that leads nowhere"
+  } else {
+    "isn't there, or a link on the way to it leads nowhere"
+  }
+
+  NotebookError { message: "can't reach the notebook: {path} {reason}" }
+}
+
 pub fn NotebookFile.load(self) -> Notebook {
+  if not @exists() { return Notebook.new() }
   saved = io.read(@path()) catch e {
-    if e.reason is :missing { return Notebook.new() }
     fail NotebookError { message: "can't read the notebook: {e}" }
   }
 
@@ -152,7 +183,10 @@ pub fn NotebookFile.load(self) -> Notebook {
 pub fn NotebookFile.add(self, notes: [Note]) -> Notebook {
   var notebook = Notebook.new()
   {
-    io.make_folders(@folder)
+    io.make_folders(@folder) catch io.Error { reason: :missing, .. } { fail out_of_reach(@folder) }
+
+    // An update would begin a second notebook at the end of a broken link.
+    _ = @exists()
     io.update(@path(), contents => {
       notebook = if contents is some(saved) { decode(saved) } else { Notebook.new() }
 

@@ -44,5 +44,17 @@ ln -s moved.txt data/roads.txt
 expect_exit 2 "$PROGRAM" note M6 north J1 5min
 expect_text err "can't read the list of roads"
 
+mv data away
+ln -s share data
+expect_exit 3 "$PROGRAM" script
+expect_text err 'data is a link that leads nowhere'
+expect_exit 3 env BULLETIN_DATA=data/desk "$PROGRAM" note M6 north J1 5min
+expect_exit 3 env BULLETIN_DATA=dtaa "$PROGRAM" send
+
+mkdir share
+ln -s moved.json share/notebook.json
+expect_exit 3 "$PROGRAM" note M6 north J1 5min
+expect_text err 'notebook.json is a link that leads nowhere'
+
 expect_exit 0 "$PROGRAM" --help
 expect_text out usage
