@@ -299,6 +299,22 @@ test "wherever the gaps fall, no part of a queue that has been on the feed is ne
   }
 }
 
+test "notes that are up to a day late give the notices that they would in time order" (seed: u64) {
+  var rng = random.new(seed), board = Board {}, notes = List<Note>()
+  directions = each(1, 3)
+  for report in samples.late_arrivals(edit rng) {
+    notes.push(on_m6(Direction.all[rng.below(directions)], report))
+    if rng.below(5) > 0 { continue }
+
+    var in_order = copy notes
+    rng.shuffle(edit in_order)
+    in_order.sort_by(note => (note.report.at, note.report.condition is :clear))
+    batches = planned(board, notes)
+    expect batches == planned(board, in_order)
+    for notice in batches.flat_map(batch => batch.notices) { post(edit board, notice) }
+  }
+}
+
 test "with a new notebook, the feed keeps what no note speaks of" (
   lost: List<Call>,
   calls: List<Call>,

@@ -1,4 +1,5 @@
 // Short ways to write test data, and types whose generated values often overlap and tie.
+import random
 import ./reports { Blockage, Cause, Minutes, Report, Slowdown }
 import ./roads { Carriageway, Direction, Junction, Road, Stretch }
 
@@ -82,6 +83,25 @@ pub fn Call.report(self) -> Report {
     :closed => closed(@minute, @from, to, Minutes.of(@delay()), cause)
     :open => opened(@minute, @from, to, @delay(), cause)
   }
+}
+
+// Some days' reports, as they arrive. They often tie, and each is up to 24 hours late.
+pub fn late_arrivals(edit rng: random.Rng) -> List<Report> {
+  var arrivals = List<Report>(), hour = 24
+  for _ in 0..30 {
+    hour += 6 * rng.below(2)
+    minute = 60 * (hour - 6 * rng.below(5))
+    from = rng.below(8)
+    to = from + rng.below(4)
+    arrivals.push(match rng.below(6) {
+      0 => blocked(minute, from, to, 20)
+      1 => closed(minute, from, to, cause: "fire")
+      2 => opened(minute, from, to, 20)
+      else => cleared(minute, from, to)
+    })
+  }
+
+  arrivals
 }
 
 // Each junction that a Call can name, and the road on either side of it.
