@@ -20,6 +20,7 @@ None.
 14. `--since` affects only the script that it prints. The notebook, the feed and later scripts are as they would be without it.
 15. Confirming a noted closure without giving a cause never costs it its cause.
 16. A notebook behind a broken link is never taken for an empty one.
+17. The order in which notes are recorded between two sends never changes the notices. That leaves out a note that's over 24 hours older than one already recorded for its road and direction, and the past of an older version's notebook.
 
 ## Other rules
 - A blockage never expires. It stands until a note clears it. `closed` and `open` are blockages too.
@@ -39,7 +40,7 @@ None.
 - A queue that breaks up before it's first sent may be announced part by part, each as new.
 - A stretch that clears and blocks again between two sends is still the same incident.
 - A queue that's on no listed incident belongs to just one, the nearest of those on the ground that it has covered since it began, so it's sent as an update or a split. Nearness is the difference between their facing junction numbers, ignoring letters, and the oldest wins a tie.
-- Carriageways with a closure to announce are sent first, and then the others, each with the worst delay to announce first. Any notice with a closed part announces a closure, even if that part is listed already. On each carriageway, a part is split off before its parent shrinks, and all-clears come last.
+- Carriageways with a closure to announce are sent first, and then the others, each with the worst delay to announce first. A tie goes to the one whose earliest note has the earlier time, and then by road and direction, but those from an older version's notebook come first, in its order. Any notice with a closed part announces a closure, even if that part is listed already. On each carriageway, a part is split off before its parent shrinks, and all-clears come last.
 - Where no note says anything, an incident on the feed stands, with the delay and cause that it was last given, even if those came from a part that has since cleared. The script comes from the notes alone.
 - A listed closure stands wherever nothing but plain delays has been noted, and its incident's cause counts as the closure's, even ahead of a noted closure at a higher place. Where listed incidents overlap, a place is closed if any of them says so.
 - A listed closed part includes the junctions at its ends, and parts may overlap or come in any order. So J14-J15 and J15-J16 close J14-J16 throughout, and become one part if the note that opened J15 is lost.

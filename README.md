@@ -36,7 +36,7 @@ bulletin script
 | `send [--every 30s]` | Brings the feed at `FEED_URL` up to date. With `--every` it keeps running, and catches up when the connection returns. |
 | `script [--since TIME] [--top 5]` | Prints the script: every closure, even beyond `--top`, and then other delays in any places left, the worst first. With `--since`, it leaves out stale reports. |
 
-Only `send` needs a connection. Notes are kept in the folder `BULLETIN_DATA`, or ./data. Every desk that sends to a feed must use the same folder, or they'll undo each other's notices. A version from before closures refuses a notebook that has `closed` or `open` notes, so upgrade the desks together.
+Only `send` needs a connection. Notes are kept in the folder `BULLETIN_DATA`, or ./data. Every desk that sends to a feed must use the same folder, or they'll undo each other's notices. Older versions refuse a notebook that this one has saved, so upgrade the desks together.
 
 If a link on the way to the notebook leads nowhere, every command says so and does nothing. So do `script` and `send` if `BULLETIN_DATA` names a folder that isn't there, though `note` and `add` create it. `send --every` reports it and keeps trying. A folder with no notebook yet counts as empty, as does having no ./data and no setting.
 
@@ -102,13 +102,20 @@ Both calls send `FEED_TOKEN` as a bearer token.
 | `split` | `parent`, `details` | Makes part of an incident one of its own. A later notice shrinks the parent, if it still shows that part. |
 | `all_clear` | `id` | Ends one. |
 
-A queue can move right off its incident between two sends. It then belongs to the nearest listed incident on its *trail*, which is the notebook's record of where it has been. **That's a guess,** since a trail doesn't say when the queue was there, and the nearest may be one that it never met.
+A queue can move right off its incident between two sends. It then belongs to the nearest listed incident on its *trail*, which is the notebook's record of where it has been. **That's a guess,** since a trail doesn't say when the queue was there, and the nearest may be one that it never met. The guess is made afresh if `send` is interrupted, as by a lost reply or a note that comes in meanwhile. So **an interrupted `send` can change which part of a split keeps the id,** or leave it with neither and give it an all-clear. The right stretches still end up listed.
+
+### Late notes
+
+`send` gives what it would if every note had been entered in time order, with blockages before clears at equal times. Notices that were already sent stand. There are two limits. Neither changes what's blocked or closed, but either can change which incident a queue belongs to, or whether it's announced as new.
+
+- **A note that's over 24 hours older than one already recorded for its road and direction** counts, for the trails, as coming after all the others that are over 24 hours older than the newest. It still comes before the rest.
+- **An older version's notebook** keeps the trails that it had. For those, every note that's added to it counts as coming after the notes that it already had.
 
 ## What's proved, and what's only tested
 
 A *place* is a junction, or the road between two. A *queue* is an unbroken run of blocked places. The *listing* is the feed's list of incidents, and the *plan* is the notices that would bring it up to date.
 
-**An incident should be announced as new at most once.** What's proved is that a queue isn't called new while it, or its trail, overlaps a listed incident. Keeping the trail is only tested, and a late note can leave it short, so a queue that moves between two sends can be announced twice. See bug 1 in REVIEWS.md.
+**An incident should be announced as new at most once.** What's proved is that a queue isn't called new while it, or its trail, overlaps a listed incident. Keeping the trail is only tested, and has the two limits under Late notes.
 
 ### Proved, for every input
 
@@ -168,7 +175,7 @@ These are about which queues get a line. Putting a queue's junctions, delay and 
 - Reading notes, their times, roads and junctions, which places a stretch takes in, and how far apart two stretches are.
 - Finding and reading roads.txt, when it and the notebook are read, and that a clear which the list lets through is then recorded.
 - That `note` and `add` save every note that they accept, that saving gives back the notebook that was saved, and which warning is given, in what words.
-- That the trails follow the queues from note to note.
+- That the trails follow the queues in time order, and that the order in which notes arrive doesn't change the notices.
 - Which cause a queue gets if it has several and none is a closure's, which id a merge or a split keeps, that worse delays are sent first, that a queue that has moved is sent before its parent changes, and that all-clears come last.
 - The HTTP calls and their JSON, getting past a cache, which replies count as rejections, retries, `--every` and exit codes.
 - That whole runs publish each notice once, despite gaps, lost replies, kills and several senders.

@@ -7,24 +7,46 @@ import ./reports {
   Cause, Report, has_only_plain_delays, is_blocked, is_cleared_since, is_closed, is_latest_cause,
   is_latest_closure_cause, is_latest_delay, is_opened_since,
 }
-import ./roads { Carriageway }
-import ./trails { Trail }
+import ./roads { Carriageway, Road }
+import ./trails { History, Trail }
 
 pub type Notebook {
   pages: Map<Carriageway, List<Report>>,
-  trails: Map<Carriageway, List<Trail>> = Map(),
+  histories: Map<Carriageway, History> = Map(),
+  first_seen: Map<Carriageway, Moment> = Map(),  // Pages that an older version began have none.
 }
 
 Notebook is Json {
   is_saved = true
+  version = 3
+
+  fn upgrade(take old: NotebookV2) -> Notebook {
+    var histories = Map<Carriageway, History>()
+    for carriageway, page in old.pages {
+      if old.trails.get(carriageway) is some(known) {
+        histories[carriageway] = History.resume(page, known)
+      }
+    }
+
+    Notebook { pages: old.pages, histories }
+  }
+}
+
+// This version's trails followed the notes in the order that they arrived.
+data NotebookV2 {
+  pages: Map<Carriageway, List<Report>>,
+  trails: Map<Carriageway, List<Trail>> = Map(),
+}
+
+NotebookV2 is Json {
   version = 2
 
-  fn upgrade(take old: NotebookV1) -> Notebook {
+  fn upgrade(take old: NotebookV1) -> NotebookV2 {
     var pages = Map<Carriageway, List<Report>>()
     for (carriageway, page) in old.pages { pages.get_or_insert(carriageway, []).extend(page) }
 
     // Pages that are joined have other queues, whose trails begin at the next note.
-    Notebook {
+    NotebookV2 {
       pages,
       trails: if pages.size == old.pages.size { Map.of_pairs(old.trails) } else { Map() },
     }
@@ -53,8 +75,15 @@ pub fn Notebook.page(self, carriageway: Carriageway) -> [Report] {
   if @pages.get(carriageway) is some(page) { page } else { [] }
 }
 
-pub fn Notebook.trails_on(self, carriageway: Carriageway) -> [Trail] {
-  if @trails.get(carriageway) is some(known) { known } else { [] }
+pub fn Notebook.trails_on(self, carriageway: Carriageway) -> List<Trail> {
+  if @histories.get(carriageway) is some(history) { history.trails() } else { [] }
+}
+
+// Sorts carriageways by the time of their first note, whenever that arrived, and then by name.
+// Those from an older version's notebook all tie, ahead of the rest.
+pub fn Notebook.seniority(self, carriageway: Carriageway) -> List<(Moment, Road, Int)> {
+  at = @first_seen.get(carriageway) else return []
+  [(at, carriageway.road, Int(carriageway.direction))]
 }
 
 // A copy to make a script from, without the stale reports.
@@ -123,9 +152,12 @@ pub fn Notebook.add(edit self, note: Note) {
   }
 
   edit page = @pages.get_or_insert(note.carriageway, [])
-  edit known = @trails.get_or_insert_by(note.carriageway, () => trails.begin(page))
+  if page.is_empty() or (@first_seen.get(note.carriageway) is some(at) and note.report.at < at) {
+    @first_seen[note.carriageway] = note.report.at
+  }
+
+  @histories.get_or_insert_by(note.carriageway, () => History.begin(page)).add(note.report)
   reports.record(edit page, note.report)
-  trails.follow(edit known, page, note.report.stretch)
 }
 
 pub data NotebookError { message: Text }
@@ -190,8 +222,11 @@ pub fn NotebookFile.add(self, notes: [Note]) -> Notebook {
     io.update(@path(), contents => {
       notebook = if contents is some(saved) { decode(saved) } else { Notebook.new() }
 
-      // Trails follow the notes as they're added, so a file's are put in the order of events.
-      for note in notes.sorted_by(note => note.report.at) { notebook.add(note) }
+      // In this order, none of a long file's notes makes another too late for the trails.
+      for note in notes.sorted_by(note => trails.order_of_events(note.report)) {
+        notebook.add(note)
+      }
+
       json.encode(notebook).into_bytes()
     })
   } catch io.Error(e) {

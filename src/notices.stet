@@ -180,7 +180,7 @@ pub fn plan(notebook: Notebook, feed: [Incident]) -> List<Batch> {
   }
 
   var batches = List<Batch>()
-  carriageways = notebook.carriageways()
+  carriageways = notebook.carriageways().sorted_by(each => notebook.seniority(each))
   for index, carriageway in carriageways {
     invariant every batch in batches {
       carriageways[..index].has(batch.carriageway)

@@ -155,6 +155,15 @@ test "the carriageway with the worst news goes first" {
   expect planned(board, notes).map(batch => batch.carriageway.direction) == [:south, :north, :east]
 }
 
+test "of carriageways with equally bad news, the first to have been seen goes first" {
+  notes = [(Direction.south, 1), (:north, 1), (:west, 2), (:west, 0)].map(
+    ((direction, minute)) => on_m6(direction, blocked(minute, 1, 2, 10))
+  )
+  in_any_order = each(copy notes, notes.reversed())
+  expect planned(Board {}, in_any_order).map(batch => batch.carriageway.direction)
+    == [:west, :north, :south]
+}
+
 test "a carriageway with a closure to announce goes before any delay" {
   var board = Board {}
   for notice in due(board, :west, [closed(0, 1, 2)]) { post(edit board, notice) }
