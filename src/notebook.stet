@@ -201,14 +201,23 @@ fn out_of_reach(path: Path) -> NotebookError {
   NotebookError { message: "can't reach the notebook: {path} {reason}" }
 }
 
-pub fn NotebookFile.load(self) -> Notebook {
-  if not @exists() { return Notebook.new() }
-  saved = io.read(@path()) catch e {
+// What the file held at one moment. Comparing two is far quicker than decoding one.
+pub type Snapshot { contents: List<u8>? }
+
+pub fn NotebookFile.snapshot(self) -> Snapshot {
+  if not @exists() { return Snapshot { contents: none } }
+  contents = io.read(@path()) catch e {
     fail NotebookError { message: "can't read the notebook: {e}" }
   }
 
-  decode(saved)
+  Snapshot { contents }
 }
+
+pub fn Snapshot.notebook(self) -> Notebook {
+  if @contents is some(saved) { decode(saved) } else { Notebook.new() }
+}
+
+pub fn NotebookFile.load(self) -> Notebook { @snapshot().notebook() }
 
 // Saves all of the notes or none of them, and returns the notebook as it was saved. Runs that add
 // at the same time take turns.

@@ -3,7 +3,7 @@
 import backoff
 import io
 import ./feed { Feed, FeedError }
-import ./notebook { NotebookFile }
+import ./notebook { NotebookFile, Snapshot }
 import ./notices { Notice }
 import ./roads { Carriageway }
 
@@ -37,11 +37,13 @@ fn send_due(feed: Feed, file: NotebookFile, edit rejected: Set<Carriageway>) -> 
   // Nothing is sent for a carriageway that had already been rejected.
   claim before Feed.publish(_, _, notice) {
     last Feed.listing returned listed
-      and last NotebookFile.load returned latest
-      and any carriageway: Carriageway {
-        notice.keeps_to(carriageway, listed.incidents)
-          and notice.is_true(carriageway, latest.page(carriageway), listed.incidents)
-          and not (old rejected).has(carriageway)
+      and last NotebookFile.snapshot returned seen
+      and any Snapshot.notebook(source) returned latest {
+        source == seen and any carriageway: Carriageway {
+          notice.keeps_to(carriageway, listed.incidents)
+            and notice.is_true(carriageway, latest.page(carriageway), listed.incidents)
+            and not (old rejected).has(carriageway)
+        }
       }
   }
 
@@ -49,7 +51,7 @@ fn send_due(feed: Feed, file: NotebookFile, edit rejected: Set<Carriageway>) -> 
   // finish until each batch has been confirmed or rejected.
   claim before Feed.publish(_, _, notice) {
     last Feed.listing returned listed
-      and any NotebookFile.load(_) returned loaded {
+      and any Snapshot.notebook(_) returned loaded {
         any batch in notices.plan(loaded, listed.incidents) {
           any index in 0..batch.notices.size {
             batch.notices[index] == notice and are_confirmed(batch.notices[..index])
@@ -60,7 +62,7 @@ fn send_due(feed: Feed, file: NotebookFile, edit rejected: Set<Carriageway>) -> 
 
   claim if succeeds and result is :finished {
     last Feed.listing returned listed
-      and any NotebookFile.load(_) returned loaded {
+      and any Snapshot.notebook(_) returned loaded {
         every batch in notices.plan(loaded, listed.incidents) {
           rejected.has(batch.carriageway) or are_confirmed(batch.notices)
         }
@@ -69,10 +71,10 @@ fn send_due(feed: Feed, file: NotebookFile, edit rejected: Set<Carriageway>) -> 
 
   // The notebook is read after the listing has come, and again after each notice.
   claim Feed.listing.calls.size <= 1
-  claim before NotebookFile.load(_) { Feed.listing returned _ }
+  claim before NotebookFile.snapshot(_) { Feed.listing returned _ }
   claim before Feed.publish(_, _, _) {
-    after Feed.publish(_, _, _) returned _ { NotebookFile.load returned _ }
-      and after Feed.publish(_, _, _) failed _ { NotebookFile.load returned _ }
+    after Feed.publish(_, _, _) returned _ { NotebookFile.snapshot returned _ }
+      and after Feed.publish(_, _, _) failed _ { NotebookFile.snapshot returned _ }
   }
 
   // Numbers go on from the listing's, so the feed refuses a notice if anyone else has got in first.
@@ -82,7 +84,8 @@ fn send_due(feed: Feed, file: NotebookFile, edit rejected: Set<Carriageway>) -> 
 
   // The notebook is read second, so it's never older than what another run has put in the listing.
   listing = feed.listing()
-  notebook = file.load()
+  saved = file.snapshot()
+  notebook = saved.notebook()
 
   var number = listing.last_notice + 1
   batches = notices.plan(notebook, listing.incidents)
@@ -102,11 +105,9 @@ fn send_due(feed: Feed, file: NotebookFile, edit rejected: Set<Carriageway>) -> 
       }
 
       // On a slow connection, a road can clear while its notice waits its turn.
-      fresh = file.load()
-      if fresh != notebook { return :notes_changed }
-      prove fresh.page(batch.carriageway) == notebook.page(batch.carriageway)
+      if file.snapshot() != saved { return :notes_changed }
       prove notice.keeps_to(batch.carriageway, listing.incidents)
-      prove notice.is_true(batch.carriageway, fresh.page(batch.carriageway), listing.incidents)
+      prove notice.is_true(batch.carriageway, notebook.page(batch.carriageway), listing.incidents)
 
       // The rest of the batch depends on this notice, but other carriageways don't.
       feed.publish(number, notice) catch :rejected(reason) {
