@@ -225,10 +225,9 @@ pub fn NotebookFile.add(self, notes: [Note]) -> Notebook {
   var notebook = Notebook.new()
   {
     io.make_folders(@folder) catch io.Error { reason: :missing, .. } { fail out_of_reach(@folder) }
-
-    // An update would begin a second notebook at the end of a broken link.
-    _ = @exists()
     io.update(@path(), contents => {
+      // This fails if a second notebook would be begun at the end of a broken link.
+      if contents is none { _ = @exists() }
       notebook = if contents is some(saved) { decode(saved) } else { Notebook.new() }
 
       // In this order, none of a long file's notes makes another too late for the trails.
