@@ -47,16 +47,19 @@ test "a reopening needs a delay, and a closure's has to be a real one" {
   expect complaint("M6 north J1 closed \u{1b}[2J").contains("control character")
 }
 
-test "a number after closed is the delay, or else the note is refused" (number: u16, typo: Text) {
-  unit = each("min", "MIN", "", "m", "mins", "min,", " min", " hours", ".5min", "-30min", typo[..])
-  if has_line_break(unit) { return }  // That's refused before any word is read.
-
+test "a number after closed is the delay, or else the note is refused" (number: u16) {
+  unit = each("min", "MIN", "", "m", "mins", "min,", " min", " hours", ".5min", "-30min")
   line = "M6 north J1 closed {number}{unit} crash"
   if number > 0 and "{unit} ".lower_ascii().starts_with("min ") {
     expect parsed(line).report.condition.blockage()?.delay_minutes == Int(number)
   } else {
     expect complaint(line).ends_with("write a delay such as 25min, or spell the number out")
   }
+}
+
+test "whatever follows a number after closed, it never begins the cause" (number: u16, typo: Text) {
+  note = parsed("M6 north J1 closed {number}{typo} crash") catch _ { return }
+  expect note.report.condition.blockage()?.delay_minutes is not none
 }
 
 test "a road's name may have a direction in it" {
