@@ -1,7 +1,7 @@
 # Notes
 
 ## Open questions
-None.
+- **After a lost notebook, should a bare `closed` keep a cause that's only on the feed?** It doesn't, since a note overrules the feed wherever it speaks, and a listed cause may be a neighbouring queue's. So rule 15 covers the closures in the notebook, and one that's noted again after a loss needs its cause again.
 
 ## Rules that must always hold
 1. Opposite directions of a road are never merged.

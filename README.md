@@ -68,7 +68,7 @@ If a clear leaves any of its stretch blocked, a blockage leaves any clear, `clos
 
 Callers seldom ring back to say that a queue has gone. `script --since 06:00` passes over notes of what was seen before 06:00, and makes the script from the rest. So an incident may shrink, break into several, lose its cause or go. The time is written as for `note`, and one that `note` would refuse exits with 2. The notebook and the feed aren't changed.
 
-**A closure is still read until it's lifted, however old it is.** Its old delay is left out. Its cause is kept, even if a later `closed` gives none, unless that cause has the word min, mins, minute or minutes. So an old delay that was typed into the cause some other way, as in `closed for 2 hours`, or in a `closed 90m` that an older version took, is still read out.
+**A closure is still read until it's lifted, however old it is.** Its old delay is left out. Its cause is kept, even if a later `closed` gives none, unless that cause has the word min, mins, minute or minutes. That one is passed over, for the cause of an earlier closure that still stands. An old delay that was typed into the cause some other way, as in `closed for 2 hours`, or in a `closed 90m` that an older version took, is still read out.
 
 ## The list of roads
 
@@ -184,4 +184,4 @@ These are about which queues get a line. Putting a queue's junctions, delay and 
 - Printing the script, its order for equal delays, and its last line's count of the others.
 - Reading `--top` and `--since` and handing them to the script, spotting minutes in an older closure's cause, and which cause it then gets.
 
-NOTES.md has the open question and the finer rules, and REVIEWS.md has the known bugs.
+NOTES.md has the open question and the finer rules, and REVIEWS.md has the reviews of earlier versions.
