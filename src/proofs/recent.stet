@@ -81,17 +81,6 @@ spec fn is_replay(replayed: [Report], history: [Report], since: Moment) -> Bool 
   }
 }
 
-proof fn replay_keeps_what_stands(
-  replayed: [Report],
-  history: [Report],
-  all: [Report],
-  since: Moment,
-  place: Int,
-) {
-  require is_history(history, all, since), is_replay(replayed, history, since)
-  claim is_blocked(replayed, place) == has_old_closure(all, since, place)
-}
-
 // A replayed report stands just where the closure that it came from does.
 proof fn replayed_closures_stand(
   fresh: [Report],
@@ -122,11 +111,6 @@ proof fn replay_is_recent_part(
   claim is_recent_part(fresh + replayed, all, since)
 
   replayed_closures_stand(fresh, replayed, history, all, since)
-  prove every place: Int {
-    is_blocked(replayed, place) == has_old_closure(all, since, place)
-  } by {
-    replay_keeps_what_stands(replayed, history, all, since, place)
-  }
 }
 
 proof fn replay_keeps_closure_cause(
@@ -147,7 +131,6 @@ proof fn replay_keeps_closure_cause(
   claim is_latest_closure_cause(kept, place, cause)
 
   replayed_closures_stand(fresh, replayed, history, all, since)
-  fresh_reports_stand_alone(kept, fresh, since, place)
   fresh_reports_stand_alone(all, fresh, since, place)
   if cause is not none and not has_closure_cause(fresh, place) {
     last = history.find_last_where(each => each.closes(all, place) and each.cause() is not none)
@@ -195,7 +178,6 @@ proof fn recent_keeps_closures(kept: [Report], all: [Report], since: Moment, pla
     == (is_closed(all, place) or is_blocked(made_since(all, since), place))
 
   fresh_reports_stand_alone(kept, made_since(all, since), since, place)
-  fresh_reports_stand_alone(all, made_since(all, since), since, place)
   only_old_closures_stand(kept, all, since, place)
 }
 
