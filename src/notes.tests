@@ -58,7 +58,8 @@ test "a number after closed is the delay, or else the note is refused" (number: 
 }
 
 test "whatever follows a number after closed, it never begins the cause" (number: u16, typo: Text) {
-  note = parsed("M6 north J1 closed {number}{typo} crash") catch _ { return }
+  unit = each("", "min")
+  note = parsed("M6 north J1 closed {number}{unit}{typo} crash") catch _ { return }
   expect note.report.condition.blockage()?.delay_minutes is not none
 }
 
