@@ -225,8 +225,11 @@ pub fn NotebookFile.add(self, notes: [Note]) -> Notebook {
   var notebook = Notebook.new()
   {
     io.make_folders(@folder) catch io.Error { reason: :missing, .. } { fail out_of_reach(@folder) }
+
+    // A second notebook mustn't be begun at the end of a link that's broken, or breaks while this
+    // run waits its turn.
+    _ = @exists()
     io.update(@path(), contents => {
-      // This fails if a second notebook would be begun at the end of a broken link.
       if contents is none { _ = @exists() }
       notebook = if contents is some(saved) { decode(saved) } else { Notebook.new() }
 

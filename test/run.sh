@@ -52,9 +52,11 @@ expect_exit 3 env BULLETIN_DATA=data/desk "$PROGRAM" note M6 north J1 5min
 expect_exit 3 env BULLETIN_DATA=dtaa "$PROGRAM" send
 
 mkdir share
-ln -s moved.json share/notebook.json
-expect_exit 3 "$PROGRAM" note M6 north J1 5min
-expect_text err 'notebook.json is a link that leads nowhere'
+for target in moved.json moved/notebook.json; do
+  ln -sf "$target" share/notebook.json
+  expect_exit 3 "$PROGRAM" note M6 north J1 5min
+  expect_text err 'notebook.json is a link that leads nowhere'
+done
 
 expect_exit 0 "$PROGRAM" --help
 expect_text out usage
