@@ -1,8 +1,5 @@
 # Notes
 
-## Open questions
-- **After a lost notebook, should a bare `closed` keep a cause that's only on the feed?** It doesn't, since a note overrules the feed wherever it speaks, and a listed cause may be a neighbouring queue's. So rule 15 covers the closures in the notebook, and one that's noted again after a loss needs its cause again.
-
 ## Rules that must always hold
 1. Opposite directions of a road are never merged.
 2. A late-arriving older note never reopens a cleared stretch.
@@ -16,9 +13,9 @@
 10. When `note` succeeds in silence, its whole stretch is blocked, clear, closed or open, as it said.
 11. A noted closure is lifted only by a reporter's `open` or `clear` that's at least as new. Until then every script reads it, even with `--since`, and once published it stays closed on the feed, even between two notices.
 12. A late, older closure never closes a place that has since been seen open or clear.
-13. With `--since`, no number of minutes that was noted before that time is read out.
+13. With `--since`, no delay that was noted before that time is read out, unless it was typed into a closure's cause without the word min, mins, minute or minutes.
 14. `--since` affects only the script that it prints. The notebook, the feed and later scripts are as they would be without it.
-15. Confirming a noted closure without giving a cause never costs it its cause.
+15. Confirming a closure that's in the notebook, without giving a cause, never costs it its cause.
 16. A notebook behind a broken link is never taken for an empty one.
 17. The order in which notes are recorded between two sends never changes the notices. That leaves out a note that's over 24 hours older than one already recorded for its road and direction, and the past of an older version's notebook.
 
@@ -36,7 +33,7 @@
 - roads.txt can't be read if it isn't UTF-8, is a link that leads nowhere or out of the folder, has lines that end in CR alone, or has a control character in a name. Its comments may be indented.
 - Junctions may come in either order, but must rise clockwise and fall anticlockwise, so that J30-J2 isn't taken for the whole ring.
 - A note is refused if its time is in the future, if a clock change puts its time in doubt, if it has a line break in it, or if anything follows "clear".
-- A merge keeps the oldest incident's id. In a split, the part at the lowest junctions keeps it.
+- A merge keeps the oldest incident's id. In a split, the lowest part that's still on the listed incident keeps it, or the lowest part if all have moved off.
 - A queue that breaks up before it's first sent may be announced part by part, each as new.
 - A stretch that clears and blocks again between two sends is still the same incident.
 - A queue that's on no listed incident belongs to just one, the nearest of those on the ground that it has covered since it began, so it's sent as an update or a split. Nearness is the difference between their facing junction numbers, ignoring letters, and the oldest wins a tie.

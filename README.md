@@ -162,6 +162,7 @@ These are about which queues get a line. Putting a queue's junctions, delay and 
 
 - They're about a model of the feed, src/feed_model.stet, which follows the table above. They assume that the real feed does too, that it never reuses an id, and that it refuses a notice whose number isn't the next. That's what stops a repeat after a lost reply, or from a second desk.
 - The feed gives no times. So if a closure's note is lost with the notebook, any `open` or `clear` there lifts it, even an older one, until the closure is noted again. That's a known limit.
+- After a lost notebook, a bare `closed` doesn't keep a cause that's only on the feed.
 - A note that comes in just after `send` has read the notebook can't stop the one notice that's then sent.
 - They don't rule out a panic, or a `send` that never ends because the notes keep changing.
 
@@ -184,4 +185,4 @@ These are about which queues get a line. Putting a queue's junctions, delay and 
 - Printing the script, its order for equal delays, and its last line's count of the others.
 - Reading `--top` and `--since` and handing them to the script, spotting minutes in an older closure's cause, and which cause it then gets.
 
-NOTES.md has the open question and the finer rules, and REVIEWS.md has the reviews of earlier versions.
+NOTES.md has the finer rules, and REVIEWS.md has the reviews of earlier versions.
