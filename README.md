@@ -185,4 +185,4 @@ These are about which queues get a line. Putting a queue's junctions, delay and 
 - Printing the script, its order for equal delays, and its last line's count of the others.
 - Reading `--top` and `--since` and handing them to the script, spotting minutes in an older closure's cause, and which cause it then gets.
 
-NOTES.md has the finer rules, and REVIEWS.md has the reviews of earlier versions.
+NOTES.md has the finer rules.
