@@ -197,6 +197,53 @@ test "a bad command line, file or time zone exits with 2" {
   })
 }
 
+test "a notebook that this version saved is read out" {
+  at_station(() => {
+    north = `{"road":"M6","direction":"north"}`
+    crash = `{"at":"2026-05-29T08:00:00.000Z","stretch":{"from":"J1","to":"J4"},`
+      + `"condition":{"blocked":{"delay_minutes":20,"cause":"crash"}}}`
+    trail = `{"stretch":{"from":"J1","to":"J4"},"ground":{"from":"J1","to":"J4"}}`
+    last_day = `{"at":"2026-06-01T08:00:00.000Z","stretch":{"from":"J1","to":"J2"},`
+      + `"condition":"clear"},`
+      + `{"at":"2026-06-01T08:05:00.000Z","stretch":{"from":"J4","to":"J4"},`
+      + `"condition":{"closed":{}}}`
+    history = "\{\"settled\":[{crash}],\"settled_trails\":[{trail}],\"last_day\":[{last_day}]\}"
+    saved = "\{\"stet_version\":3,\"pages\":[[{north},[{crash},{last_day}]]],"
+      + "\"histories\":[[{north},{history}]],"
+      + "\"first_seen\":[[{north},\"2026-05-29T08:00:00.000Z\"]]\}"
+    write_file("data/notebook.json", saved)
+    expect script_lines("") == [
+      "Here's the latest on the roads.",
+      "M6 northbound, closed at junction 4, "
+        + "with delays of 20 minutes between junctions 2 and 4: crash.",
+    ]
+  })
+}
+
+test "a road that the first version saved under two spellings is read out once" {
+  at_station(() => {
+    saved = `{"pages":[[{"road":"M6","direction":"north"},[`
+      + `{"at":"2026-06-01T08:30:00.000Z","stretch":{"from":"J1","to":"J2"},`
+      + `"condition":"clear"}]],`
+      + `[{"road":"M6\u00a0","direction":"north"},[`
+      + `{"at":"2026-06-01T08:00:00.000Z","stretch":{"from":"J1","to":"J3"},`
+      + `"condition":{"blocked":{"delay_minutes":20}}}]]]}`
+    write_file("data/notebook.json", saved)
+    expect script_lines("") == [
+      "Here's the latest on the roads.",
+      "M6 northbound, delays of 20 minutes between junctions 2 and 3.",
+    ]
+  })
+}
+
+test "a notebook that was cut short gives no script" {
+  at_station(() => {
+    write_file("data/notebook.json", `{"stet_version":3,"pages":[[{"road":"M6","direction":"north"`)
+    run = run_command("script")
+    expect run.exit_code == 3 and run.stdout == "" and run.stderr.contains("damaged")
+  })
+}
+
 test "a damaged notebook is reported and left alone" {
   at_station(() => {
     write_file("data/notebook.json", "\{\}")
@@ -591,6 +638,52 @@ test "the script follows a morning's closures, whatever order their notes come i
       "M42 southbound, delays of 20 minutes between junctions 7 and 8: closed.",
       "M6 southbound, delays of 15 minutes between junctions 12 and 18: heavy traffic.",
     ]
+  })
+}
+
+test "the script follows a morning's calls, and not the notes that were refused" {
+  at_station(() => {
+    calls = """
+      # The morning's calls
+
+      2026-06-01T05:00 A38 sb J2a closed flooding
+      2026-06-01T05:30 A38 sb J2a closed for 20 minutes
+      2026-06-01T08:00 M25 acw J11-J9 30min
+      2026-06-01T08:00 M25 clockwise J10A clear
+      2026-06-01T08:00 M25 cw J9-J11 30min fog!
+      2026-06-01T05:00 M4 westbound J3 1min
+      2026-06-01T08:00 M4 eb J1-J2 2min
+      2026-06-01T08:00 M4 eb J3-J4 1min
+
+      """
+    write_file("calls.txt", calls.replace("\n", "\r\n"))
+    expect run_command("add calls.txt") == CommandResult {}
+
+    run = run_command("note 2026-06-01T08:10 M25 cw J30-J2 90min")
+    expect run.exit_code == 1 and run.stdout == "" and run.stderr.contains("clockwise")
+    undated = "2026-06-01T08:10 M1 north J1 90min\n08:15 M1 north J2 90min\n"
+    added = run_command("add -", input: undated)
+    expect added.exit_code == 1 and added.stdout == "" and added.stderr.contains("date")
+
+    delays: List<Text> = [
+      "M25 clockwise, delays of 30 minutes between junctions 9 and 10A: fog!",
+      "M25 clockwise, delays of 30 minutes between junctions 10A and 11: fog!",
+      "M25 anticlockwise, delays of 30 minutes between junctions 9 and 11.",
+      "M4 eastbound, delays of 2 minutes between junctions 1 and 2.",
+    ]
+    (options, cause, last_line) = each(
+      ("", "for 20 minutes", "Elsewhere, we're following 2 other delays."),
+      (
+        "--since 2026-06-01T06:00 --top 9",
+        "flooding",
+        "M4 eastbound, delays of 1 minute between junctions 3 and 4.",
+      ),
+    )
+    opening: List<Text> = [
+      "Here's the latest on the roads.",
+      "A38 southbound, closed at junction 2A: {cause}.",
+    ]
+    expect script_lines(options) == opening + delays + [last_line]
   })
 }
 
