@@ -1,13 +1,6 @@
 // Finds the parts of a queue that are closed, and why.
 part of queues
 
-// An unbroken run of closed places.
-pub data ClosedPart { first: Place, last: Place } where first <= last
-
-pub fn ClosedPart.covers(self, place: Int) -> Bool { @first <= place <= @last }
-
-pub fn ClosedPart.stretch(self) -> Stretch { Stretch.around(@first, @last) }
-
 pub fn Published.closes(self, place: Int) -> Bool {
   @stretch.covers(place) and @closed.any(part => part.covers(place))
 }
@@ -40,25 +33,15 @@ fn shut_at(reports: [Report], published: [Published], place: Int) -> Closure? {
 
 // These are the whole runs of closed places from `first` to `last`, lowest first.
 spec fn are_closed_parts(
-  parts: [ClosedPart],
+  parts: [Run],
   reports: [Report],
   published: [Published],
   first: Int,
   last: Int,
 ) -> Bool {
-  are_parts_apart(parts) and every place: Int {
-    is_in_a_part(parts, place) == (first <= place <= last and is_shut(reports, published, place))
+  are_apart(parts) and every place: Int {
+    is_in_a_run(parts, place) == (first <= place <= last and is_shut(reports, published, place))
   }
-}
-
-spec fn are_parts_apart(parts: [ClosedPart]) -> Bool {
-  every j in 0..parts.size {
-    every i in 0..j { parts[i].last + 1 < parts[j].first }
-  }
-}
-
-pub spec fn is_in_a_part(parts: [ClosedPart], place: Int) -> Bool {
-  any part in parts { part.covers(place) }
 }
 
 // It's the cause of the lowest closure from `first` to `last` that has one, or none if none has.
@@ -84,7 +67,7 @@ spec fn is_lowest_closure_cause(
   }
 }
 
-data Closures { parts: List<ClosedPart> = [], cause: Cause? = none }
+data Closures { parts: List<Run> = [], cause: Cause? = none }
 
 fn closures_within(
   reports: [Report],
@@ -104,7 +87,7 @@ fn closures_within(
   stretches = reports.map(report => report.stretch)
     + published.map(known => known.stretch)
     + published.flat_map(known => known.closed)
-  var parts = List<ClosedPart>(), cause: Cause? = none, start: Int = first
+  var parts = List<Run>(), cause: Cause? = none, start: Int = first
   while start <= last {
     invariant first <= start and (start == first or start <= last + 1)
 
@@ -124,7 +107,7 @@ fn closures_within(
     }
 
     if shut_at(reports, published, start) is some(closure) {
-      append_part(edit parts, ClosedPart { first: start, last: end })
+      append_part(edit parts, Run { first: start, last: end })
       if cause is none { cause = closure.cause }
     }
 
@@ -134,11 +117,11 @@ fn closures_within(
   Closures { parts, cause }
 }
 
-fn append_part(edit parts: List<ClosedPart>, piece: ClosedPart) {
-  proved require are_parts_apart(parts), every part in parts { part.last < piece.first }
-  claim are_parts_apart(parts) and every part in parts { part.last <= piece.last }
+fn append_part(edit parts: List<Run>, piece: Run) {
+  proved require are_apart(parts), every part in parts { part.last < piece.first }
+  claim are_apart(parts) and every part in parts { part.last <= piece.last }
   claim every place: Int {
-    is_in_a_part(parts, place) == (is_in_a_part(old parts, place) or piece.covers(place))
+    is_in_a_run(parts, place) == (is_in_a_run(old parts, place) or piece.covers(place))
   }
 
   if edit parts.last() is some(previous) and previous.last + 1 == piece.first {
@@ -154,7 +137,7 @@ fn is_partly_closed(stretch: Stretch, reports: [Report]) -> Bool {
 
   parts = closures_within(reports, [], stretch.from.place(), stretch.to.place()).parts
   prove every part in parts {
-    is_in_a_part(parts, part.first) and is_closed(reports, part.first)
+    is_in_a_run(parts, part.first) and is_closed(reports, part.first)
   }
 
   not parts.is_empty()
@@ -167,8 +150,8 @@ fn is_wholly_closed(stretch: Stretch, reports: [Report]) -> Bool {
 
   (first, last) = (stretch.from.place(), stretch.to.place())
   parts = closures_within(reports, [], first, last).parts
-  prove is_in_a_part(parts, first) == is_closed(reports, first)
-  prove every part in parts { not is_in_a_part(parts, part.last + 1) }
+  prove is_in_a_run(parts, first) == is_closed(reports, first)
+  prove every part in parts { not is_in_a_run(parts, part.last + 1) }
 
   parts.any(part => part.covers(first) and part.covers(last))
 }

@@ -6,11 +6,10 @@ part feed_model, proofs/notices
 
 import json { Json }
 import ./notebook { Notebook }
-import ./queues {
-  Published, Queue, are_separate, are_the_queues, is_held_up, is_in_a_part, is_queued, is_shut,
-}
+import ./queues { Published, Queue, are_separate, are_the_queues, is_held_up, is_shut }
 import ./reports { Blockage, Cause, Minutes, Report, is_clear, is_open }
 import ./roads { Carriageway, Direction, Junction, Road, Stretch }
+import ./runs { is_in_a_run }
 import ./trails { Trail }
 
 // The feed gives these out, in rising order.
@@ -315,7 +314,7 @@ fn describe(carriageway: Carriageway, queue: Queue) -> Details {
     and result.cause == queue.blockage.cause
 
   // It reaches no further than the nearest junctions.
-  claim queue.first - 1 <= result.from.place() and result.to.place() <= queue.last + 1
+  claim queue.run.first - 1 <= result.from.place() and result.to.place() <= queue.run.last + 1
 
   // It gives all that's closed as closed, and each part no further than the nearest junctions.
   claim result.closed.size == queue.closed.size and every i in 0..queue.closed.size {
@@ -324,13 +323,13 @@ fn describe(carriageway: Carriageway, queue: Queue) -> Details {
   }
 
   claim every place: Int {
-    if queue.covers(place) and is_in_a_part(queue.closed, place) { result.closes(place) }
+    if queue.run.covers(place) and is_in_a_run(queue.closed, place) { result.closes(place) }
   }
 
   // Once it's published, the queue matches its incident, and so can't be new again.
-  claim result.from.place() <= queue.first and queue.last <= result.to.place()
+  claim result.from.place() <= queue.run.first and queue.run.last <= result.to.place()
 
-  stretch = queue.stretch()
+  stretch = queue.run.stretch()
   Details {
     road: carriageway.road,
     direction: carriageway.direction,
@@ -348,10 +347,10 @@ fn Incident.is_on(self, carriageway: Carriageway) -> Bool {
 
 fn Incident.overlaps(self, queue: Queue) -> Bool {
   claim every place: Int {
-    if @details.from.place() <= place <= @details.to.place() and queue.covers(place) { result }
+    if @details.from.place() <= place <= @details.to.place() and queue.run.covers(place) { result }
   }
 
-  queue.overlaps(@details.stretch())
+  queue.run.overlaps(@details.stretch())
 }
 
 // A queue that's on no listed incident belongs to just one of those on its trail. A trail doesn't
@@ -359,7 +358,7 @@ fn Incident.overlaps(self, queue: Queue) -> Bool {
 fn incident_left_by(queue: Queue, trails: [Trail], listed: [Incident]) -> IncidentId? {
   if listed.any(incident => incident.overlaps(queue)) { return none }
 
-  stretch = queue.stretch()
+  stretch = queue.run.stretch()
   on_trail = listed.filter(
     incident => trails.any(
       trail => trail.stretch == stretch and trail.ground.overlaps(incident.details.stretch())

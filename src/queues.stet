@@ -6,18 +6,10 @@ import ./reports {
   is_closed, is_latest_cause, is_latest_closure_cause, is_latest_delay, same_reports_same_blockage,
 }
 import ./roads { Place, Stretch }
+import ./runs { Run, are_apart, is_in_a_run }
 
 // An unbroken run of blocked places, some or all of which may be closed.
-pub data Queue { first: Place, last: Place, blockage: Blockage, closed: List<ClosedPart> }
-  where first <= last
-
-pub fn Queue.covers(self, place: Int) -> Bool { @first <= place <= @last }
-
-pub fn Queue.overlaps(self, stretch: Stretch) -> Bool {
-  stretch.from.place() <= @last and @first <= stretch.to.place()
-}
-
-pub fn Queue.stretch(self) -> Stretch { Stretch.around(@first, @last) }
+pub data Queue { run: Run, blockage: Blockage, closed: List<Run> }
 
 pub fn Queue.closed_stretches(self) -> List<Stretch> { @closed.map(part => part.stretch()) }
 
@@ -28,11 +20,11 @@ pub data Published { stretch: Stretch, blockage: Blockage, closed: List<Stretch>
 pub fn find(reports: [Report], published: [Published] = []) -> List<Queue> {
   // The queues cover all that's blocked, and nothing else.
   claim every place: Int {
-    is_queued(result, place) == is_held_up(reports, published, place)
+    is_in_a_run(runs_of(result), place) == is_held_up(reports, published, place)
   }
 
   // Queues that meet are one queue.
-  claim are_apart(result)
+  claim are_apart(runs_of(result))
 
   // Each is a whole run of places, with the delay, cause and closed parts that they have between
   // them.
@@ -40,26 +32,24 @@ pub fn find(reports: [Report], published: [Published] = []) -> List<Queue> {
 
   // No delay is played down or added up, and no cause is made up.
   claim every queue in result { queue.is_fair(reports, published) } by {
-    joining_keeps_worst(reports, published, queue.first, queue.last)
+    joining_keeps_worst(reports, published, queue.run.first, queue.run.last)
   }
 
-  find_runs(reports, published).map(run => run.with_closures(reports, published))
+  find_without_closures(reports, published).map(queue => queue.with_closures(reports, published))
 }
 
-// A queue before its closures have been looked at.
-pub data Run { first: Place, last: Place, blockage: Blockage } where first <= last
+// This is quicker than `find`, for when it only matters where the queues are.
+pub fn find_runs(reports: [Report]) -> List<Run> {
+  claim every place: Int { is_in_a_run(result, place) == is_blocked(reports, place) }
+  claim are_apart(result)
 
-pub fn Run.overlaps(self, stretch: Stretch) -> Bool {
-  stretch.from.place() <= @last and @first <= stretch.to.place()
+  find_without_closures(reports, []).map(queue => queue.run)
 }
 
-pub fn Run.stretch(self) -> Stretch { Stretch.around(@first, @last) }
-
-fn Run.with_closures(self, reports: [Report], published: [Published]) -> Queue {
-  closures = closures_within(reports, published, @first, @last)
+fn Queue.with_closures(self, reports: [Report], published: [Published]) -> Queue {
+  closures = closures_within(reports, published, @run.first, @run.last)
   Queue {
-    first: @first,
-    last: @last,
+    run: @run,
     blockage: with_closure_cause(@blockage, closures.cause),
     closed: closures.parts,
   }
@@ -70,37 +60,38 @@ fn with_closure_cause(blockage: Blockage, closure_cause: Cause?) -> Blockage {
   Blockage { delay_minutes: blockage.delay_minutes, cause: closure_cause else blockage.cause }
 }
 
-// This is quicker than `find`, for when it only matters where the queues are.
-pub fn find_runs(reports: [Report], published: [Published] = []) -> List<Run> {
+// These queues have yet to be given their closed parts, and their closures' causes.
+fn find_without_closures(reports: [Report], published: [Published]) -> List<Queue> {
   claim every place: Int {
-    is_in_a_run(result, place) == is_held_up(reports, published, place)
+    is_in_a_run(runs_of(result), place) == is_held_up(reports, published, place)
   }
 
-  claim are_runs_apart(result)
-  claim every run in result {
-    blockage_over(reports, published, run.first, run.last) == run.blockage
-      and not is_held_up(reports, published, run.first - 1)
-      and not is_held_up(reports, published, run.last + 1)
+  claim are_apart(runs_of(result))
+  claim every queue in result {
+    blockage_over(reports, published, queue.run.first, queue.run.last) == queue.blockage
+      and not is_held_up(reports, published, queue.run.first - 1)
+      and not is_held_up(reports, published, queue.run.last + 1)
   }
 
   stretches = reports.map(report => report.stretch) + published.map(known => known.stretch)
-  var found = List<Run>(), start = 0
+  var found = List<Queue>(), start = 0
   while next_edge(stretches, start) is some(edge) {
-    invariant every run in found { run.last < start }
+    invariant every queue in found { queue.run.last < start }
     invariant every place: Int {
-      is_in_a_run(found, place) == (place < start and is_held_up(reports, published, place))
+      is_in_a_run(runs_of(found), place)
+        == (place < start and is_held_up(reports, published, place))
     }
 
-    invariant every run in found {
-      blockage_over(reports, published, run.first, run.last) == run.blockage
+    invariant every queue in found {
+      blockage_over(reports, published, queue.run.first, queue.run.last) == queue.blockage
     }
 
-    invariant every run in found {
-      not is_held_up(reports, published, run.first - 1)
-        and (run.last + 1 == start or not is_held_up(reports, published, run.last + 1))
+    invariant every queue in found {
+      not is_held_up(reports, published, queue.run.first - 1)
+        and (queue.run.last + 1 == start or not is_held_up(reports, published, queue.run.last + 1))
     }
 
-    invariant are_runs_apart(found)
+    invariant are_apart(runs_of(found))
 
     if hold_up_at(reports, published, start) is some(blockage) {
       prove every place in start..edge { hold_up_at(reports, published, place) == blockage } by {
@@ -109,26 +100,16 @@ pub fn find_runs(reports: [Report], published: [Published] = []) -> List<Run> {
 
       proof level_piece(reports, published, start, start, edge - 1, blockage)
       proof if found.last() is some(previous) {
-        level_piece(reports, published, previous.first, start, edge - 1, blockage)
+        level_piece(reports, published, previous.run.first, start, edge - 1, blockage)
       }
 
-      append(edit found, Run { first: start, last: edge - 1, blockage })
+      append(edit found, Queue { run: Run { first: start, last: edge - 1 }, blockage, closed: [] })
     }
 
     start = edge
   }
 
   found
-}
-
-spec fn is_in_a_run(runs: [Run], place: Int) -> Bool {
-  any run in runs { run.first <= place <= run.last }
-}
-
-spec fn are_runs_apart(runs: [Run]) -> Bool {
-  every j in 0..runs.size {
-    every i in 0..j { runs[i].last + 1 < runs[j].first }
-  }
 }
 
 // How some of a report's stretch differs from what it says.
@@ -161,53 +142,49 @@ fn is_blockage_overruled(report: Report, reports: [Report]) -> Bool {
   stretch = report.stretch
   found = find(reports.filter(other => other.stretch.overlaps(stretch)))
   prove every place: Int {
-    if stretch.covers(place) { is_queued(found, place) == is_blocked(reports, place) }
+    if stretch.covers(place) {
+      is_in_a_run(runs_of(found), place) == is_blocked(reports, place)
+    }
   }
 
   prove every queue in found {
-    not is_queued(found, queue.last + 1)
-      and if queue.overlaps(stretch) { is_blocked(reports, max(queue.first, stretch.from.place())) }
+    not is_in_a_run(runs_of(found), queue.run.last + 1)
+      and if queue.run.overlaps(stretch) {
+        is_blocked(reports, max(queue.run.first, stretch.from.place()))
+      }
   }
 
-  prove is_queued(found, stretch.from.place()) == is_blocked(reports, stretch.from.place())
+  prove is_in_a_run(runs_of(found), stretch.from.place())
+    == is_blocked(reports, stretch.from.place())
   prove every queue in found {
-    if stretch.covers(queue.last + 1) { not is_blocked(reports, queue.last + 1) }
+    if stretch.covers(queue.run.last + 1) { not is_blocked(reports, queue.run.last + 1) }
   }
 
   match report.condition {
-    :clear => found.any(queue => queue.overlaps(stretch))
+    :clear => found.any(queue => queue.run.overlaps(stretch))
     :blocked(_) | :closed(_) | :open(_) => not found.any(
-      queue => queue.covers(stretch.from.place()) and queue.covers(stretch.to.place())
+      queue => queue.run.covers(stretch.from.place()) and queue.run.covers(stretch.to.place())
     )
   }
 }
 
-// They're in order along the road, with clear road between any two.
-pub spec fn are_apart(queues: [Queue]) -> Bool {
-  every j in 0..queues.size {
-    every i in 0..j { queues[i].last + 1 < queues[j].first }
-  }
-}
+spec fn runs_of(queues: [Queue]) -> [Run] { queues.map(queue => queue.run) }
 
-// The same, in any order.
+// There's clear road between any two, though they may be in any order.
 pub spec fn are_separate(queues: [Queue]) -> Bool {
   every j in 0..queues.size {
     every i in 0..j {
-      queues[i].last + 1 < queues[j].first or queues[j].last + 1 < queues[i].first
+      queues[i].run.last + 1 < queues[j].run.first or queues[j].run.last + 1 < queues[i].run.first
     }
   }
 }
 
 pub spec fn are_the_queues(queues: [Queue], reports: [Report], published: [Published]) -> Bool {
-  are_apart(queues)
+  are_apart(runs_of(queues))
     and every queue in queues { queue.is_current(reports, published) }
     and every place: Int {
-      is_queued(queues, place) == is_held_up(reports, published, place)
+      is_in_a_run(runs_of(queues), place) == is_held_up(reports, published, place)
     }
-}
-
-pub spec fn is_queued(queues: [Queue], place: Int) -> Bool {
-  any queue in queues { queue.covers(place) }
 }
 
 pub spec fn is_held_up(reports: [Report], published: [Published], place: Int) -> Bool {
@@ -219,11 +196,11 @@ pub spec fn is_held_up(reports: [Report], published: [Published], place: Int) ->
 // The queue is held up from end to end, has clear road on both sides, and has the right blockage
 // and closed parts.
 pub spec fn Queue.is_current(self, reports: [Report], published: [Published]) -> Bool {
-  every place in @first..=@last { is_held_up(reports, published, place) }
-    and not is_held_up(reports, published, @first - 1)
-    and not is_held_up(reports, published, @last + 1)
-    and are_closed_parts(@closed, reports, published, @first, @last)
-    and blockage_over(reports, published, @first, @last) is some(whole)
+  every place in @run.first..=@run.last { is_held_up(reports, published, place) }
+    and not is_held_up(reports, published, @run.first - 1)
+    and not is_held_up(reports, published, @run.last + 1)
+    and are_closed_parts(@closed, reports, published, @run.first, @run.last)
+    and blockage_over(reports, published, @run.first, @run.last) is some(whole)
     and @has_blockage(whole, reports, published)
 }
 
@@ -235,16 +212,17 @@ spec fn Queue.has_blockage(
   published: [Published],
 ) -> Bool {
   @blockage.delay_minutes == whole.delay_minutes
-    and if is_lowest_closure_cause(none, reports, published, @first, @last) {
+    and if is_lowest_closure_cause(none, reports, published, @run.first, @run.last) {
       @blockage.cause == whole.cause
     } else {
-      is_lowest_closure_cause(@blockage.cause, reports, published, @first, @last)
+      is_lowest_closure_cause(@blockage.cause, reports, published, @run.first, @run.last)
     }
 }
 
 spec fn Queue.is_fair(self, reports: [Report], published: [Published]) -> Bool {
   any whole: Blockage {
-    sums_up(whole, reports, published, @first, @last) and @has_blockage(whole, reports, published)
+    sums_up(whole, reports, published, @run.first, @run.last)
+      and @has_blockage(whole, reports, published)
   }
 }
 
@@ -325,14 +303,14 @@ fn next_edge(stretches: [Stretch], start: Int) -> Int? {
 }
 
 // Adds a piece of queue further along the road, and joins it to the last one if they meet.
-fn append(edit runs: List<Run>, piece: Run) {
-  if edit runs.last() is some(previous) and previous.last + 1 == piece.first {
-    previous.last = piece.last
+fn append(edit queues: List<Queue>, take piece: Queue) {
+  if edit queues.last() is some(previous) and previous.run.last + 1 == piece.run.first {
+    previous.run.last = piece.run.last
     previous.blockage = joined(previous.blockage, piece.blockage)
     return
   }
 
-  runs.push(piece)
+  queues.push(piece)
 }
 
 // Callers in different parts of a queue describe the same hold-up, so delays aren't added together.

@@ -3,7 +3,7 @@ import ./samples { Call, Several, at_minute, blocked, cleared, closed, model_que
 
 fn described(reports: [Report]) -> List<Text> {
   find(reports).map(queue => {
-    var summary = "{queue.stretch()}"
+    var summary = "{queue.run.stretch()}"
     for part in queue.closed_stretches() { summary.add(" closed {part}") }
     if queue.blockage.delay_minutes is some(minutes) { summary.add(" {minutes}") }
     if queue.blockage.cause is some(cause) { "{summary} {cause}" } else { summary }

@@ -1,8 +1,9 @@
 // The script that a presenter reads on air.
 import ./notebook { Notebook }
-import ./queues { Queue, is_in_a_part }
+import ./queues { Queue }
 import ./reports { is_blocked, is_closed, is_delay_noted_since }
 import ./roads { Carriageway, Stretch }
+import ./runs { is_in_a_run }
 
 pub type ItemLimit = Int where it >= 1
 
@@ -36,7 +37,7 @@ pub fn write_recent(notebook: Notebook, limit: ItemLimit, since: Moment) -> List
     if is_closed(notebook.page(carriageway), place) {
       any item: Item {
         item.carriageway == carriageway
-          and is_in_a_part(item.queue.closed, place)
+          and is_in_a_run(item.queue.closed, place)
           and result.has(item.sentence())
       }
     }
@@ -73,7 +74,7 @@ pub fn write(
     if is_closed(notebook.page(carriageway), place) {
       any item: Item {
         item.carriageway == carriageway
-          and is_in_a_part(item.queue.closed, place)
+          and is_in_a_run(item.queue.closed, place)
           and result.has(item.sentence())
       }
     }
@@ -98,7 +99,7 @@ pub fn write(
 
 spec fn Item.has_no_stale_delay(self, notebook: Notebook, since: Moment) -> Bool {
   minutes = @queue.blockage.delay_minutes else return true
-  any place in @queue.first..=@queue.last {
+  any place in @queue.run.first..=@queue.run.last {
     is_delay_noted_since(notebook.page(@carriageway), place, minutes, since)
   }
 }
@@ -135,7 +136,9 @@ spec fn are_distinct_queues(items: [Item], notebook: Notebook) -> Bool {
 spec fn has_every_blockage(items: [Item], notebook: Notebook, carriageway: Carriageway) -> Bool {
   every place: Int {
     if is_blocked(notebook.page(carriageway), place) {
-      any item in items { item.carriageway == carriageway and item.queue.covers(place) }
+      any item in items {
+        item.carriageway == carriageway and item.queue.run.covers(place)
+      }
     }
   }
 }
@@ -182,7 +185,9 @@ fn Item.sentence(self) -> Text {
 
   if @queue.blockage.delay_minutes is some(minutes) {
     sentence.add(if @has_closure() { ", with " } else { ", " })
-    sentence.add("delays of {minutes.with_noun("minute", "minutes")} {location(@queue.stretch())}")
+    sentence.add(
+      "delays of {minutes.with_noun("minute", "minutes")} {location(@queue.run.stretch())}"
+    )
   }
 
   if @queue.blockage.cause is some(cause) { sentence.add(": {cause}") }

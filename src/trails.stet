@@ -1,9 +1,10 @@
 // Where each queue has been. A queue can move wholly off its incident between two sends, and the
 // notes that joined the two are dropped as the road clears, so this is what still connects them.
 import json { Json }
-import ./queues { Run }
+import ./queues
 import ./reports { Report }
 import ./roads { Stretch }
+import ./runs { Run }
 
 // `ground` is all that the queue at `stretch` has covered, with those that it came from.
 pub data Trail { stretch: Stretch, ground: Stretch }

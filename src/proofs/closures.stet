@@ -29,9 +29,9 @@ proof fn cause_over_level_piece(
 }
 
 // There's only one way to join the closed places into parts.
-proof fn same_places_same_parts(one: [ClosedPart], other: [ClosedPart]) {
-  require are_parts_apart(one), are_parts_apart(other)
-  require every place: Int { is_in_a_part(one, place) == is_in_a_part(other, place) }
+proof fn same_places_same_parts(one: [Run], other: [Run]) {
+  require are_apart(one), are_apart(other)
+  require every place: Int { is_in_a_run(one, place) == is_in_a_run(other, place) }
   claim one == other
   decreases one.size
 
@@ -42,18 +42,18 @@ proof fn same_places_same_parts(one: [ClosedPart], other: [ClosedPart]) {
   }
 }
 
-proof fn last_part_is_a_whole_run(parts: [ClosedPart]) {
-  require are_parts_apart(parts), parts.size > 0
+proof fn last_part_is_a_whole_run(parts: [Run]) {
+  require are_apart(parts), parts.size > 0
 
   spec highest = parts[parts.size - 1]
-  claim is_in_a_part(parts, highest.last) and not is_in_a_part(parts, highest.first - 1)
+  claim is_in_a_run(parts, highest.last) and not is_in_a_run(parts, highest.first - 1)
   claim every place: Int {
-    if place >= highest.first { is_in_a_part(parts, place) == (place <= highest.last) }
+    if place >= highest.first { is_in_a_run(parts, place) == (place <= highest.last) }
   }
 
   claim every place: Int {
-    is_in_a_part(parts[..parts.size - 1], place)
-      == (place < highest.first and is_in_a_part(parts, place))
+    is_in_a_run(parts[..parts.size - 1], place)
+      == (place < highest.first and is_in_a_run(parts, place))
   }
 }
 
@@ -61,7 +61,7 @@ proof fn last_part_is_a_whole_run(parts: [ClosedPart]) {
 
 // A part is only rounded out to a junction that a reporter has seen open or clear.
 proof fn rounding_closes_nothing(queue: Queue, reports: [Report], published: [Published]) {
-  require are_closed_parts(queue.closed, reports, published, queue.first, queue.last)
+  require are_closed_parts(queue.closed, reports, published, queue.run.first, queue.run.last)
   claim every part in queue.closed {
     every place: Int {
       if part.stretch().covers(place) and has_only_plain_delays(reports, place) {
@@ -69,7 +69,7 @@ proof fn rounding_closes_nothing(queue: Queue, reports: [Report], published: [Pu
       }
     }
   } by {
-    prove is_in_a_part(queue.closed, part.first) and is_in_a_part(queue.closed, part.last)
+    prove is_in_a_run(queue.closed, part.first) and is_in_a_run(queue.closed, part.last)
   }
 }
 
@@ -80,11 +80,11 @@ proof fn publishing_keeps_closures(
   later: [Published],
 ) {
   require every queue in queues {
-    are_closed_parts(queue.closed, reports, earlier, queue.first, queue.last)
+    are_closed_parts(queue.closed, reports, earlier, queue.run.first, queue.run.last)
   }
 
   require every place: Int {
-    is_queued(queues, place) == is_held_up(reports, earlier, place)
+    is_in_a_run(runs_of(queues), place) == is_held_up(reports, earlier, place)
   }
 
   require are_published_as(queues, later)
@@ -99,7 +99,7 @@ proof fn publishing_keeps_closures(
           if known.closes(place) {
             is_shut(reports, earlier, place) or not has_only_plain_delays(reports, place)
           } else {
-            not is_in_a_part(queue.closed, place)
+            not is_in_a_run(queue.closed, place)
           }
         }
       }
@@ -117,21 +117,22 @@ proof fn cause_can_replace_closures(
   queue: Queue,
 ) {
   spec cause = queue.blockage.cause
-  spec had_none = is_lowest_closure_cause(none, reports, earlier, queue.first, queue.last)
+  spec had_none = is_lowest_closure_cause(none, reports, earlier, queue.run.first, queue.run.last)
 
-  require had_none or is_lowest_closure_cause(cause, reports, earlier, queue.first, queue.last)
-  require every place in queue.first..=queue.last {
+  require had_none
+    or is_lowest_closure_cause(cause, reports, earlier, queue.run.first, queue.run.last)
+  require every place in queue.run.first..=queue.run.last {
     shut_at(reports, later, place)?.cause == shut_at(reports, earlier, place)?.cause
       or shut_at(reports, later, place)?.cause == cause
   }
 
-  claim if is_lowest_closure_cause(none, reports, later, queue.first, queue.last) {
+  claim if is_lowest_closure_cause(none, reports, later, queue.run.first, queue.run.last) {
     had_none
   } else {
-    is_lowest_closure_cause(cause, reports, later, queue.first, queue.last)
+    is_lowest_closure_cause(cause, reports, later, queue.run.first, queue.run.last)
   }
 
-  some_cause_is_lowest(reports, later, queue.first, queue.last)
+  some_cause_is_lowest(reports, later, queue.run.first, queue.run.last)
 }
 
 proof fn some_cause_is_lowest(
@@ -165,10 +166,10 @@ pub spec fn Published.has_delay_or_is_closed(self) -> Bool {
 pub proof fn queue_has_delay_or_is_closed(queue: Queue, reports: [Report], published: [Published]) {
   require queue.is_current(reports, published)
   require every known in published { known.has_delay_or_is_closed() }
-  claim every place in queue.first..=queue.last {
-    queue.blockage.delay_minutes is not none or is_in_a_part(queue.closed, place)
+  claim every place in queue.run.first..=queue.run.last {
+    queue.blockage.delay_minutes is not none or is_in_a_run(queue.closed, place)
   } by {
-    joining_keeps_worst(reports, published, queue.first, queue.last)
+    joining_keeps_worst(reports, published, queue.run.first, queue.run.last)
     place_has_delay_or_is_closed(reports, published, place)
   }
 }

@@ -23,21 +23,21 @@ proof fn closed_is_shut_or_open(carriageway: Carriageway, reports: [Report], fee
 
 proof fn rounding_keeps_consistency(carriageway: Carriageway, queue: Queue) {
   require every place: Int {
-    if is_in_a_part(queue.closed, place) {
-      queue.covers(place)
+    if is_in_a_run(queue.closed, place) {
+      queue.run.covers(place)
     } else {
-      queue.blockage.delay_minutes is not none or not queue.covers(place)
+      queue.blockage.delay_minutes is not none or not queue.run.covers(place)
     }
   }
 
   claim describe(carriageway, queue).is_consistent()
 
   prove every part in queue.closed {
-    is_in_a_part(queue.closed, part.first) and is_in_a_part(queue.closed, part.last)
+    is_in_a_run(queue.closed, part.first) and is_in_a_run(queue.closed, part.last)
   }
 
   prove if queue.blockage.delay_minutes is none {
-    is_in_a_part(queue.closed, queue.first) and is_in_a_part(queue.closed, queue.last)
+    is_in_a_run(queue.closed, queue.run.first) and is_in_a_run(queue.closed, queue.run.last)
   }
 }
 
@@ -64,7 +64,7 @@ spec fn Job.heir(self, entry: Entry) -> Int {
 
 spec fn Job.first_on(self, details: Details) -> Int? {
   @current.find_where(
-    queue => details.from.place() <= queue.last and queue.first <= details.to.place()
+    queue => details.from.place() <= queue.run.last and queue.run.first <= details.to.place()
   )
 }
 
@@ -122,7 +122,7 @@ spec fn may_drop(
   feed: [Incident],
 ) -> Bool {
   every queue in current {
-    not (queue.covers(place) and (mark is :blocked or is_in_a_part(queue.closed, place)))
+    not (queue.run.covers(place) and (mark is :blocked or is_in_a_run(queue.closed, place)))
   }
     and any incident in feed {
       incident.details.is_on(carriageway) and incident.details.marks(place, mark)

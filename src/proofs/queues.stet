@@ -48,11 +48,11 @@ proof fn joining_keeps_worst(reports: [Report], published: [Published], first: P
 
 pub proof fn delay_is_a_places(queue: Queue, reports: [Report]) {
   require queue.is_current(reports, [])
-  claim any place in queue.first..=queue.last {
+  claim any place in queue.run.first..=queue.run.last {
     is_latest_delay(reports, place, queue.blockage.delay())
   }
 
-  joining_keeps_worst(reports, [], queue.first, queue.last)
+  joining_keeps_worst(reports, [], queue.run.first, queue.run.last)
 }
 
 // There's only one way to join the places into queues.
@@ -66,7 +66,7 @@ pub proof fn current_queue_is_found(
   claim queues.has(queue)
 
   prove every other in queues {
-    if other.covers(queue.first) { other == queue }
+    if other.run.covers(queue.run.first) { other == queue }
   } by {
     overlapping_queues_are_the_same(other, queue, reports, published)
   }
@@ -79,14 +79,14 @@ proof fn overlapping_queues_are_the_same(
   published: [Published],
 ) {
   require one.is_current(reports, published), other.is_current(reports, published)
-  require one.covers(other.first)
+  require one.run.covers(other.run.first)
   claim one == other
 
   same_places_same_parts(one.closed, other.closed)
 }
 
 pub spec fn Queue.is_published_as(self, known: Published) -> Bool {
-  known.stretch == @stretch()
+  known.stretch == @run.stretch()
     and known.blockage == @blockage
     and known.closed == @closed_stretches()
 }
@@ -114,7 +114,9 @@ pub proof fn publishing_keeps_queues(
 
   prove every queue in queues {
     every place: Int {
-      if queue.stretch().covers(place) and is_unreported(reports, place) { queue.covers(place) }
+      if queue.run.stretch().covers(place) and is_unreported(reports, place) {
+        queue.run.covers(place)
+      }
     }
   } by {
     rounding_adds_only_reported_places(queue, reports, earlier)
@@ -128,7 +130,7 @@ pub proof fn publishing_keeps_queues(
 
 spec fn Queue.agrees_with(self, published: [Published]) -> Bool {
   every known in published {
-    if @overlaps(known.stretch) { known.blockage == @blockage }
+    if @run.overlaps(known.stretch) { known.blockage == @blockage }
   }
 }
 
@@ -150,9 +152,9 @@ proof fn queue_stays_current(
   claim queue.is_current(reports, later)
 
   cause_can_replace_closures(reports, earlier, later, queue)
-  delay_can_replace_parts(reports, earlier, later, queue, queue.last)
-  if is_lowest_closure_cause(none, reports, earlier, queue.first, queue.last) {
-    whole_can_replace_parts(reports, earlier, later, queue, queue.last)
+  delay_can_replace_parts(reports, earlier, later, queue, queue.run.last)
+  if is_lowest_closure_cause(none, reports, earlier, queue.run.first, queue.run.last) {
+    whole_can_replace_parts(reports, earlier, later, queue, queue.run.last)
   }
 }
 
@@ -167,7 +169,9 @@ proof fn rounding_adds_only_reported_places(
 ) {
   require queue.is_current(reports, published)
   claim every place: Int {
-    if queue.stretch().covers(place) and is_unreported(reports, place) { queue.covers(place) }
+    if queue.run.stretch().covers(place) and is_unreported(reports, place) {
+      queue.run.covers(place)
+    }
   }
 }
 
@@ -205,22 +209,22 @@ proof fn whole_can_replace_parts(
   queue: Queue,
   last: Place,
 ) {
-  require queue.first <= last <= queue.last
-  require blockage_over(reports, earlier, queue.first, queue.last) == queue.blockage
-  require every place in queue.first..=queue.last {
+  require queue.run.first <= last <= queue.run.last
+  require blockage_over(reports, earlier, queue.run.first, queue.run.last) == queue.blockage
+  require every place in queue.run.first..=queue.run.last {
     hold_up_at(reports, later, place) == hold_up_at(reports, earlier, place)
       or hold_up_at(reports, later, place) == queue.blockage
   }
 
-  spec so_far = blockage_over(reports, later, queue.first, last)
-  claim so_far == blockage_over(reports, earlier, queue.first, last) or so_far == queue.blockage
+  spec so_far = blockage_over(reports, later, queue.run.first, last)
+  claim so_far == blockage_over(reports, earlier, queue.run.first, last) or so_far == queue.blockage
 
   decreases last
 
-  joining_keeps_worst(reports, earlier, queue.first, queue.last)
-  if queue.first < last {
+  joining_keeps_worst(reports, earlier, queue.run.first, queue.run.last)
+  if queue.run.first < last {
     whole_can_replace_parts(reports, earlier, later, queue, last - 1)
-    beginning_leads_to_whole(reports, earlier, queue.first, last - 1, queue.last)
+    beginning_leads_to_whole(reports, earlier, queue.run.first, last - 1, queue.run.last)
   }
 }
 
@@ -232,22 +236,22 @@ proof fn delay_can_replace_parts(
   queue: Queue,
   last: Place,
 ) {
-  require queue.first <= last <= queue.last
-  require every place in queue.first..=queue.last {
+  require queue.run.first <= last <= queue.run.last
+  require every place in queue.run.first..=queue.run.last {
     hold_up_at(reports, later, place) == hold_up_at(reports, earlier, place)
       or hold_up_at(reports, later, place) == queue.blockage
   }
 
-  claim if blockage_over(reports, earlier, queue.first, last) is some(was)
+  claim if blockage_over(reports, earlier, queue.run.first, last) is some(was)
       and was.delay() <= queue.blockage.delay() {
-    blockage_over(reports, later, queue.first, last) is some(now)
+    blockage_over(reports, later, queue.run.first, last) is some(now)
       and (now.delay_minutes == was.delay_minutes
         or now.delay_minutes == queue.blockage.delay_minutes)
   }
 
   decreases last
 
-  if queue.first < last {
+  if queue.run.first < last {
     delay_can_replace_parts(reports, earlier, later, queue, last - 1)
   }
 }
