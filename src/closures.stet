@@ -6,13 +6,13 @@ pub fn Published.closes(self, place: Int) -> Bool {
 }
 
 // The place is closed by the notes, or by the feed if no note says whether it is.
-pub spec fn is_shut(reports: [Report], published: [Published], place: Int) -> Bool {
+pub spec fn is_closed_counting_feed(reports: [Report], published: [Published], place: Int) -> Bool {
   is_closed(reports, place)
     or (has_only_plain_delays(reports, place) and any known in published { known.closes(place) })
 }
 
-fn shut_at(reports: [Report], published: [Published], place: Int) -> Closure? {
-  claim (result is not none) == is_shut(reports, published, place)
+fn closure_counting_feed(reports: [Report], published: [Published], place: Int) -> Closure? {
+  claim (result is not none) == is_closed_counting_feed(reports, published, place)
   claim if result is some(closure) {
     if is_closed(reports, place) {
       is_latest_closure_cause(reports, place, closure.cause)
@@ -40,7 +40,8 @@ spec fn are_closed_parts(
   last: Int,
 ) -> Bool {
   are_apart(parts) and every place: Int {
-    is_in_a_run(parts, place) == (first <= place <= last and is_shut(reports, published, place))
+    is_in_a_run(parts, place)
+      == (first <= place <= last and is_closed_counting_feed(reports, published, place))
   }
 }
 
@@ -54,15 +55,19 @@ spec fn is_lowest_closure_cause(
 ) -> Bool {
   if cause is none {
     return every place: Place {
-      if first <= place <= last { shut_at(reports, published, place)?.cause is none }
+      if first <= place <= last {
+        closure_counting_feed(reports, published, place)?.cause is none
+      }
     }
   }
 
   any lowest: Place {
     first <= lowest <= last
-      and shut_at(reports, published, lowest)?.cause == cause
+      and closure_counting_feed(reports, published, lowest)?.cause == cause
       and every place: Place {
-        if first <= place < lowest { shut_at(reports, published, place)?.cause is none }
+        if first <= place < lowest {
+          closure_counting_feed(reports, published, place)?.cause is none
+        }
       }
   }
 }
@@ -97,16 +102,18 @@ fn closures_within(
 
     end = if next_edge(stretches, start) is some(edge) { min(edge - 1, last) } else { last }
     prove every place in start..=end {
-      shut_at(reports, published, place) == shut_at(reports, published, start)
+      closure_counting_feed(reports, published, place)
+        == closure_counting_feed(reports, published, start)
     } by {
       same_stretches_same_closure(reports, published, start, place)
     }
 
     prove every place in start..=end {
-      is_shut(reports, published, place) == is_shut(reports, published, start)
+      is_closed_counting_feed(reports, published, place)
+        == is_closed_counting_feed(reports, published, start)
     }
 
-    if shut_at(reports, published, start) is some(closure) {
+    if closure_counting_feed(reports, published, start) is some(closure) {
       append_part(edit parts, Run { first: start, last: end })
       if cause is none { cause = closure.cause }
     }

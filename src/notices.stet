@@ -6,7 +6,9 @@ part feed_model, proofs/notices
 
 import json { Json }
 import ./notebook { Notebook }
-import ./queues { Published, Queue, are_separate, are_the_queues, is_held_up, is_shut }
+import ./queues {
+  Published, Queue, are_separate, are_the_queues, is_blocked_counting_feed, is_closed_counting_feed,
+}
 import ./reports { Blockage, Cause, Minutes, Report, is_clear, is_open }
 import ./roads { Carriageway, Direction, Junction, Road, Stretch }
 import ./runs { is_in_a_run }
@@ -282,8 +284,8 @@ fn due_on(
     published,
     current,
   )
-  proof shown_is_held_up_or_clear(carriageway, reports, feed)
-  proof closed_is_shut_or_open(carriageway, reports, feed)
+  proof listed_place_is_blocked_or_clear(carriageway, reports, feed)
+  proof listed_closure_is_closed_or_open(carriageway, reports, feed)
 
   // Queues that have moved go last, and so are sent first, while the incident that they left is
   // still on their trail.

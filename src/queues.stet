@@ -13,6 +13,7 @@ pub data Queue { run: Run, blockage: Blockage, closed: List<Run> }
 
 pub fn Queue.closed_stretches(self) -> List<Stretch> { @closed.map(part => part.stretch()) }
 
+// What the feed says of one of its incidents.
 pub data Published { stretch: Stretch, blockage: Blockage, closed: List<Stretch> }
 
 // Returns the queues in order along the road. Where no report says anything, what's already
@@ -20,7 +21,7 @@ pub data Published { stretch: Stretch, blockage: Blockage, closed: List<Stretch>
 pub fn find(reports: [Report], published: [Published] = []) -> List<Queue> {
   // The queues cover all that's blocked, and nothing else.
   claim every place: Int {
-    is_in_a_run(runs_of(result), place) == is_held_up(reports, published, place)
+    is_in_a_run(runs_of(result), place) == is_blocked_counting_feed(reports, published, place)
   }
 
   // Queues that meet are one queue.
@@ -63,14 +64,14 @@ fn with_closure_cause(blockage: Blockage, closure_cause: Cause?) -> Blockage {
 // These queues have yet to be given their closed parts, and their closures' causes.
 fn find_without_closures(reports: [Report], published: [Published]) -> List<Queue> {
   claim every place: Int {
-    is_in_a_run(runs_of(result), place) == is_held_up(reports, published, place)
+    is_in_a_run(runs_of(result), place) == is_blocked_counting_feed(reports, published, place)
   }
 
   claim are_apart(runs_of(result))
   claim every queue in result {
     blockage_over(reports, published, queue.run.first, queue.run.last) == queue.blockage
-      and not is_held_up(reports, published, queue.run.first - 1)
-      and not is_held_up(reports, published, queue.run.last + 1)
+      and not is_blocked_counting_feed(reports, published, queue.run.first - 1)
+      and not is_blocked_counting_feed(reports, published, queue.run.last + 1)
   }
 
   stretches = reports.map(report => report.stretch) + published.map(known => known.stretch)
@@ -79,7 +80,7 @@ fn find_without_closures(reports: [Report], published: [Published]) -> List<Queu
     invariant every queue in found { queue.run.last < start }
     invariant every place: Int {
       is_in_a_run(runs_of(found), place)
-        == (place < start and is_held_up(reports, published, place))
+        == (place < start and is_blocked_counting_feed(reports, published, place))
     }
 
     invariant every queue in found {
@@ -87,15 +88,18 @@ fn find_without_closures(reports: [Report], published: [Published]) -> List<Queu
     }
 
     invariant every queue in found {
-      not is_held_up(reports, published, queue.run.first - 1)
-        and (queue.run.last + 1 == start or not is_held_up(reports, published, queue.run.last + 1))
+      not is_blocked_counting_feed(reports, published, queue.run.first - 1)
+        and (queue.run.last + 1 == start
+          or not is_blocked_counting_feed(reports, published, queue.run.last + 1))
     }
 
     invariant are_apart(runs_of(found))
 
-    if hold_up_at(reports, published, start) is some(blockage) {
-      prove every place in start..edge { hold_up_at(reports, published, place) == blockage } by {
-        same_stretches_same_hold_up(reports, published, start, place)
+    if blockage_counting_feed(reports, published, start) is some(blockage) {
+      prove every place in start..edge {
+        blockage_counting_feed(reports, published, place) == blockage
+      } by {
+        same_stretches_same_blockage(reports, published, start, place)
       }
 
       proof level_piece(reports, published, start, start, edge - 1, blockage)
@@ -183,22 +187,27 @@ pub spec fn are_the_queues(queues: [Queue], reports: [Report], published: [Publi
   are_apart(runs_of(queues))
     and every queue in queues { queue.is_current(reports, published) }
     and every place: Int {
-      is_in_a_run(runs_of(queues), place) == is_held_up(reports, published, place)
+      is_in_a_run(runs_of(queues), place) == is_blocked_counting_feed(reports, published, place)
     }
 }
 
-pub spec fn is_held_up(reports: [Report], published: [Published], place: Int) -> Bool {
+// The place is blocked by the notes, or by the feed if no note speaks of it.
+pub spec fn is_blocked_counting_feed(
+  reports: [Report],
+  published: [Published],
+  place: Int,
+) -> Bool {
   is_blocked(reports, place)
     or (any known in published { known.stretch.covers(place) }
       and every report in reports { not report.stretch.covers(place) })
 }
 
-// The queue is held up from end to end, has clear road on both sides, and has the right blockage
+// The queue is blocked from end to end, has clear road on both sides, and has the right blockage
 // and closed parts.
 pub spec fn Queue.is_current(self, reports: [Report], published: [Published]) -> Bool {
-  every place in @run.first..=@run.last { is_held_up(reports, published, place) }
-    and not is_held_up(reports, published, @run.first - 1)
-    and not is_held_up(reports, published, @run.last + 1)
+  every place in @run.first..=@run.last { is_blocked_counting_feed(reports, published, place) }
+    and not is_blocked_counting_feed(reports, published, @run.first - 1)
+    and not is_blocked_counting_feed(reports, published, @run.last + 1)
     and are_closed_parts(@closed, reports, published, @run.first, @run.last)
     and blockage_over(reports, published, @run.first, @run.last) is some(whole)
     and @has_blockage(whole, reports, published)
@@ -226,7 +235,7 @@ spec fn Queue.is_fair(self, reports: [Report], published: [Published]) -> Bool {
   }
 }
 
-// Joins what holds up each of these places, one at a time. It's none if any of them is clear.
+// Joins what blocks each of these places, one at a time. It's none if any of them is clear.
 spec fn blockage_over(
   reports: [Report],
   published: [Published],
@@ -235,7 +244,7 @@ spec fn blockage_over(
 ) -> Blockage? {
   decreases last
 
-  here = try hold_up_at(reports, published, last)
+  here = try blockage_counting_feed(reports, published, last)
   if last <= first {
     here
   } else {
@@ -252,20 +261,21 @@ spec fn sums_up(
   last: Place,
 ) -> Bool {
   every place in first..=last {
-    hold_up_at(reports, published, place) is some(here)
+    blockage_counting_feed(reports, published, place) is some(here)
       and here.delay() <= whole.delay()
       and (here.cause is none or whole.cause is not none)
   }
     and any place in first..=last {
-      hold_up_at(reports, published, place) is some(here) and here.delay() == whole.delay()
+      blockage_counting_feed(reports, published, place) is some(here)
+        and here.delay() == whole.delay()
     }
     and any place in first..=last {
-      hold_up_at(reports, published, place) is some(here) and here.cause == whole.cause
+      blockage_counting_feed(reports, published, place) is some(here) and here.cause == whole.cause
     }
 }
 
-fn hold_up_at(reports: [Report], published: [Published], place: Int) -> Blockage? {
-  claim (result is not none) == is_held_up(reports, published, place)
+fn blockage_counting_feed(reports: [Report], published: [Published], place: Int) -> Blockage? {
+  claim (result is not none) == is_blocked_counting_feed(reports, published, place)
 
   // Wherever a note speaks, it overrules the feed.
   claim if result is some(blockage) {

@@ -9,7 +9,8 @@ proof fn same_stretches_same_closure(
 ) {
   require every report in reports { report.stretch.covers(one) == report.stretch.covers(other) }
   require every known in published { known.closes(one) == known.closes(other) }
-  claim shut_at(reports, published, one) == shut_at(reports, published, other)
+  claim closure_counting_feed(reports, published, one)
+    == closure_counting_feed(reports, published, other)
 }
 
 // Going on over places that all have the same closure, or none, keeps the lowest cause.
@@ -24,7 +25,7 @@ proof fn cause_over_level_piece(
 ) {
   require first <= start <= end
   require is_lowest_closure_cause(cause, reports, published, first, start - 1)
-  require every place in start..=end { shut_at(reports, published, place) == closure }
+  require every place in start..=end { closure_counting_feed(reports, published, place) == closure }
   claim is_lowest_closure_cause(cause else closure?.cause, reports, published, first, end)
 }
 
@@ -65,7 +66,7 @@ proof fn rounding_closes_nothing(queue: Queue, reports: [Report], published: [Pu
   claim every part in queue.closed {
     every place: Int {
       if part.stretch().covers(place) and has_only_plain_delays(reports, place) {
-        is_shut(reports, published, place)
+        is_closed_counting_feed(reports, published, place)
       }
     }
   } by {
@@ -84,12 +85,13 @@ proof fn publishing_keeps_closures(
   }
 
   require every place: Int {
-    is_in_a_run(runs_of(queues), place) == is_held_up(reports, earlier, place)
+    is_in_a_run(runs_of(queues), place) == is_blocked_counting_feed(reports, earlier, place)
   }
 
   require are_published_as(queues, later)
   claim every place: Int {
-    is_shut(reports, later, place) == is_shut(reports, earlier, place)
+    is_closed_counting_feed(reports, later, place)
+      == is_closed_counting_feed(reports, earlier, place)
   }
 
   prove every queue in queues {
@@ -97,7 +99,8 @@ proof fn publishing_keeps_closures(
       if queue.is_published_as(known) {
         every place: Int {
           if known.closes(place) {
-            is_shut(reports, earlier, place) or not has_only_plain_delays(reports, place)
+            is_closed_counting_feed(reports, earlier, place)
+              or not has_only_plain_delays(reports, place)
           } else {
             not is_in_a_run(queue.closed, place)
           }
@@ -122,8 +125,9 @@ proof fn cause_can_replace_closures(
   require had_none
     or is_lowest_closure_cause(cause, reports, earlier, queue.run.first, queue.run.last)
   require every place in queue.run.first..=queue.run.last {
-    shut_at(reports, later, place)?.cause == shut_at(reports, earlier, place)?.cause
-      or shut_at(reports, later, place)?.cause == cause
+    closure_counting_feed(reports, later, place)?.cause
+        == closure_counting_feed(reports, earlier, place)?.cause
+      or closure_counting_feed(reports, later, place)?.cause == cause
   }
 
   claim if is_lowest_closure_cause(none, reports, later, queue.run.first, queue.run.last) {
@@ -148,7 +152,7 @@ proof fn some_cause_is_lowest(
 
   decreases last
 
-  spec closure = shut_at(reports, published, last)
+  spec closure = closure_counting_feed(reports, published, last)
   if first < last { some_cause_is_lowest(reports, published, first, last - 1) }
   if is_lowest_closure_cause(none, reports, published, first, last - 1) {
     cause_over_level_piece(none, closure, reports, published, first, last, last)
@@ -176,7 +180,7 @@ pub proof fn queue_has_delay_or_is_closed(queue: Queue, reports: [Report], publi
 
 proof fn place_has_delay_or_is_closed(reports: [Report], published: [Published], place: Place) {
   require every known in published { known.has_delay_or_is_closed() }
-  claim if hold_up_at(reports, published, place) is some(here) {
-    here.delay() > 0 or is_shut(reports, published, place)
+  claim if blockage_counting_feed(reports, published, place) is some(here) {
+    here.delay() > 0 or is_closed_counting_feed(reports, published, place)
   }
 }

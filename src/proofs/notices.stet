@@ -1,21 +1,31 @@
 // Lemmas for the claims in notices.stet.
 part of notices
 
-proof fn shown_is_held_up_or_clear(carriageway: Carriageway, reports: [Report], feed: [Incident]) {
+proof fn listed_place_is_blocked_or_clear(
+  carriageway: Carriageway,
+  reports: [Report],
+  feed: [Incident],
+) {
   claim every incident in feed {
     every place: Int {
       if incident.details.is_on(carriageway) and incident.details.covers(place) {
-        is_held_up(reports, published_on(feed, carriageway), place) or is_clear(reports, place)
+        is_blocked_counting_feed(reports, published_on(feed, carriageway), place)
+          or is_clear(reports, place)
       }
     }
   }
 }
 
-proof fn closed_is_shut_or_open(carriageway: Carriageway, reports: [Report], feed: [Incident]) {
+proof fn listed_closure_is_closed_or_open(
+  carriageway: Carriageway,
+  reports: [Report],
+  feed: [Incident],
+) {
   claim every incident in feed {
     every place: Int {
       if incident.details.is_on(carriageway) and incident.details.closes(place) {
-        is_shut(reports, published_on(feed, carriageway), place) or is_open(reports, place)
+        is_closed_counting_feed(reports, published_on(feed, carriageway), place)
+          or is_open(reports, place)
       }
     }
   }

@@ -1,7 +1,7 @@
 // Lemmas for the claims in queues.stet.
 part of queues
 
-proof fn same_stretches_same_hold_up(
+proof fn same_stretches_same_blockage(
   reports: [Report],
   published: [Published],
   one: Place,
@@ -9,7 +9,8 @@ proof fn same_stretches_same_hold_up(
 ) {
   require every report in reports { report.stretch.covers(one) == report.stretch.covers(other) }
   require every known in published { known.stretch.covers(one) == known.stretch.covers(other) }
-  claim hold_up_at(reports, published, one) == hold_up_at(reports, published, other)
+  claim blockage_counting_feed(reports, published, one)
+    == blockage_counting_feed(reports, published, other)
 
   // This settles it wherever a note speaks.
   same_reports_same_blockage(reports, one, other)
@@ -25,7 +26,10 @@ proof fn level_piece(
   blockage: Blockage,
 ) {
   require first <= start <= last
-  require every place in start..=last { hold_up_at(reports, published, place) == blockage }
+  require every place in start..=last {
+    blockage_counting_feed(reports, published, place) == blockage
+  }
+
   claim blockage_over(reports, published, first, last)
     == blockage_over(reports, published, first, start)
   decreases last
@@ -142,11 +146,13 @@ proof fn queue_stays_current(
 ) {
   require queue.is_current(reports, earlier), queue.agrees_with(later)
   require every place: Int {
-    is_held_up(reports, later, place) == is_held_up(reports, earlier, place)
+    is_blocked_counting_feed(reports, later, place)
+      == is_blocked_counting_feed(reports, earlier, place)
   }
 
   require every place: Int {
-    is_shut(reports, later, place) == is_shut(reports, earlier, place)
+    is_closed_counting_feed(reports, later, place)
+      == is_closed_counting_feed(reports, earlier, place)
   }
 
   claim queue.is_current(reports, later)
@@ -212,8 +218,8 @@ proof fn whole_can_replace_parts(
   require queue.run.first <= last <= queue.run.last
   require blockage_over(reports, earlier, queue.run.first, queue.run.last) == queue.blockage
   require every place in queue.run.first..=queue.run.last {
-    hold_up_at(reports, later, place) == hold_up_at(reports, earlier, place)
-      or hold_up_at(reports, later, place) == queue.blockage
+    blockage_counting_feed(reports, later, place) == blockage_counting_feed(reports, earlier, place)
+      or blockage_counting_feed(reports, later, place) == queue.blockage
   }
 
   spec so_far = blockage_over(reports, later, queue.run.first, last)
@@ -238,8 +244,8 @@ proof fn delay_can_replace_parts(
 ) {
   require queue.run.first <= last <= queue.run.last
   require every place in queue.run.first..=queue.run.last {
-    hold_up_at(reports, later, place) == hold_up_at(reports, earlier, place)
-      or hold_up_at(reports, later, place) == queue.blockage
+    blockage_counting_feed(reports, later, place) == blockage_counting_feed(reports, earlier, place)
+      or blockage_counting_feed(reports, later, place) == queue.blockage
   }
 
   claim if blockage_over(reports, earlier, queue.run.first, last) is some(was)
