@@ -72,6 +72,11 @@ spec fn is_lowest_closure_cause(
   }
 }
 
+// This goes by the notes alone.
+pub fn closed_parts_of(stretch: Stretch, reports: [Report]) -> List<Run> {
+  closures_within(reports, [], stretch.from.place(), stretch.to.place()).parts
+}
+
 data Closures { parts: List<Run> = [], cause: Cause? = none }
 
 fn closures_within(
@@ -137,28 +142,4 @@ fn append_part(edit parts: List<Run>, piece: Run) {
   }
 
   parts.push(piece)
-}
-
-fn is_partly_closed(stretch: Stretch, reports: [Report]) -> Bool {
-  claim result == any place: Int { stretch.covers(place) and is_closed(reports, place) }
-
-  parts = closures_within(reports, [], stretch.from.place(), stretch.to.place()).parts
-  prove every part in parts {
-    is_in_a_run(parts, part.first) and is_closed(reports, part.first)
-  }
-
-  not parts.is_empty()
-}
-
-fn is_wholly_closed(stretch: Stretch, reports: [Report]) -> Bool {
-  claim result == every place: Int {
-    if stretch.covers(place) { is_closed(reports, place) }
-  }
-
-  (first, last) = (stretch.from.place(), stretch.to.place())
-  parts = closures_within(reports, [], first, last).parts
-  prove is_in_a_run(parts, first) == is_closed(reports, first)
-  prove every part in parts { not is_in_a_run(parts, part.last + 1) }
-
-  parts.any(part => part.covers(first) and part.covers(last))
 }

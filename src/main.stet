@@ -10,7 +10,7 @@ import ./feed { Feed, FeedError }
 import ./note_time { StationClock }
 import ./notebook { NotebookError, NotebookFile }
 import ./notes { InvalidNote, Note }
-import ./queues
+import ./overruling
 import ./road_list { RoadListError }
 import ./script
 import ./sending
@@ -94,7 +94,7 @@ fn add_note(file: NotebookFile, line: Str) {
   note = notes.parse_live(line, clock)
   if known_roads is some(list) { list.check(note) }
   saved = file.add([note])
-  if queues.overruling(note.report, saved.page(note.carriageway)) is some(found) {
+  if overruling.find(note.report, saved.page(note.carriageway)) is some(found) {
     io.print_error(
       "bulletin: overruled by another note: "
         + "{note.carriageway} is {found.phrase} within {note.report.stretch}"

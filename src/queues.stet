@@ -116,62 +116,6 @@ fn find_without_closures(reports: [Report], published: [Published]) -> List<Queu
   found
 }
 
-// How some of a report's stretch differs from what it says.
-pub table Overruling | phrase: Str {
-  still_blocked      | "still blocked"
-  still_clear        | "still clear"
-  still_closed       | "still closed"
-  clear_not_closed   | "still clear, not closed,"
-  open_not_closed    | "still open, not closed,"
-}
-
-// Returns none if this report's whole stretch is as it says, going by all of the reports.
-pub fn overruling(report: Report, reports: [Report]) -> Overruling? {
-  claim (result is none) == report.holds(reports)
-
-  differs = is_blockage_overruled(report, reports)
-  match report.condition {
-    :clear if differs => :still_blocked
-    :open(_) if is_partly_closed(report.stretch, reports) => :still_closed
-    :blocked(_) | :open(_) if differs => :still_clear
-    :closed(_) if differs => :clear_not_closed
-    :closed(_) if not is_wholly_closed(report.stretch, reports) => :open_not_closed
-    else => none
-  }
-}
-
-fn is_blockage_overruled(report: Report, reports: [Report]) -> Bool {
-  claim result == not report.blockage_holds(reports)
-
-  stretch = report.stretch
-  found = find(reports.filter(other => other.stretch.overlaps(stretch)))
-  prove every place: Int {
-    if stretch.covers(place) {
-      is_in_a_run(runs_of(found), place) == is_blocked(reports, place)
-    }
-  }
-
-  prove every queue in found {
-    not is_in_a_run(runs_of(found), queue.run.last + 1)
-      and if queue.run.overlaps(stretch) {
-        is_blocked(reports, max(queue.run.first, stretch.from.place()))
-      }
-  }
-
-  prove is_in_a_run(runs_of(found), stretch.from.place())
-    == is_blocked(reports, stretch.from.place())
-  prove every queue in found {
-    if stretch.covers(queue.run.last + 1) { not is_blocked(reports, queue.run.last + 1) }
-  }
-
-  match report.condition {
-    :clear => found.any(queue => queue.run.overlaps(stretch))
-    :blocked(_) | :closed(_) | :open(_) => not found.any(
-      queue => queue.run.covers(stretch.from.place()) and queue.run.covers(stretch.to.place())
-    )
-  }
-}
-
 spec fn runs_of(queues: [Queue]) -> [Run] { queues.map(queue => queue.run) }
 
 // There's clear road between any two, though they may be in any order.
