@@ -8,7 +8,8 @@ import web { Http }
 import zone
 import ./feed { Feed, FeedError }
 import ./note_time { StationClock }
-import ./notebook { NotebookError, NotebookFile }
+import ./notebook { NotebookError }
+import ./notebook_file { NotebookFile }
 import ./notes { InvalidNote, Note }
 import ./overruling
 import ./road_list { RoadListError }

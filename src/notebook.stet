@@ -1,7 +1,7 @@
 // The station's saved reports, kept apart by carriageway.
-import io
+part notebook_formats
+
 import json { Json }
-import settings
 import ./notes { Note }
 import ./reports {
   Cause, Report, has_only_plain_delays, is_blocked, is_cleared_since, is_closed, is_latest_cause,
@@ -16,48 +16,8 @@ pub type Notebook {
   first_seen: Map<Carriageway, Moment> = Map(),  // Pages that an older version began have none.
 }
 
-Notebook is Json {
-  is_saved = true
-  version = 3
-
-  fn upgrade(take old: NotebookV2) -> Notebook {
-    var histories = Map<Carriageway, History>()
-    for carriageway, page in old.pages {
-      if old.trails.get(carriageway) is some(known) {
-        histories[carriageway] = History.resume(page, known)
-      }
-    }
-
-    Notebook { pages: old.pages, histories }
-  }
-}
-
-// This version's trails followed the notes in the order that they arrived.
-data NotebookV2 {
-  pages: Map<Carriageway, List<Report>>,
-  trails: Map<Carriageway, List<Trail>> = Map(),
-}
-
-NotebookV2 is Json {
-  version = 2
-
-  fn upgrade(take old: NotebookV1) -> NotebookV2 {
-    var pages = Map<Carriageway, List<Report>>()
-    for (carriageway, page) in old.pages { pages.get_or_insert(carriageway, []).extend(page) }
-
-    // Pages that are joined have other queues, whose trails begin at the next note.
-    NotebookV2 {
-      pages,
-      trails: if pages.size == old.pages.size { Map.of_pairs(old.trails) } else { Map() },
-    }
-  }
-}
-
-// This version could have a road twice, under names that look the same.
-data NotebookV1 is Json {
-  pages: List<(Carriageway, List<Report>)>,
-  trails: List<(Carriageway, List<Trail>)> = [],
-}
+// The notebook can't be reached, read or saved.
+pub data NotebookError { message: Text }
 
 pub fn Notebook.new() -> Notebook { Notebook { pages: Map() } }
 
@@ -158,97 +118,4 @@ pub fn Notebook.add(edit self, note: Note) {
 
   @histories.get_or_insert_by(note.carriageway, () => History.begin(page)).add(note.report)
   reports.record(edit page, note.report)
-}
-
-pub data NotebookError { message: Text }
-
-// `is_named` says that BULLETIN_DATA gave the folder.
-pub type NotebookFile { pub readonly folder: Path, is_named: Bool }
-
-pub fn NotebookFile.configured() -> NotebookFile {
-  named = settings.path("BULLETIN_DATA")
-  NotebookFile { is_named: named is not none, folder: named else "data" }
-}
-
-fn NotebookFile.path(self) -> Path { "{@folder}/notebook.json" }
-
-// Returns false only if no notebook has been begun, and fails if one may be out of reach.
-pub fn NotebookFile.exists(self) -> Bool {
-  {
-    if io.stat(@path()) is not none { return true }
-    if not @is_named and not io.exists(@folder) { return false }
-
-    // The open folder is asked, since its path could break at any moment.
-    folder = io.Folder.open_to_read(@folder) catch io.Error { reason: :missing, .. } {
-      fail out_of_reach(@folder)
-    }
-
-    if not folder.exists("notebook.json") { return false }
-    if io.stat(@path()) is none { fail out_of_reach(@path()) }
-    true
-  } catch io.Error(e) {
-    fail NotebookError { message: "can't read the notebook: {e}" }
-  }
-}
-
-fn out_of_reach(path: Path) -> NotebookError {
-  reason = if io.exists(path) {
-    "is a link that leads nowhere"
-  } else {
-    "isn't there, or a link on the way to it leads nowhere"
-  }
-
-  NotebookError { message: "can't reach the notebook: {path} {reason}" }
-}
-
-// What the file held at one moment. Comparing two is far quicker than decoding one.
-pub type Snapshot { contents: List<u8>? }
-
-pub fn NotebookFile.snapshot(self) -> Snapshot {
-  if not @exists() { return Snapshot { contents: none } }
-  contents = io.read(@path()) catch e {
-    fail NotebookError { message: "can't read the notebook: {e}" }
-  }
-
-  Snapshot { contents }
-}
-
-pub fn Snapshot.notebook(self) -> Notebook {
-  if @contents is some(saved) { decode(saved) } else { Notebook.new() }
-}
-
-pub fn NotebookFile.load(self) -> Notebook { @snapshot().notebook() }
-
-// Saves all of the notes or none of them, and returns the notebook as it was saved. Runs that add
-// at the same time take turns.
-pub fn NotebookFile.add(self, notes: [Note]) -> Notebook {
-  var notebook = Notebook.new()
-  {
-    io.make_folders(@folder) catch io.Error { reason: :missing, .. } { fail out_of_reach(@folder) }
-
-    // A second notebook mustn't be begun at the end of a link that's broken, or breaks while this
-    // run waits its turn.
-    _ = @exists()
-    io.update(@path(), contents => {
-      if contents is none { _ = @exists() }
-      notebook = if contents is some(saved) { decode(saved) } else { Notebook.new() }
-
-      // In this order, none of a long file's notes makes another too late for the trails.
-      for note in notes.sorted_by(note => trails.order_of_events(note.report)) {
-        notebook.add(note)
-      }
-
-      json.encode(notebook).into_bytes()
-    })
-  } catch io.Error(e) {
-    fail NotebookError { message: "can't save the notebook: {e}" }
-  }
-
-  notebook
-}
-
-fn decode(saved: [u8]) -> Notebook {
-  json.decode_saved<Notebook>(saved) catch e {
-    fail NotebookError { message: "the notebook is damaged: {e}" }
-  }
 }

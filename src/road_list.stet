@@ -1,7 +1,8 @@
 // The station's list of its roads, which stops a slip from being recorded as a road.
 import io
 import unicode
-import ./notebook { Notebook, NotebookError, NotebookFile }
+import ./notebook { Notebook, NotebookError }
+import ./notebook_file { NotebookFile }
 import ./notes { InvalidNote, Note }
 import ./queues
 import ./reports { Report, is_blocked }

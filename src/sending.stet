@@ -3,7 +3,7 @@
 import backoff
 import io
 import ./feed { Feed, FeedError }
-import ./notebook { NotebookFile, Snapshot }
+import ./notebook_file { NotebookFile, Snapshot }
 import ./notices { Notice }
 import ./roads { Carriageway }
 
