@@ -15,20 +15,23 @@ pub fn NotebookFile.configured() -> NotebookFile {
 
 fn NotebookFile.path(self) -> Path { "{@folder}/notebook.json" }
 
-// Returns false only if no notebook has been begun, and fails if one may be out of reach.
-pub fn NotebookFile.exists(self) -> Bool {
+// Fails if there may be a notebook that's out of reach, as it is behind a broken link.
+pub fn NotebookFile.check_reachable(self) { _ = @locate() }
+
+// Returns none only if no notebook has been begun, and fails if one may be out of reach.
+fn NotebookFile.locate(self) -> Path? {
   {
-    if io.stat(@path()) is not none { return true }
-    if not @is_named and not io.exists(@folder) { return false }
+    if io.stat(@path()) is not none { return @path() }
+    if not @is_named and not io.exists(@folder) { return none }
 
     // The open folder is asked, since its path could break at any moment.
     folder = io.Folder.open_to_read(@folder) catch io.Error { reason: :missing, .. } {
       fail out_of_reach(@folder)
     }
 
-    if not folder.exists("notebook.json") { return false }
+    if not folder.exists("notebook.json") { return none }
     if io.stat(@path()) is none { fail out_of_reach(@path()) }
-    true
+    @path()
   } catch io.Error(e) {
     fail NotebookError { message: "can't read the notebook: {e}" }
   }
@@ -48,17 +51,15 @@ fn out_of_reach(path: Path) -> NotebookError {
 pub type Snapshot { contents: List<u8>? }
 
 pub fn NotebookFile.snapshot(self) -> Snapshot {
-  if not @exists() { return Snapshot { contents: none } }
-  contents = io.read(@path()) catch e {
+  path = @locate() else return Snapshot { contents: none }
+  contents = io.read(path) catch e {
     fail NotebookError { message: "can't read the notebook: {e}" }
   }
 
   Snapshot { contents }
 }
 
-pub fn Snapshot.notebook(self) -> Notebook {
-  if @contents is some(saved) { decode(saved) } else { Notebook.new() }
-}
+pub fn Snapshot.notebook(self) -> Notebook { decode(@contents) }
 
 pub fn NotebookFile.load(self) -> Notebook { @snapshot().notebook() }
 
@@ -71,10 +72,10 @@ pub fn NotebookFile.add(self, notes: [Note]) -> Notebook {
 
     // A second notebook mustn't be begun at the end of a link that's broken, or breaks while this
     // run waits its turn.
-    _ = @exists()
+    @check_reachable()
     io.update(@path(), contents => {
-      if contents is none { _ = @exists() }
-      notebook = if contents is some(saved) { decode(saved) } else { Notebook.new() }
+      if contents is none { @check_reachable() }
+      notebook = decode(contents)
 
       // In this order, none of a long file's notes makes another too late for the trails.
       for note in notes.sorted_by(note => trails.order_of_events(note.report)) {

@@ -3,7 +3,9 @@ part of notebook
 
 pub fn encode(notebook: Notebook) -> List<u8> { json.encode(notebook).into_bytes() }
 
-pub fn decode(saved: [u8]) -> Notebook {
+// `contents` is none if nothing has been saved yet.
+pub fn decode(contents: [u8]?) -> Notebook {
+  saved = contents else return Notebook.new()
   json.decode_saved<Notebook>(saved) catch e {
     fail NotebookError { message: "the notebook is damaged: {e}" }
   }

@@ -12,7 +12,7 @@ pub fn catch_up(feed: Feed, file: NotebookFile) {
   claim if succeeds { last send_due returned :finished }
 
   // A notebook that's out of reach is reported as that, even if the feed is out of reach too.
-  _ = file.exists()
+  file.check_reachable()
 
   var retries = backoff.Backoff.new(max_attempts: 4, first_delay: 1s)
   var rejected = Set<Carriageway>()
