@@ -7,7 +7,7 @@ import ./reports {
   Cause, Report, has_only_plain_delays, is_blocked, is_cleared_since, is_closed, is_latest_cause,
   is_latest_closure_cause, is_latest_delay, is_opened_since,
 }
-import ./roads { Carriageway, Road }
+import ./roads { Carriageway }
 import ./trails { History, Trail }
 
 pub type Notebook {
@@ -39,11 +39,12 @@ pub fn Notebook.trails_on(self, carriageway: Carriageway) -> List<Trail> {
   if @histories.get(carriageway) is some(history) { history.trails() } else { [] }
 }
 
-// Sorts carriageways by the time of their first note, whenever that arrived, and then by name.
-// Those from an older version's notebook all tie, ahead of the rest.
-pub fn Notebook.seniority(self, carriageway: Carriageway) -> List<(Moment, Road, Int)> {
-  at = @first_seen.get(carriageway) else return []
-  [(at, carriageway.road, Int(carriageway.direction))]
+// Compares the times of their first notes, whenever those arrived, and then their names.
+// Carriageways from an older version's notebook have no such time, and all tie, ahead of the rest.
+pub fn Notebook.was_seen_before(self, one: Carriageway, other: Carriageway) -> Bool {
+  other_at = @first_seen.get(other) else return false
+  one_at = @first_seen.get(one) else return true
+  (one_at, one.road, Int(one.direction)) < (other_at, other.road, Int(other.direction))
 }
 
 // A copy to make a script from, without the stale reports.

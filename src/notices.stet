@@ -181,7 +181,8 @@ pub fn plan(notebook: Notebook, feed: [Incident]) -> List<Batch> {
   }
 
   var batches = List<Batch>()
-  carriageways = notebook.carriageways().sorted_by(each => notebook.seniority(each))
+  var carriageways = notebook.carriageways()
+  carriageways.sort_with((one, other) => notebook.was_seen_before(one, other))
   for index, carriageway in carriageways {
     invariant every batch in batches {
       carriageways[..index].has(batch.carriageway)

@@ -1,5 +1,6 @@
 import random
 import ./fake_feed { Board }
+import ./notebook { decode }
 import ./notes { Note }
 import ./reports { Report }
 import ./samples { Call, blocked, carriageway, cleared, closed, model_queues, model_strip, opened }
@@ -162,6 +163,15 @@ test "of carriageways with equally bad news, the first to have been seen goes fi
   in_any_order = each(copy notes, notes.reversed())
   expect planned(Board {}, in_any_order).map(batch => batch.carriageway.direction)
     == [:west, :north, :south]
+}
+
+test "with equally bad news, an older version's carriageways go first, in its order" {
+  pages = [Direction.west, :north].map(
+    direction => "[{json.encode(carriageway("M6", direction))},[{json.encode(blocked(5, 1, 2, 10))}]]"
+  )
+  var upgraded = decode("\{\"pages\":[{pages.join(",")}]\}")
+  upgraded.add(on_m6(:south, blocked(0, 1, 2, 10)))
+  expect plan(upgraded, []).map(batch => batch.carriageway.direction) == [:west, :north, :south]
 }
 
 test "a carriageway with a closure to announce goes before any delay" {
