@@ -160,7 +160,7 @@ These are about which queues get a line. Putting a queue's junctions, delay and 
 
 ### Where the proofs stop
 
-- They're about a model of the feed, src/feed_model.stet, which follows the table above. They assume that the real feed does too, that it never reuses an id, and that it refuses a notice whose number isn't the next. That's what stops a repeat after a lost reply, or from a second desk.
+- They're about a model of the feed, src/notices/feed_model.stet, which follows the table above. They assume that the real feed does too, that it never reuses an id, and that it refuses a notice whose number isn't the next. That's what stops a repeat after a lost reply, or from a second desk.
 - The feed gives no times. So if a closure's note is lost with the notebook, any `open` or `clear` there lifts it, even an older one, until the closure is noted again. That's a known limit.
 - After a lost notebook, a bare `closed` doesn't keep a cause that's only on the feed.
 - A note that comes in just after `send` has read the notebook can't stop the one notice that's then sent.

@@ -2,7 +2,7 @@
 //
 // There's no backlog of notices. They come only from comparing the feed with what's true now, so
 // whatever came and went during a gap in the connection is never mentioned.
-part feed_model, proofs/notices
+part notices/feed_model, notices/types, notices/wording, proofs/notices
 
 import json { Json }
 import ./notebook { Notebook }
@@ -13,85 +13,6 @@ import ./reports { Blockage, Cause, Minutes, Report, is_clear, is_open }
 import ./roads { Carriageway, Direction, Junction, Road, Stretch }
 import ./runs { is_in_a_run }
 import ./trails { Trail }
-
-// The feed gives these out, in rising order.
-pub type IncidentId = Int
-
-// All that the public is told of a queue.
-pub data Details {
-  road: Road,
-  direction: Direction,
-  from: Junction,
-  to: Junction,
-  delay_minutes: Minutes?,
-  cause: Cause?,
-  closed: List<Stretch> = [],
-} where from.rank <= to.rank, "must begin at its lower junction"
-
-fn Details.stretch(self) -> Stretch { Stretch { from: @from, to: @to } }
-
-// Its closed parts are all inside it, and cover it if it has no delay.
-spec fn Details.is_consistent(self) -> Bool {
-  every part in @closed { @stretch().contains(part) }
-    and (@delay_minutes is not none or every place: Int {
-      if @covers(place) { @closes(place) }
-    })
-}
-
-pub fn Details.is_well_formed(self) -> Bool {
-  claim result == @is_consistent()
-
-  @closed.all(part => @stretch().contains(part))
-    and (@delay_minutes is not none or @stretch().is_covered_by(@closed))
-}
-
-pub data Incident { id: IncidentId, details: Details }
-
-pub spec fn has_distinct_ids(feed: [Incident]) -> Bool {
-  every j in 0..feed.size {
-    every i in 0..j { feed[i].id != feed[j].id }
-  }
-}
-
-pub type Notice = new(New) | update(Update) | merge(Merge) | split(Split) | all_clear(AllClear)
-
-pub data New { details: Details }
-pub data Update { id: IncidentId, details: Details }
-pub data Merge { id: IncidentId, absorbs: List<IncidentId>, details: Details }
-pub data Split { parent: IncidentId, details: Details }
-pub data AllClear { id: IncidentId }
-
-pub Details is Json { omits_defaults = true }
-pub Incident is Json
-pub Notice is Json { tag = :member("type") }
-
-Details is Shown {
-  fn text(self) -> Text {
-    var summary = "{@stretch()}"
-    if not @closed.is_empty() {
-      summary.add(", closed {@closed.map(part => "{part}").join(" and ")}")
-    }
-
-    if @delay_minutes is some(minutes) { summary.add(", {minutes} min") }
-    if @cause is some(cause) { summary.add(", {cause}") }
-    summary
-  }
-}
-
-pub Notice is Shown {
-  fn text(self) -> Text {
-    match self {
-      :new(new) => "new incident at {new.details}"
-      :update(update) => "#{update.id} is now {update.details}"
-      :merge(merge) => {
-        absorbed = merge.absorbs.map(id => "#{id}").join(" and ")
-        "#{merge.id} absorbs {absorbed}, and is now {merge.details}"
-      }
-      :split(split) => "split from #{split.parent} at {split.details}"
-      :all_clear(all_clear) => "#{all_clear.id} is all clear"
-    }
-  }
-}
 
 // One carriageway's notices, which have to be sent in this order.
 pub data Batch { carriageway: Carriageway, notices: List<Notice> }
@@ -344,10 +265,6 @@ fn describe(carriageway: Carriageway, queue: Queue) -> Details {
   }
 }
 
-fn Incident.is_on(self, carriageway: Carriageway) -> Bool {
-  @details.road == carriageway.road and @details.direction == carriageway.direction
-}
-
 fn Incident.overlaps(self, queue: Queue) -> Bool {
   claim every place: Int {
     if @details.from.place() <= place <= @details.to.place() and queue.run.covers(place) { result }
@@ -484,16 +401,6 @@ pub spec fn Notice.keeps_to(self, carriageway: Carriageway, feed: [Incident]) ->
       and every id in merge.absorbs { is_listed(feed, id, carriageway) }
     :split(split) => is_listed(feed, split.parent, carriageway)
     :all_clear(all_clear) => is_listed(feed, all_clear.id, carriageway)
-  }
-}
-
-fn Notice.details(self) -> Details? {
-  match self {
-    :new(new) => new.details
-    :update(update) => update.details
-    :merge(merge) => merge.details
-    :split(split) => split.details
-    :all_clear(_) => none
   }
 }
 
