@@ -53,7 +53,7 @@ proof fn rounding_keeps_consistency(carriageway: Carriageway, queue: Queue) {
 
 // ## Following the feed through a batch
 
-// What `notices_for` is given, and the incident that each queue has left.
+// What `match_queues` is given, and the incident that each queue has left.
 spec data Job {
   carriageway: Carriageway,
   current: List<Queue>,
@@ -282,7 +282,7 @@ proof fn nearest_is_found(job: Job, listed: List<Incident>, index: Size) {
 proof fn origin_is_true(job: Job, related: List<Match>, index: Size, notice: Notice) {
   require job.is_sound(), index < job.current.size
   require job.has_left_nearest(index), job.has_related(related, index)
-  require notice_for(describe(job.carriageway, job.current[index]), index, related) == notice
+  require choose_notice(describe(job.carriageway, job.current[index]), index, related) == notice
   claim notice.has_true_origin(job.carriageway, job.trails, job.feed)
   claim notice.joins_only_those_under(job.current[index], job.feed)
 }
