@@ -22,7 +22,8 @@ import ./trails { Trail }
 // One carriageway's notices, which have to be sent in this order.
 pub data Batch { carriageway: Carriageway, notices: List<Notice> }
 
-// Returns all the notices that are due. The connection may not last, so the worst news goes first.
+// Returns all the notices that are due. The connection may not last, so the worst news goes first:
+// closures, and then the longest delays. In a tie, it's the carriageway that was seen first.
 pub fn plan(notebook: Notebook, feed: [Incident]) -> List<Batch> {
   proved require has_distinct_ids(feed)
 
@@ -142,6 +143,7 @@ pub fn plan(notebook: Notebook, feed: [Incident]) -> List<Batch> {
   batches.sorted_by(batch => (not batch.has_closure(), -batch.worst_delay()))
 }
 
+// Returns the notices that are due on one carriageway, in the order to send them.
 fn plan_carriageway(
   carriageway: Carriageway,
   reports: [Report],
@@ -178,10 +180,19 @@ fn plan_carriageway(
   proof listed_place_is_blocked_or_clear(carriageway, reports, feed)
   proof listed_closure_is_closed_or_open(carriageway, reports, feed)
 
-  // Queues that have moved go last, and so are sent first, while the incident that they left is
-  // still on their trail.
-  moved_last = current.sorted_by(queue => incident_left_by(queue, trails, listed) is not none)
-  match_queues(carriageway, moved_last, trails, feed)
+  match_queues(carriageway, in_sending_order(current, trails, listed), trails, feed)
+}
+
+// Queues that have moved are sent first, while the incident that they left is still on their trail.
+// Both they and the rest go from the highest junction down. All-clears follow them all.
+fn in_sending_order(current: [Queue], trails: [Trail], listed: [Incident]) -> List<Queue> {
+  claim is_permutation(result, current)
+  claim if are_separate(current) { are_separate(result) }
+
+  current.sorted_by(queue => {
+    has_moved = incident_left_by(queue, trails, listed) is not none
+    (not has_moved, -queue.run.first)
+  })
 }
 
 fn Batch.has_closure(self) -> Bool {

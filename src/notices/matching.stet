@@ -1,7 +1,7 @@
 // Matches one carriageway's queues to its incidents on the feed, and gives each its notice.
 part of notices
 
-// Returns one carriageway's notices, in the order to send them. That's the reverse of `current`'s.
+// Returns a notice for each queue that needs one, in the order given, and then the all-clears.
 fn match_queues(
   carriageway: Carriageway,
   current: [Queue],
@@ -52,19 +52,17 @@ fn match_queues(
   left = current.map(queue => incident_left_by(queue, trails, listed))
   matches = listed.map(incident => Match {
     incident,
-    heir: current.find_where(queue => incident.overlaps(queue))
-      else left.find_where(id => id == incident.id),
+    heir: current.find_last_where(queue => incident.overlaps(queue))
+      else left.find_last_where(id => id == incident.id),
   })
 
-  // Going backward publishes an incident's other parts before it shrinks to its heir, so a stretch
-  // that's still blocked never drops off the feed, even if the connection fails partway.
   var notices = List<Notice>()
   spec job = Job { carriageway, current, left, trails, feed }
   prove every each in matches { is_listed(feed, each.incident.id, carriageway) }
   prove job.has_matches(matches)
   spec is_quiet = has_just(feed_after(feed, []), carriageway, current)
-  for index, queue in reverse current {
-    // The notices so far put the later queues on the feed.
+  for index, queue in current {
+    // The notices so far put the earlier queues on the feed.
     invariant job.is_partway(feed_after(feed, notices), index, [])
 
     // None of them drops a place that still has a queue.
@@ -99,7 +97,7 @@ fn match_queues(
 
   for index, each in matches {
     // Every queue is on the feed, and the incidents with no heir are leaving it one by one.
-    invariant job.is_partway(feed_after(feed, notices), 0, listed[..index])
+    invariant job.is_partway(feed_after(feed, notices), current.size, listed[..index])
 
     proof incident_is_passed(job, feed_after(feed, notices), listed[..index], each.incident)
     if each.heir is none {
@@ -113,8 +111,9 @@ fn match_queues(
   notices
 }
 
-// An incident lives on as the first queue that it overlaps, or else the first that has left it.
-// `heir` is that queue's index.
+// An incident lives on as the last queue that it overlaps, or else the last that has left it.
+// `heir` is that queue's index. So its other parts are published before it shrinks, and a stretch
+// that's still blocked never drops off the feed, even if the connection fails partway.
 data Match { incident: Incident, heir: Size? }
 
 // The queue at this index inherits one incident, which has these details.

@@ -66,14 +66,16 @@ spec fn Job.is_sound(self) -> Bool {
   are_separate(@current) and has_distinct_ids(@feed) and @left.size == @current.size
 }
 
-// The index of the queue that an incident lives on as, or -1 if there's none.
+// The index of the queue that an incident lives on as, or the number of queues if there's none.
 spec fn Job.heir(self, entry: Entry) -> Int {
-  if not entry.details.is_on(@carriageway) { return -1 }
-  @first_on(entry.details) else @left.find_where(id => id is not none and id == entry.id) else -1
+  if not entry.details.is_on(@carriageway) { return @current.size }
+  @last_on(entry.details)
+    else @left.find_last_where(id => id is not none and id == entry.id)
+    else @current.size
 }
 
-spec fn Job.first_on(self, details: Details) -> Int? {
-  @current.find_where(
+spec fn Job.last_on(self, details: Details) -> Int? {
+  @current.find_last_where(
     queue => details.from.place() <= queue.run.last and queue.run.first <= details.to.place()
   )
 }
@@ -81,7 +83,7 @@ spec fn Job.first_on(self, details: Details) -> Int? {
 // There's a match for each incident on the carriageway, with the right heir.
 spec fn Job.has_matches(self, matches: [Match]) -> Bool {
   every each in matches {
-    @feed.has(each.incident) and (each.heir else -1) == @heir(each.incident.entry())
+    @feed.has(each.incident) and (each.heir else @current.size) == @heir(each.incident.entry())
   }
     and every incident in @feed {
       if incident.is_on(@carriageway) {
@@ -92,33 +94,33 @@ spec fn Job.has_matches(self, matches: [Match]) -> Bool {
 
 // `passed` has the incidents that have had their turn for an all-clear.
 spec fn Job.has_ended(self, incident: Incident, passed: [Incident]) -> Bool {
-  @heir(incident.entry()) < 0 and passed.has(incident)
+  @heir(incident.entry()) == @current.size and passed.has(incident)
 }
 
-// The board has the queues from `done` on, each once, in place of the incidents that they inherit.
+// The board has the queues before `done`, each once, in place of the incidents that they inherit.
 // The other listed incidents are still there, unless they've ended.
 spec fn Job.is_partway(self, board: [Entry], done: Int, passed: [Incident]) -> Bool {
   0 <= done <= @current.size
     and every incident in @feed {
-      @heir(incident.entry()) >= done or @has_ended(incident, passed) or board.has(incident.entry())
+      @heir(incident.entry()) < done or @has_ended(incident, passed) or board.has(incident.entry())
     }
     and every entry in board {
-      if @heir(entry) >= done {
+      if @heir(entry) < done {
         entry.details == describe(@carriageway, @current[@heir(entry)])
-          and every incident in @feed { entry.id != incident.id or @heir(incident.entry()) >= done }
+          and every incident in @feed { entry.id != incident.id or @heir(incident.entry()) < done }
       } else {
         any incident in @feed {
           entry == incident.entry() and not @has_ended(incident, passed)
         }
       }
     }
-    and every index in done..@current.size {
+    and every index in 0..done {
       any entry in board { entry.details == describe(@carriageway, @current[index]) }
     }
     and every j in 0..board.size {
       every i in 0..j {
         board[i].details != board[j].details
-          or (@heir(board[i]) < done and board[i].id != board[j].id)
+          or (@heir(board[i]) >= done and board[i].id != board[j].id)
       }
     }
 }
@@ -151,7 +153,7 @@ spec fn Job.drops_fairly(self, notices: [Notice]) -> Bool {
 
 proof fn queue_is_its_own_heir(job: Job, index: Int) {
   require are_separate(job.current), 0 <= index < job.current.size
-  claim job.first_on(describe(job.carriageway, job.current[index])) == index
+  claim job.last_on(describe(job.carriageway, job.current[index])) == index
 }
 
 proof fn one_more_notice(job: Job, notices: [Notice], notice: Notice) {
@@ -170,14 +172,14 @@ proof fn one_more_notice(job: Job, notices: [Notice], notice: Notice) {
 }
 
 proof fn queue_is_published(job: Job, board: [Entry], index: Int, notice: Notice) {
-  require job.is_sound(), 0 <= index, job.is_partway(board, index + 1, [])
+  require job.is_sound(), 0 <= index < job.current.size, job.is_partway(board, index, [])
   require notice.details() == describe(job.carriageway, job.current[index])
   require every id: IncidentId {
     notice.replaces(id)
       == any incident in job.feed { incident.id == id and job.heir(incident.entry()) == index }
   }
 
-  claim job.is_partway(notice.applied_to(board), index, [])
+  claim job.is_partway(notice.applied_to(board), index + 1, [])
   claim every place: Int, mark: Mark {
     if shows(board, job.carriageway, place, mark) {
       shows(notice.applied_to(board), job.carriageway, place, mark) or job.may_drop(place, mark)
@@ -191,39 +193,40 @@ proof fn queue_is_published(job: Job, board: [Entry], index: Int, notice: Notice
 }
 
 proof fn queue_was_right(job: Job, board: [Entry], index: Int) {
-  require job.is_sound(), 0 <= index, job.is_partway(board, index + 1, [])
+  require job.is_sound(), 0 <= index < job.current.size, job.is_partway(board, index, [])
   require any only in job.feed {
     only.details == describe(job.carriageway, job.current[index]) and every incident in job.feed {
       job.heir(incident.entry()) != index or incident.id == only.id
     }
   }
 
-  claim job.is_partway(board, index, [])
+  claim job.is_partway(board, index + 1, [])
 }
 
 proof fn incident_is_passed(job: Job, board: [Entry], passed: [Incident], incident: Incident) {
-  require job.is_sound(), job.is_partway(board, 0, passed)
+  require job.is_sound(), job.is_partway(board, job.current.size, passed)
   require job.feed.has(incident), incident.details.is_on(job.carriageway)
 
   spec after = Notice.all_clear(AllClear { id: incident.id }).applied_to(board)
   claim job.is_partway(
-    if job.heir(incident.entry()) < 0 { after } else { board },
-    0,
+    if job.heir(incident.entry()) == job.current.size { after } else { board },
+    job.current.size,
     passed + [incident],
   )
   claim every place: Int, mark: Mark {
-    if job.heir(incident.entry()) < 0 and shows(board, job.carriageway, place, mark) {
+    if job.heir(incident.entry()) == job.current.size
+        and shows(board, job.carriageway, place, mark) {
       shows(after, job.carriageway, place, mark) or job.may_drop(place, mark)
     }
   }
 
   prove every index in 0..job.current.size {
-    job.first_on(describe(job.carriageway, job.current[index])) == index
+    job.last_on(describe(job.carriageway, job.current[index])) == index
   }
 }
 
 proof fn all_is_done(job: Job, board: [Entry], passed: [Incident]) {
-  require job.is_sound(), job.is_partway(board, 0, passed)
+  require job.is_sound(), job.is_partway(board, job.current.size, passed)
   require every incident in job.feed {
     passed.has(incident) == incident.details.is_on(job.carriageway)
   }
@@ -293,7 +296,7 @@ proof fn every_incident_has_an_heir(job: Job) {
   require job.is_sound(), has_just(feed_after(job.feed, []), job.carriageway, job.current)
   claim every incident in job.feed {
     if incident.details.is_on(job.carriageway) {
-      job.heir(incident.entry()) >= 0
+      job.heir(incident.entry()) < job.current.size
         and incident.details == describe(job.carriageway, job.current[job.heir(incident.entry())])
     }
   }
