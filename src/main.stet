@@ -72,10 +72,14 @@ table Trouble | exit_code: u8 {
 
 data Failure { trouble: Trouble, message: Text }
 
+fn bad_setup(message: Str) -> Failure { Failure { trouble: :bad_setup, message } }
+
+fn feed_out_of_date(reason: FeedError) -> Failure {
+  Failure { trouble: :feed, message: "the feed may be out of date: {reason}" }
+}
+
 fn station_clock() -> StationClock {
-  local = zone.local(system.time_zone()) catch e {
-    fail Failure { trouble: :bad_setup, message: "{e}" }
-  }
+  local = zone.local(system.time_zone()) catch e { fail bad_setup("{e}") }
 
   StationClock { now: Clock.now(), zone: local }
 }
@@ -109,9 +113,7 @@ fn add_notes(file: NotebookFile, source: Path?) {
   at_start = if road_list.exists(file) { file.load() } else { none }
 
   var lines = List<List<u8>>()
-  io.reader_or_stdin(source).each_line(line => lines.push(line)) catch e {
-    fail Failure { trouble: :bad_setup, message: "{e}" }
-  }
+  io.reader_or_stdin(source).each_line(line => lines.push(line)) catch e { fail bad_setup("{e}") }
 
   // These are read last, because someone may have been typing those lines for a while.
   clock = station_clock()
@@ -141,12 +143,10 @@ fn add_notes(file: NotebookFile, source: Path?) {
 }
 
 fn send(file: NotebookFile, interval: Interval?) {
-  public = Feed.configured() catch e { fail Failure { trouble: :bad_setup, message: "{e}" } }
+  public = Feed.configured() catch e { fail bad_setup("{e}") }
   with Http = client.new_pool(quiet: true) {
     if interval is some(pause) { return keep_sending(public, file, pause) }
-    sending.catch_up(public, file) catch FeedError(e) {
-      fail Failure { trouble: :feed, message: "the feed may be out of date: {e}" }
-    }
+    sending.catch_up(public, file) catch FeedError(e) { fail feed_out_of_date(e) }
   }
 }
 
@@ -158,7 +158,7 @@ fn keep_sending(public: Feed, file: NotebookFile, pause: Interval) {
     var problem: Text? = none
     sending.catch_up(public, file) catch e {
       problem = match e {
-        FeedError(reason) => "the feed may be out of date: {reason}"
+        FeedError(reason) => feed_out_of_date(reason).message
         NotebookError(reason) => reason.message
       }
     }
@@ -179,9 +179,7 @@ fn print_script(file: NotebookFile, options: ScriptOptions) {
 
   lines = if options.since is some(word) {
     clock = station_clock()
-    since = clock.read(word.trim()) catch problem {
-      fail Failure { trouble: :bad_setup, message: problem.message }
-    }
+    since = clock.read(word.trim()) catch problem { fail bad_setup(problem.message) }
 
     script.write_recent(file.load(), options.top, since)
   } else {
@@ -192,7 +190,7 @@ fn print_script(file: NotebookFile, options: ScriptOptions) {
 }
 
 fn run(command: Command) {
-  file = NotebookFile.configured() catch e { fail Failure { trouble: :bad_setup, message: "{e}" } }
+  file = NotebookFile.configured() catch e { fail bad_setup("{e}") }
   {
     match command {
       :note(words) => add_note(file, words.join(" "))
@@ -203,7 +201,7 @@ fn run(command: Command) {
   } catch problem {
     fail match problem {
       InvalidNote(e) => Failure { trouble: :bad_note, message: e.message }
-      RoadListError(e) => Failure { trouble: :bad_setup, message: e.message }
+      RoadListError(e) => bad_setup(e.message)
       NotebookError(e) => Failure { trouble: :notebook, message: e.message }
       Failure(failure) => failure
     }
