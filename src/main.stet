@@ -7,10 +7,11 @@ import tasks
 import web { Http }
 import zone
 import ./feed { Feed, FeedError }
+import ./note_files
 import ./note_time { StationClock }
 import ./notebook { NotebookError }
 import ./notebook_file { NotebookFile }
-import ./notes { InvalidNote, Note }
+import ./notes { InvalidNote }
 import ./overruling
 import ./road_list { RoadListError }
 import ./script
@@ -23,9 +24,9 @@ claim never uses files except [files.read, NotebookFile.add]
 
 // **While there's a list, no blockage is recorded for a road that isn't on it.**
 claim before NotebookFile.add(_, added) {
-  last road_list.load returned found and every note in added {
-    if found is some(list) and note.report.condition is not :clear {
-      list.listed.has(note.carriageway.road)
+  last road_list.read_names returned found and every note in added {
+    if found is some(listed) and note.report.condition is not :clear {
+      listed.has(note.carriageway.road)
     }
   }
 }
@@ -107,39 +108,14 @@ fn add_note(file: NotebookFile, line: Str) {
   }
 }
 
-// One bad line refuses the whole file, since it may be the all-clear for a line that's good.
 fn add_notes(file: NotebookFile, source: Path?) {
-  // An unlisted road can be cleared if it's blocked now, even if another desk then gets in first.
-  at_start = if road_list.exists(file) { file.load() } else { none }
-
-  var lines = List<List<u8>>()
-  io.reader_or_stdin(source).each_line(line => lines.push(line)) catch e { fail bad_setup("{e}") }
+  pending_roads = road_list.begin_loading(file)
+  lines = note_files.read_lines(source) catch e { fail bad_setup("{e}") }
 
   // These are read last, because someone may have been typing those lines for a while.
   clock = station_clock()
-  known_roads = road_list.load(file, at_start)
-  var parsed = List<Note>(), complaints = ""
-  for index, bytes in lines {
-    line = bytes.trim().utf8() else {
-      complaints.add("\n  line {index + 1}: it isn't UTF-8")
-      continue
-    }
-
-    if line.is_empty() or notes.is_comment(line) { continue }
-    {
-      note = notes.parse(line, clock)
-      if known_roads is some(list) { list.check(note) }
-      parsed.push(note)
-    } catch e {
-      complaints.add("\n  line {index + 1}: {e.message}")
-    }
-  }
-
-  if not complaints.is_empty() {
-    fail Failure { trouble: :bad_note, message: "no notes were recorded{complaints}" }
-  }
-
-  _ = file.add(parsed)
+  known_roads = pending_roads.finish_loading(file)
+  _ = file.add(note_files.parse(lines, clock, known_roads))
 }
 
 fn send(file: NotebookFile, interval: Interval?) {

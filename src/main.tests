@@ -525,6 +525,20 @@ test "slow input goes by the notebook as it began, and the list as it ends" {
   })
 }
 
+test "a list that's begun during slow input goes by the notebook as the input ends" {
+  at_station(() => {
+    typist = start_command("add -")
+    wait(1s)
+    note("08:00 M66 north J1 5min")
+    write_file("data/roads.txt", "M6")
+
+    (line, exit_code) = each(("M66 north J1 clear", 0), ("M1 north J1 clear", 1))
+    typist.type_text("2027-03-01T08:20 {line}\n")
+    typist.close_input()
+    expect typist.wait_for_exit(1m) == exit_code
+  })
+}
+
 type Motorway = m1 | m6 | m66
 data Sighting { road: Motorway, is_north: Bool, is_clear: Bool }
 

@@ -48,23 +48,42 @@ pub fn RoadList.check(self, note: Note) {
   }
 }
 
+// Returns none if the station keeps no list. Otherwise it reads the notebook too.
+pub fn load(file: NotebookFile) -> RoadList? {
+  listed = try read_names(file)
+  RoadList.new(listed, file.load())
+}
+
+// Loading in two steps, around input that may take a while. An unlisted road can be cleared if it
+// was blocked at the start, even if another desk then gets in first. The names are read at the end.
+pub type PendingList { notebook_at_start: Notebook? }
+
+pub fn begin_loading(file: NotebookFile) -> PendingList {
+  PendingList { notebook_at_start: if exists(file) { file.load() } else { none } }
+}
+
+pub fn PendingList.finish_loading(self, file: NotebookFile) -> RoadList? {
+  listed = try read_names(file)
+  RoadList.new(listed, @notebook_at_start else file.load())
+}
+
 fn path(file: NotebookFile) -> Path { "{file.folder}/roads.txt" }
 
 // A link that leads nowhere counts as a list, which can't be read.
-pub fn exists(file: NotebookFile) -> Bool {
+fn exists(file: NotebookFile) -> Bool {
   io.exists(path(file)) catch e {
     fail NotebookError { message: "can't look in the notebook's folder: {e}" }
   }
 }
 
-// Returns none if the station keeps no list. It reads the notebook too, unless that's given.
-pub fn load(file: NotebookFile, notebook: Notebook? = none) -> RoadList? {
+// Returns none if the station keeps no list.
+pub fn read_names(file: NotebookFile) -> Set<Road>? {
   if not exists(file) { return none }
   text = io.read_text(path(file)) catch e {
     fail RoadListError { message: "can't read the list of roads: {e}" }
   }
 
-  RoadList.new(parse(text), notebook else file.load())
+  parse(text)
 }
 
 fn parse(text: Str) -> Set<Road> {
