@@ -139,7 +139,7 @@ fn parse_closure(words: [Str]) -> Blockage {
   }
 
   // "20mins" or "0min" mustn't go out as the cause.
-  if words.first() is some(word) and looks_like_delay(word) {
+  if words.first() is some(word) and (begins_with_digit(word) or ends_like_delay(word)) {
     fail InvalidNote {
       message: "expected a delay or a cause after the word closed; "
         + "write a delay such as 25min, or spell the number out",
@@ -167,7 +167,10 @@ fn parse_delay(word: Str) -> Minutes? {
   Minutes.of(try digits.parse_digits(10))
 }
 
-fn looks_like_delay(word: Str) -> Bool {
-  word.get(0) is some('0'..='9')
-    or word.lower_ascii().bytes.strip_suffix("min")?.last() is some('0'..='9')
+// Any number counts, whether it's a mistyped delay, as in "20mins", or not, as in "2 lorries".
+fn begins_with_digit(word: Str) -> Bool { word.get(0) is some('0'..='9') }
+
+// This catches a delay that has something before its number, as in "-5min" or "~20min".
+fn ends_like_delay(word: Str) -> Bool {
+  word.lower_ascii().bytes.strip_suffix("min")?.last() is some('0'..='9')
 }

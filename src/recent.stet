@@ -62,21 +62,21 @@ pub fn recent(reports: [Report], since: Moment) -> List<Report> {
 
   // The old closures, and what ends them, are dated afresh just before `since`. That keeps their
   // order where minutes settled a tie, and keeps the endings from touching any fresh report.
-  history = closure_history(reports, since)
-  replayed = List.filled_by(history.size, index => Report {
-    at: Moment.checked_from_micros(since.micros() - history.size + index)
+  originals = reports_to_replay(reports, since)
+  replayed = List.filled_by(originals.size, index => Report {
+    at: Moment.checked_from_micros(since.micros() - originals.size + index)
       else panic("a time that a note can have is far from the earliest"),
-    stretch: history[index].stretch,
-    condition: history[index].replayed_condition(since),
+    stretch: originals[index].stretch,
+    condition: originals[index].replayed_condition(since),
   })
 
-  proof replay_is_recent_part(fresh, replayed, history, reports, since)
+  proof replay_is_recent_part(fresh, replayed, originals, reports, since)
   prove every place: Int, cause: Cause? {
     if is_latest_closure_cause(reports, place, cause) and not mentions_minutes(cause else "") {
       is_latest_closure_cause(fresh + replayed, place, cause)
     }
   } by {
-    replay_keeps_closure_cause(fresh, replayed, history, reports, since, place, cause)
+    replay_keeps_closure_cause(fresh, replayed, originals, reports, since, place, cause)
   }
 
   fresh + replayed
@@ -98,15 +98,20 @@ pub spec fn is_delay_noted_since(reports: [Report], place: Int, delay: Int, sinc
 }
 
 // The old closures and the reports that can end them, each after those that it overrules.
-fn closure_history(reports: [Report], since: Moment) -> List<Report> {
-  claim is_history(result, reports, since)
+fn reports_to_replay(reports: [Report], since: Moment) -> List<Report> {
+  claim are_reports_to_replay(result, reports, since)
   claim has_causes_in_order(result, since)
 
   reports
     .filter(report => report.is_old_closure(since) or report.lifts_closures())
     .sorted_by(report => {
       seen = report.condition.blockage()
-      (report.at, report.lifts_closures(), seen?.delay_minutes else 0, seen?.cause else "")
+      (
+        report.at,                   // A newer report overrules an older one.
+        report.lifts_closures(),     // An `open` or a `clear` wins a tie with a closure.
+        seen?.delay_minutes else 0,  // Of closures that tie, the longer delay gives the cause.
+        seen?.cause else "",         // If they still tie, the cause that sorts last is given.
+      )
     })
 }
 
@@ -128,18 +133,19 @@ fn Report.lifts_closures(self) -> Bool { @condition is :clear | :open(_) }
 // It has a cause that can be read out however old it is.
 fn Blockage.has_lasting_cause(self) -> Bool { @cause is some(text) and not mentions_minutes(text) }
 
-// A delay that's misspelled or out of place, as in "closed for 20mins", is taken for a cause.
+// Whether any word of it is a delay's unit. A delay that's misspelled or out of place, as in
+// "closed for 20mins", is taken for a cause.
 fn mentions_minutes(cause: Str) -> Bool {
   var start = 0
   for index, byte in cause.bytes {
     if byte.is_letter() { continue }
-    if means_minutes(cause.bytes[start..index]) { return true }
+    if is_unit_of_delay(cause.bytes[start..index]) { return true }
     start = index + 1
   }
 
-  means_minutes(cause.bytes[start..])
+  is_unit_of_delay(cause.bytes[start..])
 }
 
-fn means_minutes(word: [u8]) -> Bool {
+fn is_unit_of_delay(word: [u8]) -> Bool {
   ["min", "mins", "minute", "minutes"].any(unit => word.equals_no_case_ascii(unit))
 }

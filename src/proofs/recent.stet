@@ -35,45 +35,45 @@ spec fn has_old_closure(reports: [Report], since: Moment, place: Int) -> Bool {
   }
 }
 
-spec fn is_history(history: [Report], all: [Report], since: Moment) -> Bool {
-  every report in history {
+spec fn are_reports_to_replay(originals: [Report], all: [Report], since: Moment) -> Bool {
+  every report in originals {
     all.has(report) and (report.is_old_closure(since) or report.lifts_closures())
   }
     and every report in all {
-      if report.is_old_closure(since) or report.lifts_closures() { history.has(report) }
+      if report.is_old_closure(since) or report.lifts_closures() { originals.has(report) }
     }
-    and every i in 0..history.size {
-      every j in 0..history.size {
-        if history[i].is_old_closure(since) and history[j].lifts_closures() {
-          (i < j) == (history[i].at <= history[j].at)
+    and every i in 0..originals.size {
+      every j in 0..originals.size {
+        if originals[i].is_old_closure(since) and originals[j].lifts_closures() {
+          (i < j) == (originals[i].at <= originals[j].at)
         }
       }
     }
 }
 
 // Of two old closures, the later in the list has the better right to give the cause.
-spec fn has_causes_in_order(history: [Report], since: Moment) -> Bool {
-  every j in 0..history.size {
+spec fn has_causes_in_order(originals: [Report], since: Moment) -> Bool {
+  every j in 0..originals.size {
     every i in 0..j {
-      if history[i].is_old_closure(since) and history[j].is_old_closure(since) {
-        (history[i].at, history[i].delay(), history[i].cause() else "")
-          <= (history[j].at, history[j].delay(), history[j].cause() else "")
+      if originals[i].is_old_closure(since) and originals[j].is_old_closure(since) {
+        (originals[i].at, originals[i].delay(), originals[i].cause() else "")
+          <= (originals[j].at, originals[j].delay(), originals[j].cause() else "")
       }
     }
   }
 }
 
-spec fn is_replay(replayed: [Report], history: [Report], since: Moment) -> Bool {
-  replayed.size == history.size and every i in 0..history.size {
-    replayed[i].at.micros() == since.micros() - history.size + i
-      and replayed[i].stretch == history[i].stretch
+spec fn is_replay(replayed: [Report], originals: [Report], since: Moment) -> Bool {
+  replayed.size == originals.size and every i in 0..originals.size {
+    replayed[i].at.micros() == since.micros() - originals.size + i
+      and replayed[i].stretch == originals[i].stretch
       and replayed[i].delay() == 0
-      and if history[i].is_old_closure(since) {
+      and if originals[i].is_old_closure(since) {
         replayed[i].condition is :closed(_)
-          and if mentions_minutes(history[i].cause() else "") {
+          and if mentions_minutes(originals[i].cause() else "") {
             replayed[i].cause() is none
           } else {
-            replayed[i].cause() == history[i].cause()
+            replayed[i].cause() == originals[i].cause()
           }
       } else {
         replayed[i].condition is :clear
@@ -85,16 +85,16 @@ spec fn is_replay(replayed: [Report], history: [Report], since: Moment) -> Bool 
 proof fn replayed_closures_stand(
   fresh: [Report],
   replayed: [Report],
-  history: [Report],
+  originals: [Report],
   all: [Report],
   since: Moment,
 ) {
   require fresh == made_since(all, since)
-  require is_history(history, all, since), is_replay(replayed, history, since)
-  claim every i in 0..history.size {
+  require are_reports_to_replay(originals, all, since), is_replay(replayed, originals, since)
+  claim every i in 0..originals.size {
     every place: Int {
-      replayed[i].closes(fresh + replayed, place) == history[i].closes(all, place)
-        and replayed[i].stands(fresh + replayed, place) == history[i].closes(all, place)
+      replayed[i].closes(fresh + replayed, place) == originals[i].closes(all, place)
+        and replayed[i].stands(fresh + replayed, place) == originals[i].closes(all, place)
     }
   }
 }
@@ -102,21 +102,21 @@ proof fn replayed_closures_stand(
 proof fn replay_is_recent_part(
   fresh: [Report],
   replayed: [Report],
-  history: [Report],
+  originals: [Report],
   all: [Report],
   since: Moment,
 ) {
   require fresh == made_since(all, since)
-  require is_history(history, all, since), is_replay(replayed, history, since)
+  require are_reports_to_replay(originals, all, since), is_replay(replayed, originals, since)
   claim is_recent_part(fresh + replayed, all, since)
 
-  replayed_closures_stand(fresh, replayed, history, all, since)
+  replayed_closures_stand(fresh, replayed, originals, all, since)
 }
 
 proof fn replay_keeps_closure_cause(
   fresh: [Report],
   replayed: [Report],
-  history: [Report],
+  originals: [Report],
   all: [Report],
   since: Moment,
   place: Int,
@@ -124,17 +124,17 @@ proof fn replay_keeps_closure_cause(
 ) {
   spec kept = fresh + replayed
 
-  require fresh == made_since(all, since), has_causes_in_order(history, since)
-  require is_history(history, all, since), is_replay(replayed, history, since)
+  require fresh == made_since(all, since), has_causes_in_order(originals, since)
+  require are_reports_to_replay(originals, all, since), is_replay(replayed, originals, since)
   require is_latest_closure_cause(all, place, cause), not mentions_minutes(cause else "")
 
   claim is_latest_closure_cause(kept, place, cause)
 
-  replayed_closures_stand(fresh, replayed, history, all, since)
+  replayed_closures_stand(fresh, replayed, originals, all, since)
   fresh_reports_stand_alone(all, fresh, since, place)
   if cause is not none and not has_closure_cause(fresh, place) {
-    last = history.find_last_where(each => each.closes(all, place) and each.cause() is not none)
-    prove last is some(i) and history[i].cause() == cause and replayed[i].cause() == cause
+    last = originals.find_last_where(each => each.closes(all, place) and each.cause() is not none)
+    prove last is some(i) and originals[i].cause() == cause and replayed[i].cause() == cause
   }
 }
 
