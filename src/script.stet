@@ -13,6 +13,32 @@ fn Item.delay(self) -> Int { @queue.blockage.delay() }
 
 fn Item.has_closure(self) -> Bool { not @queue.closed.is_empty() }
 
+pub fn write(notebook: Notebook, limit: ItemLimit) -> List<Text> {
+  // **Closures come first, and then the worst delays.** After its opening line, the script reads
+  // out the top of a ranking of all the notebook's queues.
+  claim any ranking: List<Item>, count: Size {
+    is_ranking(ranking, notebook)
+      and is_number_to_read(count, ranking, limit)
+      and result.size == 1 + min(ranking.size, count + 1)
+      and every i in 0..count { result[1 + i] == ranking[i].sentence() }
+  }
+
+  // **Every closure is read,** whatever the limit.
+  claim every carriageway: Carriageway, place: Int {
+    if is_closed(notebook.page(carriageway), place) {
+      any item: Item {
+        item.carriageway == carriageway
+          and is_in_a_run(item.queue.closed, place)
+          and result.has(item.sentence())
+      }
+    }
+  }
+
+  ranking = rank(notebook)
+  if ranking.is_empty() { return ["On the roads, no delays are being reported."] }
+  lines_for(ranking, number_to_read(ranking, limit))
+}
+
 pub fn write_recent(notebook: Notebook, limit: ItemLimit, since: Moment) -> List<Text> {
   // The script is ranked and cut as usual, from what remains.
   claim any ranking: List<Item>, count: Size {
@@ -52,45 +78,38 @@ pub fn write_recent(notebook: Notebook, limit: ItemLimit, since: Moment) -> List
     queues.delay_is_a_places(item.queue, remaining.page(item.carriageway))
   }
 
-  write(remaining, limit, "On the roads, we have no recent reports of delays.")
+  ranking = rank(remaining)
+  if ranking.is_empty() {
+    return ["On the roads, we have no recent reports of delays."]
+  }
+
+  lines_for(ranking, number_to_read(ranking, limit))
 }
 
-pub fn write(
-  notebook: Notebook,
-  limit: ItemLimit,
-  quiet_line: Str = "On the roads, no delays are being reported.",
-) -> List<Text> {
-  // **Closures come first, and then the worst delays.** After its opening line, the script reads
-  // out the top of a ranking of all the notebook's queues.
-  claim any ranking: List<Item>, count: Size {
-    is_ranking(ranking, notebook)
-      and is_number_to_read(count, ranking, limit)
-      and result.size == 1 + min(ranking.size, count + 1)
-      and every i in 0..count { result[1 + i] == ranking[i].sentence() }
-  }
+fn rank(notebook: Notebook) -> List<Item> {
+  claim is_ranking(result, notebook)
 
-  // **Every closure is read,** whatever the limit.
-  claim every carriageway: Carriageway, place: Int {
-    if is_closed(notebook.page(carriageway), place) {
-      any item: Item {
-        item.carriageway == carriageway
-          and is_in_a_run(item.queue.closed, place)
-          and result.has(item.sentence())
-      }
-    }
-  }
+  worst_first(all_items(notebook))
+}
 
-  items = worst_first(all_items(notebook))
-  if items.is_empty() { return [quiet_line] }
+// Every closure is read, and other delays fill any places left.
+fn number_to_read(ranking: [Item], limit: ItemLimit) -> Size {
+  claim if is_worst_first(ranking) { is_number_to_read(result, ranking, limit) }
 
-  closures = items.find_where(item => not item.has_closure()) else items.size
-  places = max(limit, closures)
-  prove is_ranking(items, notebook)
-  prove is_number_to_read(min(places, items.size), items, limit)
+  closures = ranking.find_where(item => not item.has_closure()) else ranking.size
+  min(max(limit, closures), ranking.size)
+}
+
+// Reads out the first `count` items, and counts the rest.
+fn lines_for(ranking: [Item], count: Size) -> List<Text> {
+  require count <= ranking.size
+  claim result.size == 1 + min(ranking.size, count + 1)
+  claim every i in 0..count { result[1 + i] == ranking[i].sentence() }
+
   var lines: List<Text> = ["Here's the latest on the roads."]
-  for item in items.first_items(places) { lines.push(item.sentence()) }
-  if items.size > places {
-    others = (items.size - places).with_noun("other delay", "other delays")
+  for item in ranking[..count] { lines.push(item.sentence()) }
+  if ranking.size > count {
+    others = (ranking.size - count).with_noun("other delay", "other delays")
     lines.push("Elsewhere, we're following {others}.")
   }
 
@@ -112,7 +131,11 @@ spec fn is_number_to_read(count: Int, ranking: [Item], limit: Int) -> Bool {
 
 // The items are the notebook's queues, each once, and none comes after a milder one.
 spec fn is_ranking(items: [Item], notebook: Notebook) -> Bool {
-  are_all_queues(items, notebook) and every j in 0..items.size {
+  are_all_queues(items, notebook) and is_worst_first(items)
+}
+
+spec fn is_worst_first(items: [Item]) -> Bool {
+  every j in 0..items.size {
     every i in 0..j { items[i].is_as_bad_as(items[j]) }
   }
 }
