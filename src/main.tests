@@ -1,67 +1,18 @@
 // These tests run the real main on a simulated machine. Each begins on 2027-03-01 at 09:00 UTC.
 import file_details
 import io
-import json
 import tasks
 import server/scenarios {
   Behavior, CommandResult, FakeResponse, PeerRequest, Peers, check_all_or_nothing, check_concurrent,
   checkpoint, peer_address, read_file, run_command, set_peer, set_peer_behavior, start_command,
   wait, write_file,
 }
-import ./fake_feed { Board }
+import ./end_to_end/station { FakeFeed, at_station, note, overruled_note, script_lines, sent }
 import ./samples { Call, model_strip }
 
 with scenarios
 
-// A cache stands in front of the feed, and repeats its last listing unless it's told not to.
-shared type FakeFeed {
-  board: Board = Board {},
-  history: List<Board> = [],  // The board after each notice.
-  cached_listing: Text? = none,
-}
-
-FakeFeed is Peers {
-  fn respond(edit self, request: PeerRequest) -> FakeResponse {
-    if request.header("authorization") != "Bearer placeholder" {
-      return FakeResponse { status: 401 }
-    }
-
-    last = @board.log.size
-    match request.route {
-      ["GET", "incidents"] => {
-        if @cached_listing is some(cached) and request.header("cache-control") != "no-cache" {
-          return FakeResponse { body: cached }
-        }
-
-        body = "\{\"last_notice\":{last},\"incidents\":{@board.incidents_json()}\}"
-        @cached_listing = body
-        FakeResponse { body }
-      }
-      ["POST", "notices"] => {
-        if request.int_at("number") != last + 1 { return FakeResponse { status: 409 } }
-        if request.body.contains("NOWHERE") { return FakeResponse { status: 422 } }
-        @board.apply(json.parse(request.body).at("notice")) catch e { panic("a bad notice: {e}") }
-        @history.push(@board)
-        FakeResponse { status: 201 }
-      }
-      else => FakeResponse { status: 404 }
-    }
-  }
-}
-
-with Peers = FakeFeed {}
-
-fn at_station(scene: fn()) {
-  variables: [Str] = ["FEED_URL={peer_address("feed")}", "FEED_TOKEN=placeholder"]
-  scenarios.run(main, autostart: false, settings: variables, scene)
-}
-
-fn note(line: Str) { expect run_command("note {line}") == CommandResult {} }
-
-fn overruled_note(line: Str) {
-  run = run_command("note {line}")
-  expect run.exit_code == 0 and run.stdout == "" and run.stderr.contains("overruled")
-}
+with Peers = FakeFeed.new()
 
 // ## Recording notes
 
@@ -731,12 +682,6 @@ test "a late note can't reopen a road by a pasted character that nobody can see"
 
 // ## Leaving out stale reports
 
-fn script_lines(options: Str) -> List<Text> {
-  run = run_command("script {options}")
-  expect run.stderr == "" and run.exit_code == 0
-  run.stdout.lines().map(line => "{line}")
-}
-
 test "with --since, the script is made from what was seen then or later" {
   at_station(() => {
     early = """
@@ -912,12 +857,6 @@ test "the help gives --since, and only a script with it needs the time zone" {
 }
 
 // ## Sending
-
-fn sent() -> List<Text> {
-  run = run_command("send")
-  expect run.stderr == "" and run.exit_code == 0
-  run.stdout.lines().map(line => "{line}")
-}
 
 test "a morning's queues are announced, extended, merged, split and cleared" {
   at_station(() => {
