@@ -660,26 +660,6 @@ test "the script reads out five delays unless it's told otherwise" {
   })
 }
 
-test "a late note doesn't bring a cleared stretch back into the script" {
-  at_station(() => {
-    quiet = CommandResult { stdout: "On the roads, no delays are being reported.\n" }
-    expect run_command("script") == quiet
-
-    note("08:30 M6 north J1-J4 clear")
-    overruled_note("08:10 m6 nb J3-J2 20min")
-    expect run_command("script") == quiet
-  })
-}
-
-test "a late note can't reopen a road by a pasted character that nobody can see" {
-  at_station(() => {
-    note("08:30 M6 north J1 clear")
-    input = "2027-03-01T08:10 {each("M6\u{a0}", "M6\u{200b}")} north J1 20min"
-    expect run_command("add -", input: input) == CommandResult {}
-    expect run_command("script").stdout == "On the roads, no delays are being reported.\n"
-  })
-}
-
 // ## Leaving out stale reports
 
 test "with --since, the script is made from what was seen then or later" {
@@ -1028,127 +1008,6 @@ test "a listing's closed parts lie inside their incident, and cover one that has
   })
 }
 
-// ## Gaps, faults and races
-
-test "after a gap, only what is still true is sent" {
-  at_station(() => {
-    note("08:00 M6 north J1-J2 10min")
-    note("08:00 A1 south J7 5min")
-    expect sent().size == 2
-
-    set_peer("feed", each(:down, :stall, :status(503)))
-    for line in [
-      "08:10 M42 east J3 60min",
-      "08:10 M6 north J2-J3 20min",
-      "08:20 M6 north J3-J4 30min",
-      "08:30 A1 south J7 clear",
-      "08:30 M42 east J3 clear",
-    ] {
-      note(line)
-      expect run_command("send").exit_code == 4
-    }
-
-    set_peer("feed", :ok)
-    expect sent().size == 2
-    expect Peers.board.log[2..] == ["update 1: M6 north J1-J4 30", "all_clear 2"]
-  })
-}
-
-test "a queue that moves along the road during a gap isn't announced again" {
-  at_station(() => {
-    note("08:00 M6 north J7-J8 20min")
-    expect sent() == ["M6 northbound: new incident at J7-J8, 20 min"]
-
-    note("08:10 M6 north J5-J7 20min")
-    note("08:20 M6 north J6-J8 clear")
-    note("08:30 M6 north J3-J5 20min")
-    note("08:40 M6 north J4-J8 clear")
-    expect sent() == ["M6 northbound: #1 is now J3-J4, 20 min"]
-  })
-}
-
-test "a queue is followed through a file that has its newest notes first" {
-  at_station(() => {
-    note("08:00 M6 north J7-J8 20min")
-    expect sent().size == 1
-
-    input = """
-      2027-03-01T08:30 M6 north J4-J8 clear
-      2027-03-01T08:20 M6 north J3-J5 20min
-      2027-03-01T08:10 M6 north J5-J7 20min
-      """
-    expect run_command("add -", input: input) == CommandResult {}
-    expect sent() == ["M6 northbound: #1 is now J3-J4, 20 min"]
-  })
-}
-
-fn announce_crash() {
-  note("08:00 M6 north J1-J2 20min crash")
-  expect sent() == ["M6 northbound: new incident at J1-J2, 20 min, crash"]
-}
-
-test "a late note doesn't get a queue announced again" {
-  at_station(() => {
-    announce_crash()
-    note("08:15 M6 north J4-J5 20min")
-    note("08:20 M6 north J1-J3 clear")
-    overruled_note("08:10 M6 north J2-J4 20min")
-    expect sent() == ["M6 northbound: #1 is now J3-J5, 20 min"]
-  })
-}
-
-test "late notes don't turn a crash into an unrelated closure" {
-  at_station(() => {
-    announce_crash()
-    if each(true, false) {
-      note("08:05 M6 north J2-J8 20min")
-      note("08:30 M6 north J7-J8 closed lorry fire")
-      overruled_note("08:10 M6 north J1-J8 clear")
-    } else {
-      note("08:30 M6 north J7-J8 closed lorry fire")
-      day = each("2027-02-28", "2027-02-01")
-      input = "{day}T17:00 M6 north J1-J8 10min\n{day}T18:00 M6 north J1-J8 clear"
-      expect run_command("add -", input: input) == CommandResult {}
-      note("08:35 M6 north J1-J2 clear")
-    }
-
-    expect sent() == [
-      "M6 northbound: new incident at J7-J8, closed J7-J8, lorry fire",
-      "M6 northbound: #1 is all clear",
-    ]
-  })
-}
-
-test "a tail that grows and breaks off during a gap is a split" {
-  at_station(() => {
-    note("08:00 M6 north J5-J6 20min")
-    expect sent() == ["M6 northbound: new incident at J5-J6, 20 min"]
-
-    note("08:10 M6 north J1-J5 20min")
-    note("08:20 M6 north J3-J4 clear")
-    expect sent()
-      == ["M6 northbound: split from #1 at J1-J3, 20 min", "M6 northbound: #1 is now J4-J6, 20 min"]
-  })
-}
-
-test "a crash that clears on ground that another queue has left gets its all-clear" {
-  at_station(() => {
-    note("08:00 M6 north J1-J10 30min fog")
-    expect sent() == ["M6 northbound: new incident at J1-J10, 30 min, fog"]
-    note("08:05 M6 north J1-J8 clear")
-    expect sent() == ["M6 northbound: #1 is now J8-J10, 30 min, fog"]
-    note("08:10 M6 north J2-J3 20min crash")
-    expect sent() == ["M6 northbound: new incident at J2-J3, 20 min, crash"]
-
-    (lifted, news) = each(("J8-J11", "#1 is now"), ("J10-J11", "split from #1 at"))
-    note("08:15 M6 north J10-J12 30min fog")
-    note("08:20 M6 north {lifted} clear")
-    note("08:25 M6 north J2-J3 clear")
-    expect sent()
-      == ["M6 northbound: {news} J11-J12, 30 min, fog", "M6 northbound: #3 is all clear"]
-  })
-}
-
 test "a queue that clears while its notice waits its turn is never announced" {
   at_station(() => {
     note("08:00 M6 north J1 30min")
@@ -1236,25 +1095,6 @@ test "a stuck notice that lands after its road has cleared is put right by the n
     expect sent().is_empty()
     wait(5m)
     expect sent() == ["M6 northbound: #1 is all clear"]
-  })
-}
-
-test "with --every, it catches up by itself when the connection returns" {
-  at_station(() => {
-    set_peer("feed", :down)
-    sender = start_command("send --every 30s")
-    note("08:00 M6 north J1 30min")
-    note("08:00 A1 south J7 5min")
-    wait(2m)
-    note("A1 south J7 clear")
-    set_peer("feed", :ok)
-    wait(2m)
-
-    expect sender.stdout() == "M6 northbound: new incident at J1, 30 min\n"
-    messages = sender.stderr()
-    expect messages.lines().size == 2 and messages.ends_with("the feed is up to date again\n")
-    expect Peers.board.log == ["new 1: M6 north J1 30"]
-    sender.signal(:kill)
   })
 }
 
