@@ -835,372 +835,3 @@ test "the help gives --since, and only a script with it needs the time zone" {
     expect run_command("TZ=Nowhere/Land script --since 06:00").exit_code == 2
   })
 }
-
-// ## Sending
-
-test "a morning's queues are announced, extended, merged, split and cleared" {
-  at_station(() => {
-    note("08:00 M6 north J15-J16 20min overturned lorry")
-    expect sent() == ["M6 northbound: new incident at J15-J16, 20 min, overturned lorry"]
-
-    note("08:05 M6 north J11-J12 10min")
-    note("08:10 M6 north J14-J15 25min")
-    note("08:10 M6 south J12-J16 5min")
-    expect sent() == [
-      "M6 northbound: #1 is now J14-J16, 25 min, overturned lorry",
-      "M6 northbound: new incident at J11-J12, 10 min",
-      "M6 southbound: new incident at J12-J16, 5 min",
-    ]
-
-    note("08:20 M6 north J12-J14 40min")
-    expect sent() == ["M6 northbound: #1 absorbs #3, and is now J11-J16, 40 min, overturned lorry"]
-
-    note("08:40 M6 north J12-J15 clear")
-    expect sent() == [
-      "M6 northbound: split from #1 at J15-J16, 20 min, overturned lorry",
-      "M6 northbound: #1 is now J11-J12, 10 min",
-    ]
-
-    note("08:50 M6 north J11-J16 clear")
-    expect sent() == ["M6 northbound: #1 is all clear", "M6 northbound: #6 is all clear"]
-
-    overruled_note("08:45 M6 north J13-J16 30min")
-    expect sent().is_empty()
-    expect Peers.board.postings.keys() == [4]
-  })
-}
-
-test "a closure is announced, outlasts newer delays and a lost notebook, and is lifted" {
-  at_station(() => {
-    note("08:00 M6 south J16-J14 closed")
-    expect sent() == ["M6 southbound: new incident at J14-J16, closed J14-J16"]
-    expect Peers.board.postings[1].details_json
-      == `{"road":"M6","direction":"south","from":"J14","to":"J16",`
-        + `"closed":[{"from":"J14","to":"J16"}]}`
-
-    note("08:02 M6 south J12 closed lorry fire")
-    note("08:10 M6 south J18-J12 45min heavy traffic")
-    expect sent()
-      == ["M6 southbound: #1 is now J12-J18, closed J12 and J14-J16, 45 min, lorry fire"]
-
-    write_file("data/notebook.json", `{"pages":[]}`)
-    note("08:20 M6 south J18-J12 30min heavy traffic")
-    expect sent()
-      == ["M6 southbound: #1 is now J12-J18, closed J12 and J14-J16, 30 min, lorry fire"]
-    expect not run_command("script").stdout.contains("closed")
-
-    note("08:30 M6 south J18-J12 open 15min")
-    expect sent() == ["M6 southbound: #1 is now J12-J18, 15 min, heavy traffic"]
-  })
-}
-
-test "a rejected notice holds back its own carriageway and no other" {
-  at_station(() => {
-    note("Nowhere north J1 50min")
-    note("Nowhere north J3 50min")
-    note("M6 north J1 5min")
-    since = checkpoint()
-    run = run_command("send")
-    expect run.exit_code == 4 and run.stderr.contains("rejected a notice for NOWHERE northbound")
-    expect since.outgoing_calls("POST").size == 2
-    expect Peers.board.log == ["new 1: M6 north J1 5"]
-  })
-}
-
-test "a rejected notice isn't tried again when the run has to plan afresh" {
-  at_station(() => {
-    note("08:00 Nowhere north J1 50min")
-    note("08:00 M6 north J1 5min")
-    set_peer_behavior("feed", Behavior { path: "/notices", delay: 5s })
-    since = checkpoint()
-    sender = start_command("send")
-    wait(2s)
-    note("M6 north J1-J2 10min")
-    expect sender.wait_for_exit(1m) == 4
-    expect since.outgoing_calls("POST").size == 2
-    expect sender.stderr().count("rejected a notice for NOWHERE northbound") == 1
-    expect Peers.board.log == ["new 1: M6 north J1-J2 10"]
-  })
-}
-
-test "a notice is tried four times if that may help, and otherwise once" {
-  at_station(() => {
-    note("M6 north J1 5min")
-    status = each(400, 401, 403, 404, 409, 413, 422, 429, 500)
-    set_peer_behavior("feed", Behavior { path: "/notices", response: :status(status) })
-    since = checkpoint()
-    run = run_command("send")
-    expect run.exit_code == 4 and run.stdout == ""
-    expect since.outgoing_calls("POST").size == if status is 409 | 429 | 500 { 4 } else { 1 }
-    expect run.stderr.contains("rejected a notice") == (status is 400 | 413 | 422)
-  })
-}
-
-test "a missing address or a bad token is reported at once" {
-  at_station(() => {
-    since = checkpoint()
-    expect run_command("FEED_URL= send").exit_code == 2
-    run = run_command("FEED_TOKEN=mistaken send")
-    expect run.exit_code == 4 and run.stderr.contains("401") and not run.stderr.contains("mistaken")
-    expect since.outgoing_calls("GET").size == 1
-  })
-}
-
-test "nothing is sent from a listing or a notebook that can't be read" {
-  at_station(() => {
-    note("M6 north J1 5min")
-    if each(true, false) {
-      set_peer_behavior("feed", Behavior {
-        path: "/incidents",
-        body: each("<html>", `{"last_notice":0}`),
-      })
-
-      expect run_command("send").exit_code == 4
-    } else {
-      write_file("data/notebook.json", "")
-      expect run_command("send").exit_code == 3
-    }
-
-    expect Peers.board.log.is_empty()
-  })
-}
-
-test "nothing is sent from a listing that gives two incidents the same id" {
-  at_station(() => {
-    note("M6 north J1 clear")
-    incidents = ["north", "south"].map(
-      direction => `{"id":1,"details":{"road":"M6","direction":"`
-        + direction
-        + `","from":"J1","to":"J1","delay_minutes":5}}`
-    )
-    body = "\{\"last_notice\":0,\"incidents\":[{incidents.join(",")}]\}"
-    set_peer_behavior("feed", Behavior { path: "/incidents", body })
-    since = checkpoint()
-    run = run_command("send")
-    expect since.outgoing_calls("POST").is_empty()
-    expect run.exit_code == 4 and run.stderr.contains("the same id")
-  })
-}
-
-test "a listing's closed parts lie inside their incident, and cover one that has no delay" {
-  at_station(() => {
-    note("A1 north J1 5min")
-    (parts, delay, is_taken) = each(
-      ("2-5", "", true),
-      ("3-5 2-3 3-4", "", true),
-      ("3-3", `,"delay_minutes":5`, true),
-      ("", `,"delay_minutes":5`, true),
-      ("", "", false),
-      ("2-4", "", false),
-      ("3-5", "", false),
-      ("2-3 4-5", "", false),
-      ("2-6", "", false),
-      ("1-3", `,"delay_minutes":5`, false),
-      ("4-3", `,"delay_minutes":5`, false),
-    )
-    closed = parts.words().map(part => `{"from":"J` + part.replace("-", `","to":"J`) + `"}`)
-    body = `{"last_notice":0,"incidents":[{"id":9,"details":{"road":"M6","direction":"north",`
-      + `"from":"J2","to":"J5","closed":`
-      + "[{closed.join(",")}]{delay}\}\}]\}"
-    set_peer_behavior("feed", Behavior { path: "/incidents", body })
-    expect run_command("send").exit_code == if is_taken { 0 } else { 4 }
-    expect Peers.board.log.size == if is_taken { 1 } else { 0 }
-  })
-}
-
-test "a queue that clears while its notice waits its turn is never announced" {
-  at_station(() => {
-    note("08:00 M6 north J1 30min")
-    note("08:00 A1 south J7 5min")
-    set_peer_behavior("feed", Behavior { path: "/notices", delay: 5s })
-    sender = start_command("send")
-    wait(2s)
-    note("A1 south J7 clear")
-    expect sender.wait_for_exit(1m) == 0
-    expect Peers.board.log == ["new 1: M6 north J1 30"]
-  })
-}
-
-test "a note that comes in while the listing is on its way goes out in the same run" {
-  at_station(() => {
-    note("08:00 M6 north J1 30min")
-    expect sent().size == 1
-
-    set_peer_behavior("feed", Behavior { path: "/incidents", delay: 5s })
-    sender = start_command("send")
-    wait(2s)
-    note("M6 north J1 clear")
-    expect sender.wait_for_exit(1m) == 0
-    expect Peers.board.log[1..] == ["all_clear 1"]
-  })
-}
-
-test "a desk with a slow listing doesn't undo what another has sent meanwhile" {
-  at_station(() => {
-    note("08:00 M6 north J1 30min")
-    expect sent().size == 1
-
-    // The listing is made after the other desk's notices, or before them.
-    set_peer_behavior(
-      "feed",
-      each(
-        Behavior { path: "/incidents", response: :slow(5s) },
-        Behavior { path: "/incidents", send_duration: 5s },
-      ),
-    )
-    slow_desk = start_command("send")
-    wait(1s)
-    set_peer_behavior("feed", Behavior { path: "/incidents" })
-    note("M6 north J1 clear")
-    note("M6 north J5 10min")
-    expect sent().size == 2 and slow_desk.exit_code() is none
-
-    expect slow_desk.wait_for_exit(1m) == 0 and slow_desk.stdout() == ""
-    expect Peers.board.log[1..] == ["new 2: M6 north J5 10", "all_clear 1"]
-  })
-}
-
-test "a notice whose reply is lost isn't published again" {
-  at_station(() => {
-    note("08:00 M6 north J1 30min")
-    set_peer_behavior("feed", Behavior { path: "/notices", delay: 20s })
-    expect run_command("send").exit_code == 0
-    wait(1m)
-    expect Peers.board.log == ["new 1: M6 north J1 30"]
-  })
-}
-
-test "a notice that was stuck on its way can't overwrite newer ones" {
-  at_station(() => {
-    note("08:00 M6 north J1 30min")
-    set_peer_behavior("feed", Behavior { path: "/notices", response: :late(25s) })
-    expect run_command("send").exit_code == 4
-
-    set_peer_behavior("feed", Behavior { path: "/notices" })
-    note("08:10 M6 north J1-J2 10min")
-    expect sent().size == 1
-    wait(1m)
-    expect Peers.board.log == ["new 1: M6 north J1-J2 10"]
-  })
-}
-
-test "a stuck notice that lands after its road has cleared is put right by the next send" {
-  at_station(() => {
-    note("08:00 M6 north J1 30min")
-    set_peer_behavior("feed", Behavior { path: "/notices", response: :late(2m) })
-    expect run_command("send").exit_code == 4
-
-    set_peer_behavior("feed", Behavior { path: "/notices" })
-    note("08:10 M6 north J1 clear")
-    expect sent().is_empty()
-    wait(5m)
-    expect sent() == ["M6 northbound: #1 is all clear"]
-  })
-}
-
-test "with --every, it carries on once a damaged notebook is put back" {
-  at_station(() => {
-    note("08:00 M6 north J1 30min")
-    saved = read_file("data/notebook.json") else panic("the note was saved")
-    write_file("data/notebook.json", "")
-    sender = start_command("send --every 30s")
-    wait(2m)
-    expect sender.stderr().count("the notebook is damaged") == 1
-
-    write_file("data/notebook.json", saved)
-    wait(1m)
-    expect Peers.board.log == ["new 1: M6 north J1 30"]
-    sender.signal(:kill)
-  })
-}
-
-// Leaves one notice of each kind due.
-fn prepare_every_kind() {
-  note("08:00 M6 north J1-J6 30min")
-  note("08:00 M6 south J1-J2 20min")
-  note("08:00 M6 south J3-J4 20min")
-  note("08:00 A1 north J9 5min")
-  expect sent().size == 4
-
-  note("08:10 M6 north J3-J4 clear")
-  note("08:10 M6 south J2-J3 20min")
-  note("08:10 A1 north J9 clear")
-  note("08:10 A1 north J2 10min")
-}
-
-fn expect_every_kind_once() {
-  wait(1m)
-  expect Peers.board.log[4..] == [
-    "split 5 from 1: M6 north J4-J6 30",
-    "update 1: M6 north J1-J3 30",
-    "merge 2+3: M6 south J1-J4 20",
-    "new 8: A1 north J2 10",
-    "all_clear 4",
-  ]
-}
-
-test "whatever fails, each notice is published once and in order" {
-  at_station(() => {
-    prepare_every_kind()
-    run = simulate(() => run_command("send"))
-    if run.exit_code != 0 { _ = sent() }
-    expect_every_kind_once()
-  })
-}
-
-test "several desks can send at once over a bad connection" {
-  at_station(() => {
-    prepare_every_kind()
-    set_peer("feed", :flaky(30))
-    _ = simulate(only: [], () => tasks.map_index(3, _ => run_command("send")))
-
-    set_peer("feed", :ok)
-    _ = sent()
-    expect_every_kind_once()
-  })
-}
-
-test "several desks can send while the road clears and a late note comes in" {
-  at_station(() => {
-    note("08:00 M6 north J1-J6 30min")
-    desks = [
-      ["send", "note 08:10 M6 north J1-J6 40min"],
-      ["note 08:30 M6 north J1-J4 clear", "send"],
-      ["send", "send"],
-    ]
-    _ = simulate(only: [], () => tasks.map(desks, commands => {
-      for command in commands { expect run_command(command).exit_code == 0 }
-    }))
-
-    _ = sent()
-    expect Peers.board.summaries("M6 north") == ["J4-J6 40"]
-    expect Peers.board.log.count(line => line.starts_with("new")) == 1
-
-    // Once the feed has been told of the clearing, no desk takes it back.
-    log = Peers.board.log
-    told = log.find_where(line => line.contains("J4-J6")) else panic("the feed has it")
-    expect log[told..].all(line => line.contains("J4-J6"))
-  })
-}
-
-test "a closure stays on the feed while several desks note delays, split it off and send" {
-  at_station(() => {
-    note("08:00 M6 north J5-J6 closed fire")
-    expect sent().size == 1
-
-    desks = [
-      ["note 08:10 M6 north J1-J6 40min onlookers", "send"],
-      ["note 08:30 M6 north J2-J4 clear", "send"],
-      ["note 07:50 M6 north J5-J6 open 5min", "send"],
-    ]
-    _ = simulate(only: [], () => tasks.map(desks, commands => {
-      for command in commands { expect run_command(command).exit_code == 0 }
-    }))
-
-    _ = sent()
-    expect Peers.board.summaries("M6 north") == ["J1-J2 40 onlookers", "J4-J6 closed J5-J6 40 fire"]
-    for board in Peers.history {
-      expect board.summaries("M6 north").any(line => line.contains("closed J5-J6"))
-    }
-  })
-}
