@@ -3,7 +3,8 @@ import ./fake_feed { Board }
 import ./notebook { decode }
 import ./notes { Note }
 import ./reports { Report }
-import ./samples { Call, blocked, carriageway, cleared, closed, model_queues, model_strip, opened }
+import ./samples { Call, blocked, carriageway, cleared, closed, opened }
+import ./slow_model { Cell, model_strip, model_summaries }
 
 fn planned(board: Board, notes: [Note]) -> List<Batch> {
   var notebook = Notebook.new()
@@ -266,14 +267,14 @@ test "however the connection is cut, the feed follows a simple model" (rounds: L
     }
 
     if round.cut_after is none {
-      expect board.summaries(name) == model_queues(calls[direction])
+      expect board.summaries(name) == model_summaries(calls[direction])
       expect due(board, direction, known).is_empty()
     }
   }
 }
 
 // Returns the blocked cells that are in one queue with any of these.
-fn joined_to(cells: [Int], strip: [samples.Cell]) -> List<Int> {
+fn joined_to(cells: [Int], strip: [Cell]) -> List<Int> {
   List
     .filled_by(strip.size, cell => cell)
     .filter(

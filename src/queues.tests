@@ -1,5 +1,6 @@
 import ./reports { recent, record }
-import ./samples { Call, Several, at_minute, blocked, cleared, closed, model_queues, opened }
+import ./samples { Call, Several, at_minute, blocked, cleared, closed, opened }
+import ./slow_model { model_summaries }
 
 fn described(reports: [Report]) -> List<Text> {
   find(reports).map(queue => {
@@ -59,7 +60,7 @@ test "a queue takes its cause from its lowest closure that has one, until that's
 }
 
 test "matches a simple model" (calls: List<Call>) {
-  expect described(calls.map(call => call.report())) == model_queues(calls)
+  expect described(calls.map(call => call.report())) == model_summaries(calls)
 }
 
 // ## Passing over stale reports
@@ -126,7 +127,7 @@ test "an old cause that speaks of minutes gives way to that of an older closure 
 }
 
 test "recent queues match a simple model" (calls: List<Call>, since: Several) {
-  expect described_since(since, calls.map(call => call.report())) == model_queues(calls, since)
+  expect described_since(since, calls.map(call => call.report())) == model_summaries(calls, since)
 }
 
 test "confirming a closure never changes its cause" (

@@ -1,7 +1,8 @@
 import ./notes { Note }
 import ./reports { Cause, Report }
 import ./roads { Direction }
-import ./samples { Call, Few, Run, Several, at_minute, blocked, carriageway, closed, model_runs }
+import ./samples { Call, Few, Several, at_minute, blocked, carriageway, closed }
+import ./slow_model { ModelQueue, model_queues }
 
 test "equal delays are in order of road, direction and junction" {
   in_order = [
@@ -32,24 +33,26 @@ fn model_location(from: Int, to: Int) -> Text {
 }
 
 // The sentences for one carriageway's queues that have this delay, with or without a closure.
-fn model_sentences(name: Str, runs: [Run], delay: Int, is_closed: Bool) -> List<Text> {
-  runs.filter(run => run.delay == delay and run.closed.is_empty() != is_closed).map(run => {
-    closure = "closed " + run.closed.map(((from, to)) => model_location(from, to)).join(" and ")
-    delays = "delays of {delay} minutes {model_location(run.from, run.to)}"
-    news = if not is_closed {
-      delays
-    } else if delay == 0 {
-      closure
-    } else {
-      "{closure}, with {delays}"
-    }
+fn model_sentences(name: Str, found: [ModelQueue], delay: Int, is_closed: Bool) -> List<Text> {
+  found
+    .filter(queue => queue.delay == delay and queue.closed.is_empty() != is_closed)
+    .map(queue => {
+      closure = "closed " + queue.closed.map(((from, to)) => model_location(from, to)).join(" and ")
+      delays = "delays of {delay} minutes {model_location(queue.from, queue.to)}"
+      news = if not is_closed {
+        delays
+      } else if delay == 0 {
+        closure
+      } else {
+        "{closure}, with {delays}"
+      }
 
-    reason = if run.cause is some(cause) { ": {cause}" } else { "" }
-    "{name}, {news}{reason}."
-  })
+      reason = if queue.cause is some(cause) { ": {cause}" } else { "" }
+      "{name}, {news}{reason}."
+    })
 }
 
-fn model_ranking(north: [Run], south: [Run], is_closed: Bool) -> List<Text> {
+fn model_ranking(north: [ModelQueue], south: [ModelQueue], is_closed: Bool) -> List<Text> {
   [40, 30, 20, 10, 0].flat_map(
     delay => model_sentences("M6 northbound", north, delay, is_closed)
       + model_sentences("M6 southbound", south, delay, is_closed)
@@ -65,9 +68,9 @@ test "matches a simple model" (north: List<Call>, south: List<Call>, extra: Few,
     }
   }
 
-  (north_runs, south_runs) = (model_runs(north, since), model_runs(south, since))
-  closures = model_ranking(north_runs, south_runs, true)
-  sentences = closures + model_ranking(north_runs, south_runs, false)
+  (north_queues, south_queues) = (model_queues(north, since), model_queues(south, since))
+  closures = model_ranking(north_queues, south_queues, true)
+  sentences = closures + model_ranking(north_queues, south_queues, false)
   limit = 1 + extra
   places = max(limit, closures.size)
   var expected: List<Text> = ["Here's the latest on the roads."]

@@ -1,7 +1,8 @@
 // The warning that `note` prints when another note overrules it.
 import tasks
 import server/scenarios { CommandResult, Peers, run_command, write_file }
-import /src/samples { Call, model_strip }
+import /src/samples { Call }
+import /src/slow_model { Cell, model_strip }
 import ./station { FakeFeed, at_station, note }
 
 with scenarios
@@ -48,7 +49,7 @@ test "of several reporters at once, just those who lose are told" {
 
 type Calls = List<Call> where it.size <= 12
 
-fn contradiction(said: Str, cells: [samples.Cell]) -> Text? {
+fn contradiction(said: Str, cells: [Cell]) -> Text? {
   if said == "clear" {
     return if cells.any(cell => cell.is_blocked()) { "blocked" } else { none }
   }
