@@ -3,17 +3,11 @@ import ./fake_feed { Board }
 import ./notebook { decode }
 import ./notes { Note }
 import ./reports { Report }
-import ./samples { Call, blocked, carriageway, cleared, closed, opened }
+import ./samples { Call, blocked, carriageway, cleared, closed, notebook_of, on_m6, opened }
 import ./slow_model { Cell, model_strip, model_summaries }
 
 fn planned(board: Board, notes: [Note]) -> List<Batch> {
-  var notebook = Notebook.new()
-  for note in notes { notebook.add(note) }
-  plan(notebook, json.decode<List<Incident>>(board.incidents_json()))
-}
-
-fn on_m6(direction: Direction, report: Report) -> Note {
-  Note { carriageway: carriageway("M6", direction), report }
+  plan(notebook_of(notes), json.decode<List<Incident>>(board.incidents_json()))
 }
 
 fn due(board: Board, direction: Direction, known: [Report]) -> List<Notice> {

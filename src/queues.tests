@@ -1,5 +1,5 @@
-import ./reports { recent, record }
-import ./samples { Call, Several, at_minute, blocked, cleared, closed, opened }
+import ./reports { recent }
+import ./samples { Call, Several, at_minute, blocked, cleared, closed, opened, recorded }
 import ./slow_model { model_summaries }
 
 fn described(reports: [Report]) -> List<Text> {
@@ -66,9 +66,7 @@ test "matches a simple model" (calls: List<Call>) {
 // ## Passing over stale reports
 
 fn described_since(minute: Int, arrivals: [Report]) -> List<Text> {
-  var reports = List<Report>()
-  for report in arrivals { record(edit reports, report) }
-  described(recent(reports, at_minute(minute)))
+  described(recent(recorded(arrivals), at_minute(minute)))
 }
 
 test "without its stale reports, a queue may break up, shrink, lose its cause or go" {
@@ -135,10 +133,9 @@ test "confirming a closure never changes its cause" (
   again: Call,
   since: Several,
 ) {
-  var before = List<Report>()
-  for call in calls { record(edit before, call.report()) }
-  var after = copy before
-  record(edit after, closed(again.minute, again.from, again.from + again.length))
+  arrivals = calls.map(call => call.report())
+  before = recorded(arrivals)
+  after = recorded(arrivals + [closed(again.minute, again.from, again.from + again.length)])
 
   recent_after = recent(after, at_minute(since))
   for place in samples.places() {

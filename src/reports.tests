@@ -1,10 +1,4 @@
-import ./samples { Call, blocked, cleared, closed, junction, opened, places }
-
-fn recorded(arrivals: [Report]) -> List<Report> {
-  var reports = List<Report>()
-  for report in arrivals { record(edit reports, report) }
-  reports
-}
+import ./samples { Call, blocked, cleared, closed, junction, opened, places, recorded }
 
 fn at_junction(number: Int, arrivals: [Report]) -> Blockage? {
   blockage_at(recorded(arrivals), junction(number).place())

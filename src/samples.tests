@@ -1,6 +1,8 @@
 // Short ways to write test data, and types whose generated values often overlap and tie.
 import random
-import ./reports { Blockage, Cause, Minutes, Report, Slowdown }
+import ./notebook { Notebook }
+import ./notes { Note }
+import ./reports { Blockage, Cause, Minutes, Report, Slowdown, record }
 import ./roads { Carriageway, Direction, Junction, Road, Stretch }
 
 pub fn carriageway(road: Str, direction: Direction) -> Carriageway {
@@ -42,6 +44,22 @@ pub fn closed(
 
 pub fn opened(minute: Int, from: Int, to: Int, delay: Minutes, cause: Cause? = none) -> Report {
   Report { ..cleared(minute, from, to), condition: :open(Slowdown { delay_minutes: delay, cause }) }
+}
+
+pub fn on_m6(direction: Direction, report: Report) -> Note {
+  Note { carriageway: carriageway("M6", direction), report }
+}
+
+pub fn recorded(arrivals: [Report]) -> List<Report> {
+  var reports = List<Report>()
+  for report in arrivals { record(edit reports, report) }
+  reports
+}
+
+pub fn notebook_of(notes: [Note]) -> Notebook {
+  var notebook = Notebook.new()
+  for note in notes { notebook.add(note) }
+  notebook
 }
 
 pub type Few = Int where 0 <= it <= 3

@@ -1,7 +1,7 @@
 import ./notes { Note }
 import ./reports { Cause, Report }
 import ./roads { Direction }
-import ./samples { Call, Few, Several, at_minute, blocked, carriageway, closed }
+import ./samples { Call, Few, Several, at_minute, blocked, carriageway, closed, notebook_of, on_m6 }
 import ./slow_model { ModelQueue, model_queues }
 
 test "equal delays are in order of road, direction and junction" {
@@ -13,12 +13,12 @@ test "equal delays are in order of road, direction and junction" {
     ("M6", :east, 1),
   ]
 
-  var notebook = Notebook.new()
-  for (road, direction, junction) in each(in_order.reversed(), copy in_order[..]) {
-    report = blocked(0, junction, junction, 5)
-    notebook.add(Note { carriageway: carriageway(road, direction), report })
-  }
+  notes = in_order.map(((road, direction, junction)) => Note {
+    carriageway: carriageway(road, direction),
+    report: blocked(0, junction, junction, 5),
+  })
 
+  notebook = notebook_of(each(notes.reversed(), copy notes))
   expect write(notebook, 5)[1..] == [
     "A1 westbound, delays of 5 minutes at junction 9.",
     "M6 northbound, delays of 5 minutes at junction 2.",
@@ -61,12 +61,10 @@ fn model_ranking(north: [ModelQueue], south: [ModelQueue], is_closed: Bool) -> L
 
 test "matches a simple model" (north: List<Call>, south: List<Call>, extra: Few, cutoff: Several) {
   since: Int? = each(none, cutoff)
-  var notebook = Notebook.new()
-  for (direction, calls) in [(Direction.south, south), (Direction.north, north)] {
-    for call in calls {
-      notebook.add(Note { carriageway: carriageway("M6", direction), report: call.report() })
-    }
-  }
+  notebook = notebook_of(
+    south.map(call => on_m6(:south, call.report()))
+      + north.map(call => on_m6(:north, call.report()))
+  )
 
   (north_queues, south_queues) = (model_queues(north, since), model_queues(south, since))
   closures = model_ranking(north_queues, south_queues, true)
@@ -95,17 +93,12 @@ test "matches a simple model" (north: List<Call>, south: List<Call>, extra: Few,
 
 test "a cause that ends a sentence gets no second stop" {
   cause: Cause = each("fog.", "fog!", "fog?")
-  var notebook = Notebook.new()
-  notebook.add(Note { carriageway: carriageway("M6", :north), report: blocked(0, 1, 1, 5, cause) })
+  notebook = notebook_of([on_m6(:north, blocked(0, 1, 1, 5, cause))])
   expect write(notebook, 5)[1].ends_with(": {cause}")
 }
 
 fn read_out(reports: [Report], limit: ItemLimit) -> List<Text> {
-  var notebook = Notebook.new()
-  for report in reports {
-    notebook.add(Note { carriageway: carriageway("M6", :south), report })
-  }
-
+  notebook = notebook_of(reports.map(report => on_m6(:south, report)))
   copy write(notebook, limit)[1..]
 }
 
