@@ -16,13 +16,29 @@ fn due(board: Board, direction: Direction, known: [Report]) -> List<Notice> {
 
 fn post(edit board: Board, notice: Notice) { board.apply(json.parse(json.encode(notice)).root()) }
 
-// Publishes the earlier reports, and returns the notices that the later ones then lead to.
-fn changes(earlier: [Report], later: [Report]) -> List<Text> {
+fn post_all(edit board: Board, notices: [Notice]) {
+  for notice in notices { post(edit board, notice) }
+}
+
+// Brings the board up to date with these reports, after which nothing more may be due.
+fn post_due(edit board: Board, direction: Direction, known: [Report]) {
+  post_all(edit board, due(board, direction, known))
+  expect due(board, direction, known).is_empty()
+}
+
+// Publishes a notebook of the first reports, and returns the notices that one of the second then
+// leads to. Any that the second leaves out have been lost.
+fn changes_between(first: [Report], second: [Report]) -> List<Text> {
   var board = Board {}
-  for notice in due(board, :north, earlier) { post(edit board, notice) }
+  post_due(edit board, :north, first)
   published = board.log.size
-  for notice in due(board, :north, earlier + later) { post(edit board, notice) }
+  post_due(edit board, :north, second)
   board.log[published..].map(line => line.replace("M6 north ", ""))
+}
+
+// The same, for later reports that are added to the notebook.
+fn changes(earlier: [Report], later: [Report]) -> List<Text> {
+  changes_between(earlier, earlier + later)
 }
 
 test "a queue that grows, shrinks or eases is updated, and one that's the same isn't" {
@@ -89,11 +105,11 @@ test "queues that meet and then move on belong to the nearer incident" {
 test "a queue that's as near to two incidents belongs to the older" {
   sides = [blocked(0, 1, 2, 20), blocked(0, 8, 9, 20)]
   var board = Board {}
-  for notice in due(board, :north, [sides[each(0, 1)]]) { post(edit board, notice) }
-  for notice in due(board, :north, sides) { post(edit board, notice) }
+  post_due(edit board, :north, [sides[each(0, 1)]])
+  post_due(edit board, :north, sides)
 
   later = sides[..] + [blocked(1, 2, 8, 20), cleared(2, 1, 4), cleared(2, 6, 9)]
-  for notice in due(board, :north, later) { post(edit board, notice) }
+  post_due(edit board, :north, later)
   expect board.log[2..] == ["update 1: M6 north J4-J6 20", "all_clear 2"]
 }
 
@@ -122,26 +138,26 @@ test "all-clears come last" {
 
 test "an incident that the notebook doesn't know changes only where a note speaks" {
   var board = Board {}
-  for notice in due(board, :north, [blocked(0, 2, 6, 20)]) { post(edit board, notice) }
+  post_due(edit board, :north, [blocked(0, 2, 6, 20)])
   expect due(board, :north, [cleared(1, 8, 9)]).is_empty()
   expect due(board, :south, [cleared(1, 2, 6)]).is_empty()
 
   later = [cleared(1, 3, 4), blocked(1, 6, 7, 30)]
-  for notice in due(board, :north, later) { post(edit board, notice) }
+  post_due(edit board, :north, later)
   expect board.log[1..] == ["split 2 from 1: M6 north J4-J7 30", "update 1: M6 north J2-J3 20"]
   expect due(board, :north, later).is_empty()
 }
 
 test "an incident that no note speaks of keeps its delay and cause" {
   var board = Board {}
-  for notice in due(board, :north, [blocked(0, 2, 6, 45, "flood")]) { post(edit board, notice) }
-  for notice in due(board, :north, [cleared(1, 2, 3)]) { post(edit board, notice) }
+  post_due(edit board, :north, [blocked(0, 2, 6, 45, "flood")])
+  post_due(edit board, :north, [cleared(1, 2, 3)])
   expect board.log[1..] == ["update 1: M6 north J3-J6 45 flood"]
 }
 
 test "the carriageway with the worst news goes first" {
   var board = Board {}
-  for notice in due(board, :east, [blocked(0, 1, 2, 90)]) { post(edit board, notice) }
+  post_due(edit board, :east, [blocked(0, 1, 2, 90)])
   notes = [
     on_m6(:east, cleared(1, 1, 2)),
     on_m6(:north, blocked(1, 1, 2, 10)),
@@ -171,7 +187,7 @@ test "with equally bad news, an older version's carriageways go first, in its or
 
 test "a carriageway with a closure to announce goes before any delay" {
   var board = Board {}
-  for notice in due(board, :west, [closed(0, 1, 2)]) { post(edit board, notice) }
+  post_due(edit board, :west, [closed(0, 1, 2)])
   notes = [
     on_m6(:west, closed(0, 1, 2)),
     on_m6(:west, blocked(1, 4, 5, 10)),
@@ -191,34 +207,24 @@ test "closing or opening part of an incident is an update" {
   expect changes([closed(0, 1, 5)], [opened(1, 1, 5, 5)]) == ["update 1: J1-J5 5"]
 }
 
-// Publishes the earlier reports, and returns the notices that the later ones lead to by themselves.
-fn changes_after_loss(lost: [Report], later: [Report]) -> List<Text> {
-  var board = Board {}
-  for notice in due(board, :north, lost) { post(edit board, notice) }
-  published = board.log.size
-  for notice in due(board, :north, later) { post(edit board, notice) }
-  expect due(board, :north, later).is_empty()
-  board.log[published..].map(line => line.replace("M6 north ", ""))
-}
-
 test "a lost notebook can't open a road, but a reporter can" {
   lost = [closed(0, 2, 4, cause: "fire")]
   slow = blocked(2, 1, 5, 45, "onlookers")
-  expect changes_after_loss(lost, [cleared(1, 8, 9)]).is_empty()
-  expect changes_after_loss(lost, [slow]) == ["update 1: J1-J5 closed J2-J4 45 fire"]
-  expect changes_after_loss(lost, [cleared(1, 2, 3)]) == ["update 1: J3-J4 closed J3-J4 fire"]
-  expect changes_after_loss(lost, [each(opened(1, 2, 4, 5), cleared(1, 2, 4)), slow])
+  expect changes_between(lost, [cleared(1, 8, 9)]).is_empty()
+  expect changes_between(lost, [slow]) == ["update 1: J1-J5 closed J2-J4 45 fire"]
+  expect changes_between(lost, [cleared(1, 2, 3)]) == ["update 1: J3-J4 closed J3-J4 fire"]
+  expect changes_between(lost, [each(opened(1, 2, 4, 5), cleared(1, 2, 4)), slow])
     == ["update 1: J1-J5 45 onlookers"]
 }
 
 test "a listed closure stands though an incident that overlaps it isn't closed" {
   var board = Board {}
   queue: List<Report> = [blocked(0, 1, 9, 20)]
-  for notice in due(board, :north, queue) { post(edit board, notice) }
+  post_due(edit board, :north, queue)
   post(edit board, due(board, :north, queue + [cleared(1, 3, 7), closed(1, 8, 9)])[0])
   expect board.summaries("M6 north") == ["J1-J9 20", "J7-J9 closed J8-J9 20"]
 
-  for notice in due(board, :north, [blocked(2, 1, 1, 20)]) { post(edit board, notice) }
+  post_due(edit board, :north, [blocked(2, 1, 1, 20)])
   expect board.summaries("M6 north") == ["J1-J9 closed J8-J9 20"]
 }
 
@@ -325,7 +331,7 @@ test "notes that are up to a day late give the notices that they would in time o
     in_order.sort_by(note => (note.report.at, note.report.condition is :clear))
     batches = planned(board, notes)
     expect batches == planned(board, in_order)
-    for notice in batches.flat_map(batch => batch.notices) { post(edit board, notice) }
+    post_all(edit board, batches.flat_map(batch => batch.notices))
   }
 }
 
@@ -335,12 +341,12 @@ test "with a new notebook, the feed keeps what no note speaks of" (
   cut_after: samples.Few,
 ) {
   var board = Board {}
-  for notice in due(board, :north, lost.map(call => call.report())) { post(edit board, notice) }
+  post_due(edit board, :north, lost.map(call => call.report()))
   inherited = board
 
   known = calls.map(call => call.report())
-  for notice in due(board, :north, known).first_items(cut_after) { post(edit board, notice) }
-  for notice in due(board, :north, known) { post(edit board, notice) }
+  post_all(edit board, due(board, :north, known).first_items(cut_after))
+  post_due(edit board, :north, known)
   expect due(board, :north, known).is_empty()
 
   // These cells are the gaps, since a clear junction is shown if a queue reaches up to it.
