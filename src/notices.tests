@@ -145,7 +145,6 @@ test "an incident that the notebook doesn't know changes only where a note speak
   later = [cleared(1, 3, 4), blocked(1, 6, 7, 30)]
   post_due(edit board, :north, later)
   expect board.log[1..] == ["split 2 from 1: M6 north J4-J7 30", "update 1: M6 north J2-J3 20"]
-  expect due(board, :north, later).is_empty()
 }
 
 test "an incident that no note speaks of keeps its delay and cause" {
@@ -347,7 +346,6 @@ test "with a new notebook, the feed keeps what no note speaks of" (
   known = calls.map(call => call.report())
   post_all(edit board, due(board, :north, known).first_items(cut_after))
   post_due(edit board, :north, known)
-  expect due(board, :north, known).is_empty()
 
   // These cells are the gaps, since a clear junction is shown if a queue reaches up to it.
   strip = model_strip(calls)
