@@ -115,7 +115,7 @@ To catch mistyped roads, keep a file called roads.txt in that folder, with one n
 - A queue has the worst delay of its places, and is closed just where they are. Its cause is that of its lowest closure that has one, or else one of its places' causes.
 
 **Recording**
-- Once roads.txt has been read, no blockage is recorded for a road that isn't in it, and the list never refuses a clear for a road that is blocked.
+- Once roads.txt has been read, no blockage is recorded for a road that isn't in it, and the list never refuses a clear for a road that was blocked when the command looked.
 - No blockage is recorded with a cause or a road's name of over 200 characters.
 - When `note` succeeds, it warns you exactly if some of your stretch doesn't end up blocked, clear, closed or open as you said. Saving the note is only tested.
 
