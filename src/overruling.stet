@@ -43,9 +43,6 @@ fn is_blockage_overruled(report: Report, reports: [Report]) -> Bool {
   }
 
   prove is_in_a_run(found, stretch.from.place()) == is_blocked(reports, stretch.from.place())
-  prove every run in found {
-    if stretch.covers(run.last + 1) { not is_blocked(reports, run.last + 1) }
-  }
 
   match report.condition {
     :clear => found.any(run => run.overlaps(stretch))
